@@ -1,0 +1,150 @@
+// Reads a merchant's feed, a line at a time. README.md describes the format.
+import time
+import ./products { Offer }
+
+// No honest row comes near this. It keeps one upload from using up the memory that all of them
+// share.
+pub const max_line_bytes = 1 << 20
+
+// A row with no offer says that its product is still listed, but can't be believed beyond that.
+pub data Row { code: Text, offer: Offer? }
+
+// Why none of an upload is used.
+pub table Refusal    | message: Str {
+  no_opening         | "it doesn't open with #feed and the time of its export"
+  no_header          | "it has no header line"
+  unknown_column     | "it has a column other than code, price, name, brand, model, option and link"
+  repeated_column    | "it has the same column twice"
+  missing_column     | "it lacks the column code, price or name"
+  text_after_closing | "it goes on after its closing line"
+  long_line          | "it has a line of more than 1 MiB"
+}
+
+// Why a row can't be used. After the first two, nobody knows which product it was about.
+pub table Fault | message: Str {
+  cell_count    | "has the wrong number of cells"
+  bad_code      | "has no readable code"
+  bad_text      | "isn't UTF-8, or has a control character"
+  no_name       | "has no name"
+  bad_price     | "has a price that isn't a whole number of won above 0"
+}
+
+// Why a feed can't be taken for the merchant's whole catalog.
+pub table Gap | message: Str {
+  no_closing  | "it has no closing line"
+  wrong_count | "its closing line gives another number of rows"
+  unknown_row | "a row names no product"
+}
+
+pub data BadRow { line_number: Int, fault: Fault }
+
+table Column | is_required: Bool {
+  code       | true
+  price      | true
+  name       | true
+  brand      | false
+  model      | false
+  option     | false
+  link       | false
+}
+
+// Reads what follows a feed's opening line and its header.
+pub type Parser {
+  columns: List<Column>,
+  line_number: Int = 2,
+  stated_rows: Int? = none,
+  has_unknown_row: Bool = false,
+  pub readonly rows: Int = 0,
+  pub readonly bad_rows: Int = 0,
+  pub readonly first_bad_row: BadRow? = none,
+}
+
+// Returns the time at which the feed says it was exported.
+pub fn parse_opening(line: [u8]) -> Moment {
+  unmarked = line.strip_prefix("\u{feff}") else line
+  stamp = unmarked.strip_prefix("#feed\t") else fail Refusal.no_opening
+  time.parse(stamp) else fail Refusal.no_opening
+}
+
+pub fn Parser.new(header: [u8]) -> Parser {
+  var columns = List<Column>()
+  for cell in header.split('\t') {
+    // If a misspelled column were skipped, every product would seem to have lost that detail.
+    column = Column.from_name(cell.utf8_lossy()) else fail Refusal.unknown_column
+    if columns.has(column) { fail Refusal.repeated_column }
+    columns.push(column)
+  }
+
+  if Column.all.any(column => column.is_required and not columns.has(column)) {
+    fail Refusal.missing_column
+  }
+
+  Parser { columns }
+}
+
+// Takes the next line without its ending, and returns the row that's on it, if any.
+pub fn Parser.add_line(edit self, line: [u8], has_ending: Bool) -> Row? {
+  @line_number += 1
+  if line.is_empty() { return none }
+  if @stated_rows is not none { fail Refusal.text_after_closing }
+  if line.strip_prefix("#end\t") is some(digits) and digits.parse_digits(10) is some(count) {
+    @stated_rows = count
+    return none
+  }
+
+  // The transfer stopped in this row, perhaps after the 129 of 12900.
+  if not has_ending { return none }
+
+  @rows += 1
+  cells = line.split('\t').list()
+  code = @read_code(cells) catch fault {
+    @note(fault)
+    @has_unknown_row = true
+    return none
+  }
+
+  offer = @read_offer(cells) catch fault {
+    @note(fault)
+    return Row { code, offer: none }
+  }
+
+  Row { code, offer }
+}
+
+// Returns none if the lines so far are a whole catalog.
+pub fn Parser.gap(self) -> Gap? {
+  stated = @stated_rows else return :no_closing
+  if stated != @rows { :wrong_count } else if @has_unknown_row { :unknown_row } else { none }
+}
+
+fn Parser.note(edit self, fault: Fault) {
+  @bad_rows += 1
+  if @first_bad_row is none { @first_bad_row = BadRow { line_number: @line_number, fault } }
+}
+
+fn Parser.read_code(self, cells: [[u8]]) -> Text {
+  if cells.size != @columns.size { fail Fault.cell_count }
+  code = @text(cells, :code) catch _ { fail Fault.bad_code }
+  if code.is_blank() { fail Fault.bad_code }
+  code
+}
+
+fn Parser.read_offer(self, cells: [[u8]]) -> Offer {
+  name = @text(cells, :name)
+  if name.is_blank() { fail Fault.no_name }
+  Offer {
+    price: products.parse_won(@text(cells, :price)) else fail Fault.bad_price,
+    details: "{name}\t{@text(cells, :brand)}\t{@text(cells, :model)}\t{@text(cells, :option)}",
+    link: @text(cells, :link),
+  }
+}
+
+const controls = ascii_set_where(byte => byte < 0x20 or byte == 0x7f)
+
+// A column that the feed leaves out is empty in every row.
+fn Parser.text(self, cells: [[u8]], column: Column) -> Str {
+  position = @columns.find(column) else return ""
+  cell = cells[position]
+  if cell.find_in(controls) is not none { fail Fault.bad_text }
+  cell.utf8() else fail Fault.bad_text
+}

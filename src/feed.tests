@@ -1,0 +1,55 @@
+fn parser_after(lines: [Str]) -> Parser {
+  var parser = Parser.new("code\tname\tprice")
+  for line in lines { _ = parser.add_line(line, true) }
+  parser
+}
+
+test "the opening line gives the export's time, in any zone" {
+  expect parse_opening("\u{feff}#feed\t2027-01-07T09:00:00+09:00")
+    == parse_opening("#feed\t2027-01-07T00:00:00Z")
+  expect parse_opening(
+    each("", "code\tname\tprice", "#feed\t2027-01-07T09:00:00")
+  ) fails Refusal.no_opening
+}
+
+test "columns come in any order, and some may be left out" {
+  var parser = Parser.new("link\tprice\toption\tcode\tname")
+  offer = Offer { price: 12900, details: "신라면\t\t\t20개", link: "/p/1" }
+  expect parser.add_line("/p/1\t12900\t20개\tA1\t신라면", true) == Row { code: "A1", offer }
+}
+
+test "a header is checked" {
+  expect Parser.new("code\tname\tprice\tbrnad") fails Refusal.unknown_column
+  expect Parser.new("code\tname\tprice\tname") fails Refusal.repeated_column
+  expect Parser.new("code\tname\tbrand") fails Refusal.missing_column
+}
+
+test "a feed is whole only if its closing line counts its rows" {
+  expect parser_after(["A\t김\t5", "", "#end\t1", ""]).gap() is none
+  expect parser_after(["#end\t0"]).gap() is none
+  expect parser_after(["A\t김\t5"]).gap() == :no_closing
+  expect parser_after(["A\t김\t5", "#end\t2"]).gap() == :wrong_count
+  expect parser_after(["#end\t0", "A\t김\t5"]) fails Refusal.text_after_closing
+}
+
+test "a last row with no line ending may be cut short, so it isn't used" {
+  var parser = parser_after([])
+  expect parser.add_line("A\t김\t129", false) is none
+  expect parser.add_line("#end\t0", false) is none and parser.gap() is none
+}
+
+test "a bad row that has a code still lists its product" {
+  var parser = parser_after([])
+  line = each("A\t김\t0", "A\t김\t문의", "A\t \t5", "A\t김\r\t5")
+  expect parser.add_line(line, true) == Row { code: "A", offer: none }
+
+  euc_kr: [u8; 2] = [0xb1, 0xe8]
+  expect parser.add_line(concat(["B\t", euc_kr, "\t5"]), true) == Row { code: "B", offer: none }
+  _ = parser.add_line("#end\t2", true)
+  expect parser.gap() is none and parser.bad_rows == 2 and parser.first_bad_row?.line_number == 3
+}
+
+test "a row that could be any product's keeps the feed from being whole" {
+  line = each("A\t김", "A\t김\t5\t6", "\t김\t5", "A\u{0}\t김\t5")
+  expect parser_after([line, "#end\t1"]).gap() == :unknown_row
+}
