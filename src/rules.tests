@@ -1,0 +1,47 @@
+import ./products { Offer }
+
+fn kimchi(price: Won, code: Str = "A") -> Product {
+  Product { code, offer: Offer { price, details: "김치\t\t\t", link: "" } }
+}
+
+fn whole(hour: u8) -> Upload {
+  Upload { exported: Moment.epoch() + 1h * hour, is_whole: true }
+}
+
+fn partial(hour: u8) -> Upload { Upload { ..whole(hour), is_whole: false } }
+
+// Returns what's left of a product that was accepted at 10,000 won.
+fn after(uploads: [(Sighting, Upload)]) -> Product? {
+  var entry = Entry { product: kimchi(10_000) }
+  for (sighting, upload) in uploads { entry = try review(entry, sighting, upload, 50) }
+  entry.product
+}
+
+test "half price is a sale, and a won less is doubted" {
+  expect after([(:listed(kimchi(5000)), whole(1))]) == kimchi(5000)
+  expect after([(:listed(kimchi(4999)), whole(1))]) == kimchi(10_000)
+}
+
+test "the largest prices are compared exactly" {
+  most = Int.max_value()
+  expect is_extreme_drop(most, most / 2, 50) and not is_extreme_drop(most, most / 2 + 1, 50)
+}
+
+test "a drop needs the same price from a later, whole export" {
+  low: Sighting = :listed(kimchi(100))
+  expect after([(low, whole(1)), (low, whole(2))]) == kimchi(100)
+  expect after([(low, whole(1)), (low, each(whole(0), whole(1), partial(2)))]) == kimchi(10_000)
+  expect after([(low, whole(1)), (:listed(kimchi(101)), whole(2))]) == kimchi(10_000)
+}
+
+test "a product that comes back in between has to be missed twice again" {
+  between = each(Sighting.listed(kimchi(10_000)), Sighting.unusable)
+  expect after([(:absent, whole(1)), (between, partial(2)), (:absent, whole(3))]) is not none
+  expect after([(:absent, whole(1)), (:absent, partial(2)), (:absent, whole(3))]) is none
+}
+
+test "a new code is no way around the doubt of a drop" {
+  low: Sighting = :listed(kimchi(100, "B"))
+  expect after([(low, whole(1))]) == kimchi(10_000)
+  expect after([(low, whole(1)), (low, whole(2))]) == kimchi(100, "B")
+}
