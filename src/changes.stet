@@ -1,11 +1,24 @@
 // The changes that the portal receives, and their lines in a change list.
+import bytes { Bytes }
 import ./products { Offer, Product, Won }
+import ./sorting { Sortable }
 
 // What the portal has now. It lets the portal notice that it has missed something.
 pub data Prior { code: Text, price: Won }
 
 // A renumbering is a `change` whose product has another code than its Prior.
 pub type Change = add(Product) | change(Prior, Product) | remove(Prior)
+
+pub Change is Bytes
+
+pub Change is Sortable {
+  fn sort_key(self) -> Str {
+    match self {
+      :add(product) | :change(_, product) => product.code
+      :remove(prior) => prior.code
+    }
+  }
+}
 
 pub const columns = "action\told_code\told_price\t{products.columns}"
 

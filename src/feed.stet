@@ -1,13 +1,19 @@
 // Reads a merchant's feed, a line at a time. README.md describes the format.
+import bytes { Bytes }
 import time
 import ./products { Offer }
+import ./sorting { Sortable }
 
 // No honest row comes near this. It keeps one upload from using up the memory that all of them
 // share.
 pub const max_line_bytes = 1 << 20
 
 // A row with no offer says that its product is still listed, but can't be believed beyond that.
-pub data Row { code: Text, offer: Offer? }
+pub data Row is Bytes { code: Text, offer: Offer? }
+
+pub Row is Sortable {
+  fn sort_key(self) -> Str { @code }
+}
 
 // Why none of an upload is used.
 pub table Refusal    | message: Str {

@@ -1,5 +1,7 @@
 // Decides what an upload does to one accepted product.
+import bytes { Bytes }
 import ./products { Product, Won }
+import ./sorting { Sortable }
 
 pub type Percent = Int where 0 <= it <= 100
 
@@ -8,7 +10,11 @@ pub type Percent = Int where 0 <= it <= 100
 pub type Doubt = missing(since: Moment) | drop(price: Won, since: Moment)
 
 // A product of the accepted catalog.
-pub data Entry { product: Product, doubt: Doubt? = none }
+pub data Entry is Bytes { product: Product, doubt: Doubt? = none }
+
+pub Entry is Sortable {
+  fn sort_key(self) -> Str { @product.code }
+}
 
 pub data Upload { exported: Moment, is_whole: Bool }
 

@@ -1,0 +1,165 @@
+// Compares an upload with the accepted catalog, without holding either of them in memory.
+//
+// The first pass goes through both in order of code. What's in only one of them is sorted by its
+// details, so that a second pass finds the two halves of a renumbered product side by side.
+import bytes { Bytes }
+import ./changes { Change }
+import ./feed { Row }
+import ./products { Product }
+import ./rules { Entry, Percent, Sighting, Upload }
+import ./sorting { Sortable, Sorted, Sorter, Space }
+
+// The sorts that hold memory at the same time: rows, strays, entries and changes.
+pub const sorts_at_once = 4
+
+pub data Tally {
+  products: Int = 0,
+  doubted: Int = 0,
+  added: Int = 0,
+  changed: Int = 0,
+  renumbered: Int = 0,
+  removed: Int = 0,
+  conflicting_codes: Int = 0,
+}
+
+pub fn Tally.changes(self) -> Int { @added + @changed + @renumbered + @removed }
+
+// The next catalog, and the changes that lead to it, both in order of code.
+pub type Outcome { pub entries: Sorted<Entry>, pub changes: Sorted<Change>, pub tally: Tally }
+
+// A product whose code is only in the catalog, or only in the upload.
+type Stray = vanished(Entry) | appeared(Product)
+
+Stray is Bytes
+
+Stray is Sortable {
+  fn sort_key(self) -> Str {
+    match self {
+      :vanished(entry) => entry.product.offer.details
+      :appeared(product) => product.offer.details
+    }
+  }
+}
+
+type Comparison {
+  upload: Upload,
+  max_drop: Percent,
+  entries: Sorter<Entry>,
+  changes: Sorter<Change>,
+  tally: Tally = Tally {},
+}
+
+// `next_accepted` gives the accepted catalog in order of code.
+pub fn compare<E>(
+  take rows: Sorted<Row>,
+  upload: Upload,
+  max_drop: Percent,
+  space: Space,
+  next_accepted: fn() -> Entry? fails E,
+) -> Outcome {
+  var comparison = Comparison {
+    upload,
+    max_drop,
+    entries: Sorter.new<Entry>(space),
+    changes: Sorter.new<Change>(space),
+  }
+
+  var strays = Sorter.new<Stray>(space), accepted = next_accepted()
+  while comparison.next_row(edit rows) is some(row) {
+    while accepted is some(entry) and entry.product.code < row.code {
+      strays.add(:vanished(entry))
+      accepted = next_accepted()
+    }
+
+    listed = row.offer.map(offer => Product { code: row.code, offer })
+    if accepted is some(entry) and entry.product.code == row.code {
+      comparison.review(entry, if listed is some(product) { :listed(product) } else { :unusable })
+      accepted = next_accepted()
+    } else if listed is some(product) {
+      strays.add(:appeared(product))
+    }
+  }
+
+  while accepted is some(entry) {
+    strays.add(:vanished(entry))
+    accepted = next_accepted()
+  }
+
+  comparison.pair(strays.finish())
+  Comparison { entries, changes: found, tally, .. } = take comparison
+  Outcome { entries: entries.finish(), changes: found.finish(), tally }
+}
+
+// Returns one row for each code. If a code's rows disagree none is believed, since to take the
+// first or the last would depend on their order.
+fn Comparison.next_row(edit self, edit rows: Sorted<Row>) -> Row? {
+  row = try rows.next()
+  var is_conflicting = false
+  while rows.next_with_key(row.code) is some(repeat) { is_conflicting |= repeat != row }
+  if not is_conflicting { return row }
+
+  @tally.conflicting_codes += 1
+  Row { code: row.code, offer: none }
+}
+
+fn Comparison.pair(edit self, take strays: Sorted<Stray>) {
+  while strays.next() is some(first) {
+    details = copy first.sort_key()
+
+    // There may be millions of lookalikes, but three are enough to rule out a pair.
+    var lookalikes: List<Stray> = [first]
+    while lookalikes.size < 3 and strays.next_with_key(details) is some(next) {
+      lookalikes.push(next)
+    }
+
+    if renumbering(lookalikes) is some((entry, product)) {
+      @review(entry, :listed(product))
+    } else {
+      for stray in take lookalikes { @leave_unpaired(stray) }
+      while strays.next_with_key(details) is some(stray) { @leave_unpaired(stray) }
+    }
+  }
+}
+
+// Returns the old and the new product, if these strays are one product that was renumbered.
+fn renumbering(lookalikes: [Stray]) -> (Entry, Product)? {
+  claim (result is not none)
+    == (lookalikes.count(stray => stray is :vanished(_)) == 1
+      and lookalikes.count(stray => stray is :appeared(_)) == 1)
+
+  match lookalikes {
+    [:vanished(entry), :appeared(product)] | [:appeared(product), :vanished(entry)] =>
+      (entry, product)
+    else => none
+  }
+}
+
+fn Comparison.leave_unpaired(edit self, take stray: Stray) {
+  match take stray {
+    :vanished(entry) => @review(entry, :absent)
+    :appeared(product) => @record(none, Entry { product })
+  }
+}
+
+fn Comparison.review(edit self, entry: Entry, sighting: Sighting) {
+  @record(entry.product, rules.review(entry, sighting, @upload, @max_drop))
+}
+
+// Every entry and every change goes through here, which keeps the catalog and the list in step.
+fn Comparison.record(edit self, before: Product?, take after: Entry?) {
+  if changes.between(before, after?.product) is some(change) {
+    match change {
+      :add(_) => @tally.added += 1
+      :change(prior, product) if prior.code != product.code => @tally.renumbered += 1
+      :change(_, _) => @tally.changed += 1
+      :remove(_) => @tally.removed += 1
+    }
+
+    @changes.add(change)
+  }
+
+  entry = after else return
+  @tally.products += 1
+  if entry.doubt is not none { @tally.doubted += 1 }
+  @entries.add(entry)
+}

@@ -1,0 +1,66 @@
+import io
+import system { FakeDisk }
+import ./products { Offer }
+
+with Fs, Disk, FileInfo, FileControl = FakeDisk.new()
+
+// Reads products written as "CODE:NAME:PRICE", with spaces between them.
+fn products_of(text: Str) -> List<Product> {
+  text.words().map(word => {
+    [code, name, digits] = word.split(':').list() else panic("a product has three parts")
+    price = products.parse_won(digits) else panic("a price")
+    Product { code, offer: Offer { price, details: name, link: "/{code}" } }
+  })
+}
+
+// Returns the changes, in memory and on disk alike.
+fn changes_from(accepted: Str, uploaded: Str, is_whole: Bool = true) -> Text {
+  io.make_folders("scratch")
+  space = Space { folder: "scratch", memory: each(0, 1 << 20) }
+  var rows = Sorter.new<Row>(space), catalog = products_of(accepted).reversed()
+  for product in products_of(uploaded) {
+    rows.add(Row { code: product.code, offer: product.offer })
+  }
+
+  upload = Upload { exported: Moment.epoch(), is_whole }
+  var outcome =
+    compare(rows.finish(), upload, 50, space, () => Entry { product: try catalog.pop() })
+  var found = List<Text>()
+  while outcome.changes.next() is some(change) {
+    found.push(match change {
+      :add(product) => "+{product.code}"
+      :change(prior, product) => "{prior.code}>{product.code}:{product.offer.price}"
+      :remove(prior) => "-{prior.code}"
+    })
+  }
+
+  expect outcome.tally.changes() == found.size
+  found.join(" ")
+}
+
+test "only what differs is a change, whatever the order of the rows" {
+  expect changes_from("A:김:10 B:쌀:20 D:배:30", "D:배:30 C:감:5 B:쌀:21 A:김:10") == "B>B:21 +C"
+}
+
+test "a product whose details match uniquely is renumbered" {
+  expect changes_from("A:김:10 Y:쌀:20", "Z:김:11 B:쌀:20") == "Y>B:20 A>Z:11"
+}
+
+test "a lookalike that kept its code doesn't stop a pair" {
+  expect changes_from("A:김:10 B:김:10", "A:김:10 C:김:10") == "B>C:10"
+}
+
+test "lookalikes that vanish or appear together aren't paired" {
+  expect changes_from("A:김:10 B:김:10", "C:김:10") == "+C"
+  expect changes_from("A:김:10", "B:김:10 C:김:10") == "+B +C"
+  expect changes_from("A:김:1 C:김:1 D:김:1", "B:김:1 E:김:1") == "+B +E"
+}
+
+test "in a partial feed, a renumbered product waits and isn't added a second time" {
+  expect changes_from("A:김:10", "B:김:10 C:쌀:20", is_whole: false) == "+C"
+}
+
+test "a repeated row counts once, and rows that disagree aren't believed" {
+  expect changes_from("A:김:10", "A:김:11 A:김:11") == "A>A:11"
+  expect changes_from("A:김:10", "A:김:11 A:김:12 A:김:11 B:쌀:1 B:쌀:2") == ""
+}
