@@ -1,0 +1,106 @@
+// Keeps each merchant's accepted catalog, and publishes the lists of changes to it.
+//
+// A list and its catalog are two files, which have to change as one. So the list is first saved
+// where the portal doesn't look, then the catalog is replaced, and only then is the list moved to
+// the portal's folder. Replacing the catalog is the commit. After a crash before it, the staged
+// list is never published, and the next one overwrites it. After a later crash, `recover` publishes
+// it.
+import bytes { Bytes }
+import file_changes
+import io
+import ./comparing { Outcome }
+import ./lists
+import ./records { Damaged }
+import ./rules { Entry }
+import ./sorting { Sorted }
+
+// One merchant's part of the store.
+pub type Shelf { state: Path, published: Path }
+
+// The first record of a catalog's file. Its entries follow, in order of code.
+pub data Header { last_list: Int, exported: Moment, products: Int }
+
+Header is Bytes { is_saved = true }
+
+// The catalog was removed, or restored from a backup. To go on would reuse a list's number.
+pub data ListExists { number: Int }
+
+ListExists is Shown {
+  fn text(self) -> LogLine {
+    "list {@number} is already published, but the catalog is older"
+  }
+}
+
+pub fn Shelf.of(store: Path, merchant: Str) -> Shelf {
+  Shelf { state: "{store}/state/{merchant}", published: "{store}/lists/{merchant}" }
+}
+
+pub type Catalog { pub readonly header: Header, input: io.Reader, entries_read: Int = 0 }
+
+// Returns none if no upload has been accepted yet.
+pub fn Shelf.open_catalog(self) -> Catalog? {
+  var input = io.reader("{@state}/catalog") catch io.Error { reason: :missing, .. } { return none }
+  header = records.next<Header>(edit input) else fail Damaged { path: input.name }
+  Catalog { header, input }
+}
+
+pub fn Catalog.next(edit self) -> Entry? {
+  if @entries_read == @header.products { return none }
+  @entries_read += 1
+  records.next<Entry>(edit @input) else fail Damaged { path: @input.name }
+}
+
+// Finishes what an interrupted commit left, and returns the catalog. The caller holds the lock.
+pub fn Shelf.recover(self) -> Catalog? {
+  if not io.exists(@state) { return none }
+  _ = file_changes.remove_temps(@state)
+
+  // A kill can leave a rename visible but not yet durable. The list's new name goes first, so that
+  // it can't lose both.
+  io.sync(@published)
+  io.sync(@state)
+
+  catalog = try @open_catalog()
+  if io.exists(@staged(catalog.header.last_list)) { @publish(catalog.header.last_list) }
+  catalog
+}
+
+// Accepts the outcome, and returns the number of its list if anything changed. `last_list` is that
+// of the recovered catalog, or 0 if there was none.
+pub fn Shelf.commit(self, last_list: Int, exported: Moment, take outcome: Outcome) -> Int? {
+  Outcome { entries, changes, tally } = take outcome
+  io.make_folders(@state)
+  io.make_folders(@published)
+
+  header = Header { last_list, exported, products: tally.products }
+  if tally.changes() == 0 {
+    @save_catalog(header, entries)
+    return none
+  }
+
+  number = last_list + 1
+  if io.exists("{@published}/{lists.file_name(number)}") { fail ListExists { number } }
+  lists.save(@staged(number), number, exported, changes)
+  @save_catalog(Header { ..header, last_list: number }, entries)
+  @publish(number)
+  number
+}
+
+fn Shelf.staged(self, number: Int) -> Path { "{@state}/{lists.file_name(number)}" }
+
+fn Shelf.publish(self, number: Int) {
+  io.rename(@staged(number), "{@published}/{lists.file_name(number)}")
+}
+
+fn Shelf.save_catalog(self, header: Header, take entries: Sorted<Entry>) {
+  io.save_with("{@state}/catalog", add => {
+    var record = List<u8>()
+    records.append(header, edit record)
+    add(record)
+    while entries.next() is some(entry) {
+      record.clear()
+      records.append(entry, edit record)
+      add(record)
+    }
+  })
+}

@@ -1,0 +1,59 @@
+import system { FakeDisk }
+import ./feed { Row }
+import ./products { Offer, Won }
+import ./rules { Upload }
+import ./sorting { Sorter, Space }
+
+with Fs, Disk, FileInfo, FileControl = FakeDisk.new()
+
+fn shelf() -> Shelf { Shelf.of("store", "mart") }
+
+// Uploads a catalog of one product.
+fn upload(price: Won) -> Int? {
+  space = Space { folder: "scratch", memory: 1 << 20 }
+  var rows = Sorter.new<Row>(space), catalog = shelf().recover()
+  rows.add(Row { code: "A", offer: Offer { price, details: "김\t\t\t", link: "" } })
+  last_list = catalog?.header.last_list else 0
+  exported = Moment.epoch()
+  outcome = comparing.compare(rows.finish(), Upload { exported, is_whole: true }, 50, space, () => {
+    if edit catalog is some(accepted) { accepted.next() } else { none }
+  })
+
+  shelf().commit(last_list, exported, outcome)
+}
+
+fn published() -> Text { io.list_names("store/lists/mart").join(" ") }
+
+test "lists are numbered from 1, and an upload with no changes takes no number" {
+  expect upload(100) == 1 and upload(100) is none and upload(120) == 2
+  expect published() == "00000001.tsv 00000002.tsv"
+  expect io.read_text("store/lists/mart/00000002.tsv")
+    == "#changes\t2\t1970-01-01T00:00:00.000Z\n"
+      + "action\told_code\told_price\tcode\tprice\tname\tbrand\tmodel\toption\tlink\n"
+      + "change\tA\t100\tA\t120\t김\t\t\t\t\n#end\t1\n"
+}
+
+test "whenever the power fails, a list is published exactly if its catalog was accepted" {
+  _ = upload(100)
+  Disk.power_loss_after = each(0..25)
+  _ = upload(120) catch _ { none }
+  Disk.restart(each(0..10))
+
+  var catalog = shelf().recover() else panic("the first upload was accepted")
+  is_accepted = catalog.next()?.product.offer.price == 120
+  expect published() == if is_accepted { "00000001.tsv 00000002.tsv" } else { "00000001.tsv" }
+  expect upload(130) == if is_accepted { 3 } else { 2 }
+}
+
+test "a lost catalog doesn't lead to a list being replaced" {
+  _ = upload(100)
+  io.remove_tree("store/state")
+  expect upload(120) fails ListExists { number: 1 }
+}
+
+test "a catalog that was cut short isn't taken for a smaller one" {
+  _ = upload(100)
+  saved = io.read("store/state/mart/catalog")
+  io.save("store/state/mart/catalog", saved[..each(0..saved.size)])
+  expect upload(120) fails Damaged { .. }
+}
