@@ -24,6 +24,9 @@ pub table Refusal    | message: Str {
   missing_column     | "it lacks the column code, price or name"
   text_after_closing | "it goes on after its closing line"
   long_line          | "it has a line of more than 1 MiB"
+  stale              | "it was exported before the last one that was accepted"
+  from_future        | "it says that it was exported more than an hour from now"
+  not_regular        | "it isn't a regular file"
 }
 
 // Why a row can't be used. After the first two, nobody knows which product it was about.

@@ -8,6 +8,7 @@
 import bytes { Bytes }
 import file_changes
 import io
+import ./arrivals { Version }
 import ./comparing { Outcome }
 import ./lists
 import ./records { Damaged }
@@ -17,8 +18,11 @@ import ./sorting { Sorted }
 // One merchant's part of the store.
 pub type Shelf { state: Path, published: Path }
 
+// The latest upload that was accepted.
+pub data Source { exported: Moment, file: Version }
+
 // The first record of a catalog's file. Its entries follow, in order of code.
-pub data Header { last_list: Int, exported: Moment, products: Int }
+pub data Header { last_list: Int, source: Source, products: Int }
 
 Header is Bytes { is_saved = true }
 
@@ -67,12 +71,12 @@ pub fn Shelf.recover(self) -> Catalog? {
 
 // Accepts the outcome, and returns the number of its list if anything changed. `last_list` is that
 // of the recovered catalog, or 0 if there was none.
-pub fn Shelf.commit(self, last_list: Int, exported: Moment, take outcome: Outcome) -> Int? {
+pub fn Shelf.commit(self, last_list: Int, source: Source, take outcome: Outcome) -> Int? {
   Outcome { entries, changes, tally } = take outcome
   io.make_folders(@state)
   io.make_folders(@published)
 
-  header = Header { last_list, exported, products: tally.products }
+  header = Header { last_list, source, products: tally.products }
   if tally.changes() == 0 {
     @save_catalog(header, entries)
     return none
@@ -80,7 +84,7 @@ pub fn Shelf.commit(self, last_list: Int, exported: Moment, take outcome: Outcom
 
   number = last_list + 1
   if io.exists("{@published}/{lists.file_name(number)}") { fail ListExists { number } }
-  lists.save(@staged(number), number, exported, changes)
+  lists.save(@staged(number), number, source.exported, changes)
   @save_catalog(Header { ..header, last_list: number }, entries)
   @publish(number)
   number

@@ -1,4 +1,4 @@
-import system { FakeDisk }
+import system { FakeDisk, FileTime }
 import ./feed { Row }
 import ./products { Offer, Won }
 import ./rules { Upload }
@@ -19,7 +19,9 @@ fn upload(price: Won) -> Int? {
     if edit catalog is some(accepted) { accepted.next() } else { none }
   })
 
-  shelf().commit(last_list, exported, outcome)
+  written = FileTime.of(exported)
+  file = Version { inode: 1, size: 1, modified: written, changed: written }
+  shelf().commit(last_list, Source { exported, file }, outcome)
 }
 
 fn published() -> Text { io.list_names("store/lists/mart").join(" ") }

@@ -1,0 +1,75 @@
+// Takes one settled upload from the inbox to the store.
+import file_details
+import io
+import streams
+import ./arrivals { Version }
+import ./comparing { Tally }
+import ./feed { BadRow, Gap, Parser, Refusal, Row }
+import ./rules { Percent, Upload }
+import ./sorting { Sorter, Space }
+import ./store { Shelf, Source }
+
+// How far a merchant's clock may be ahead of ours.
+const clock_tolerance = 1h
+
+pub data Report { list: Int?, tally: Tally, gap: Gap?, bad_rows: Int, first_bad_row: BadRow? }
+
+// `unsettled` means that the file is no longer the version that had settled, and wasn't used.
+pub type Taken = accepted(Report) | already_accepted | unsettled
+
+// Fails with a Refusal if the upload is at fault.
+pub fn take_upload(
+  file: io.File,
+  settled: Version,
+  shelf: Shelf,
+  max_drop: Percent,
+  space: Space,
+) -> Taken {
+  var catalog = shelf.recover()
+  header = copy catalog?.header
+
+  // This only saves work after a restart. It's the export's time that keeps a second reading from
+  // confirming anything.
+  if header?.source.file == settled { return :already_accepted }
+
+  var lines = streams.LineReader.new_fail_fast(feed.max_line_bytes)
+  if not next_line(file, edit lines) { fail Refusal.no_opening }
+  exported = feed.parse_opening(lines.line())
+  if untimely(exported, header?.source.exported, Clock.now()) is some(refusal) { fail refusal }
+
+  if not next_line(file, edit lines) { fail Refusal.no_header }
+  var parser = Parser.new(lines.line()), rows = Sorter.new<Row>(space)
+  while next_line(file, edit lines) {
+    has_ending = lines.line_with_ending().ends_with("\n")
+    if parser.add_line(lines.line(), has_ending) is some(row) { rows.add(row) }
+  }
+
+  // If a new upload has begun in place, these rows may be a mix of two.
+  if Version.of(file_details.metadata_of(file)) != settled { return :unsettled }
+
+  upload = Upload { exported, is_whole: parser.gap() is none }
+  outcome = comparing.compare(rows.finish(), upload, max_drop, space, () => {
+    if edit catalog is some(accepted) { accepted.next() } else { none }
+  })
+
+  tally = copy outcome.tally
+  :accepted(Report {
+    list: shelf.commit(header?.last_list else 0, Source { exported, file: settled }, outcome),
+    tally,
+    gap: parser.gap(),
+    bad_rows: parser.bad_rows,
+    first_bad_row: parser.first_bad_row,
+  })
+}
+
+fn next_line(file: io.File, edit lines: streams.LineReader) -> Bool {
+  file.next_line(edit lines) catch io.Error { reason: :too_large, .. } { fail Refusal.long_line }
+}
+
+// An older export would bring old prices back. One from the future would make every honest export
+// after it look older. The same export may come again, since its first transfer may have broken
+// off.
+fn untimely(exported: Moment, last_accepted: Moment?, now: Moment) -> Refusal? {
+  if last_accepted is some(last) and exported < last { return :stale }
+  if exported - now > clock_tolerance { :from_future } else { none }
+}

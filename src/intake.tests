@@ -1,0 +1,67 @@
+import system { FakeDisk }
+import time
+
+with Fs, Disk, FileInfo, FileControl = FakeDisk.new()
+
+fn feed_at(exported: Moment, rest: Str) -> Text {
+  "#feed\t{time.format(exported)}\ncode\tname\tprice\n{rest}"
+}
+
+fn version_now() -> Version { Version.of(file_details.metadata_of(io.open("mart.tsv"))) }
+
+fn read(settled: Version) -> Taken {
+  space = Space { folder: "scratch", memory: 1 << 20 }
+  take_upload(io.open("mart.tsv"), settled, Shelf.of("store", "mart"), 50, space)
+}
+
+fn upload(text: Str) -> Report {
+  io.save("mart.tsv", text)
+  :accepted(report) = read(version_now()) else panic("it's a new file")
+  report
+}
+
+test "an upload is read with either line ending, and only once" {
+  text = feed_at(Clock.now(), "A\t김\t5\nB\t쌀\t0\n#end\t2").replace("\n", each("\n", "\r\n"))
+  expect upload(text) == Report {
+    list: 1,
+    tally: Tally { products: 1, added: 1 },
+    gap: none,
+    bad_rows: 1,
+    first_bad_row: BadRow { line_number: 4, fault: :bad_price },
+  }
+
+  expect read(version_now()) == :already_accepted
+}
+
+test "the same export in a new file confirms nothing" {
+  now = Clock.now()
+  _ = upload(feed_at(now, "A\t김\t500\nB\t쌀\t500\n#end\t2\n"))
+  for _ in 0..3 {
+    expect upload(feed_at(now + 1s, "A\t김\t5\n#end\t1\n")).tally
+      == Tally { products: 2, doubted: 2 }
+  }
+
+  expect upload(feed_at(now + 2s, "A\t김\t5\n#end\t1\n")).tally
+    == Tally { products: 1, changed: 1, removed: 1 }
+}
+
+test "an export from the past or the future is refused, and doesn't hold up the next" {
+  now = Clock.now()
+  _ = upload(feed_at(now, "#end\t0\n"))
+  expect upload(feed_at(now - 1s, "#end\t0\n")) fails Refusal.stale
+  expect upload(feed_at(now + 2h, "#end\t0\n")) fails Refusal.from_future
+  expect upload(feed_at(now + 1h, "A\t김\t5\n#end\t1\n")).list == 1
+}
+
+test "a file that changed after it settled isn't used" {
+  io.save("mart.tsv", feed_at(Clock.now(), "A\t김\t5\n"))
+  settled = version_now()
+  io.append_lines("mart.tsv", "#end\t1\n")
+  expect read(settled) == :unsettled and not io.exists("store")
+}
+
+test "a file that isn't a feed is refused" {
+  expect upload("") fails Refusal.no_opening
+  expect upload("#feed\t{time.format(Clock.now())}\n") fails Refusal.no_header
+  expect upload(feed_at(Clock.now(), "x".repeat(feed.max_line_bytes + 1))) fails Refusal.long_line
+}
