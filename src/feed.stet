@@ -16,7 +16,7 @@ pub Row is Sortable {
 }
 
 // Why none of an upload is used.
-pub table Refusal    | message: Str {
+pub table Refusal    | message: LogLine {
   no_opening         | "it doesn't open with #feed and the time of its export"
   no_header          | "it has no header line"
   unknown_column     | "it has a column other than code, price, name, brand, model, option and link"
@@ -30,7 +30,7 @@ pub table Refusal    | message: Str {
 }
 
 // Why a row can't be used. After the first two, nobody knows which product it was about.
-pub table Fault | message: Str {
+pub table Fault | message: LogLine {
   cell_count    | "has the wrong number of cells"
   bad_code      | "has no readable code"
   bad_text      | "isn't UTF-8, or has a control character"
@@ -39,7 +39,7 @@ pub table Fault | message: Str {
 }
 
 // Why a feed can't be taken for the merchant's whole catalog.
-pub table Gap | message: Str {
+pub table Gap | message: LogLine {
   no_closing  | "it has no closing line"
   wrong_count | "its closing line gives another number of rows"
   unknown_row | "a row names no product"

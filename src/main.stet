@@ -1,3 +1,69 @@
-import ./rules
+// pricewatch turns merchants' whole catalogs into numbered lists of changes. See README.md.
+import cli
+import io
+import ./products
+import ./rules { Percent }
+import ./store { Catalog, Shelf }
+import ./watcher { Settings, Watcher }
 
-fn main() {}
+// Turns merchants' whole catalogs into numbered lists of changes.
+type Command =
+  | once(inbox: cli.File, store: cli.File, Options)  // take the uploads that are there, and exit
+  | catalog(store: cli.File, merchant: Text)         // print a merchant's accepted catalog
+
+data Options {
+  settle: Settle = 10s,     // how long a file has to stay the same before it's read
+  max_drop: Percent = 50,   // a price that falls by more than this has to be confirmed
+  memory: Megabytes = 256,  // how much to sort in memory before using the disk
+}
+
+Command is cli.Cli
+
+Options is cli.Cli {
+  settle as "--settle DURATION"
+  max_drop as "--max-drop PERCENT"
+  memory as "--memory MB"
+}
+
+// A file's times are too coarse to show every change within a shorter time.
+type Settle = Duration where it >= 100ms, "must be at least 100ms"
+type Megabytes = Int where 1 <= it <= 1 << 36
+
+data UnknownMerchant { name: Text }
+
+UnknownMerchant is Shown {
+  fn text(self) -> LogLine { "no upload has been accepted from {@name}" }
+}
+
+fn Options.settings(self) -> Settings {
+  Settings { settle: @settle, max_drop: @max_drop, memory: @memory << 20 }
+}
+
+fn open_catalog(store_folder: Path, merchant: Str) -> Catalog {
+  Shelf.of(store_folder, merchant).open_catalog() else fail UnknownMerchant { name: merchant }
+}
+
+fn print_catalog(take catalog: Catalog) {
+  io.with_stdout(add => {
+    add("{products.columns}\n")
+    while catalog.next() is some(entry) { add("{entry.product.cells()}\n") }
+  })
+}
+
+fn run(command: Command) -> u8 {
+  match command {
+    :once(inbox, store_folder, options) => {
+      var running = Watcher.open(inbox.path(), store_folder.path(), options.settings())
+      running.run_once()
+      if running.had_trouble { return 1 }
+    }
+    :catalog(store_folder, merchant) => print_catalog(open_catalog(store_folder.path(), merchant))
+  }
+
+  0
+}
+
+fn main() -> u8 {
+  command = cli.read<Command>("pricewatch") catch e { return cli.report(e) }
+  run(command) catch e { io.report(2, "pricewatch: {e}") }
+}

@@ -39,6 +39,10 @@ pub fn Shelf.of(store: Path, merchant: Str) -> Shelf {
   Shelf { state: "{store}/state/{merchant}", published: "{store}/lists/{merchant}" }
 }
 
+pub fn merchants(store: Path) -> List<Text> {
+  io.list_names("{store}/state") catch io.Error { reason: :missing, .. } { [] }
+}
+
 pub type Catalog { pub readonly header: Header, input: io.Reader, entries_read: Int = 0 }
 
 // Returns none if no upload has been accepted yet.

@@ -1,0 +1,89 @@
+// These tests run the real main on a simulated machine.
+import time
+import server/scenarios { CommandResult, read_file, run_command, start_command, wait, write_file }
+
+fn with_machine(scene: fn()) {
+  scenarios.run(main, autostart: false, files: [("inbox/.keep", "")], scene)
+}
+
+// Returns a whole feed that's exported now. Each row is a code, a name and a price.
+fn feed_of(rows: [Str]) -> Text {
+  var text = "#feed\t{time.format(Clock.now())}\ncode\tname\tprice\n"
+  for row in rows { text.add("{row.replace(" ", "\t")}\n") }
+  text + "#end\t{rows.size}\n"
+}
+
+fn upload(text: Str) -> CommandResult {
+  write_file("inbox/mart.tsv", text)
+  run_command("once inbox store")
+}
+
+fn changes_in(number: Int) -> List<Text> {
+  text = read_file("store/lists/mart/{number.zero_pad(8)}.tsv") else panic("no list {number}")
+  lines = text.lines()
+  lines[2..lines.size - 1].map(line => line.words().list().join(" "))
+}
+
+test "a merchant's morning" with scenarios {
+  with_machine(() => {
+    expect upload(feed_of(["A 김 5000", "B 쌀 30000", "C 배 9000", "D 감 700"])) == CommandResult {
+      stdout: "\"mart\": list 1 (4 added, 0 changed, 0 renumbered, 0 removed), 4 accepted, 0 in doubt\n",
+    }
+
+    rows = ["Z 배 9100", "B 쌀 3000", "A 김 4990"]
+    expect upload(feed_of(rows)).stdout.ends_with("4 accepted, 2 in doubt\n")
+    expect changes_in(2) == ["change A 5000 A 4990 김", "change C 9000 Z 9100 배"]
+    expect run_command("once inbox store") == CommandResult {}
+
+    _ = upload(feed_of(rows))
+    expect changes_in(3) == ["change B 30000 B 3000 쌀", "remove D 700"]
+    expect upload(feed_of(rows.reversed())).stdout
+      == "\"mart\": no changes, 3 accepted, 0 in doubt\n"
+    expect run_command("catalog store mart").stdout
+      == "{products.columns}\nA\t4990\t김\t\t\t\t\nB\t3000\t쌀\t\t\t\t\nZ\t9100\t배\t\t\t\t\n"
+  })
+}
+
+test "what's wrong with an upload is reported, and other merchants go on" with scenarios {
+  with_machine(() => {
+    write_file("inbox/bad.tsv", "<html>")
+    expect upload(feed_of(["A 김 5", "B 쌀 0", "C 배 1", "C 배 2"]).replace("#end\t4", ""))
+      == CommandResult {
+        exit_code: 1,
+        stdout: "\"mart\": list 1 (1 added, 0 changed, 0 renumbered, 0 removed), 1 accepted, 0 in doubt\n",
+        stderr: """
+          "bad": refused, because it doesn't open with #feed and the time of its export
+          "mart": bad rows: 1. Line 4 has a price that isn't a whole number of won above 0
+          "mart": codes whose rows disagree: 1
+          "mart": this upload removes and confirms nothing, because it has no closing line
+
+          """,
+      }
+  })
+}
+
+test "a command that can't start exits with 2" with scenarios {
+  with_machine(() => {
+    expect run_command("once nowhere store")
+      == CommandResult { exit_code: 2, stderr: "pricewatch: \"nowhere\": no such file or folder\n" }
+    expect run_command("catalog store mart") == CommandResult {
+      exit_code: 2,
+      stderr: "pricewatch: no upload has been accepted from mart\n",
+    }
+
+    expect run_command("once inbox store --max-drop 101").exit_code == 2
+    expect run_command("once inbox store --settle 0s").exit_code == 2
+  })
+}
+
+test "a file that's still changing is left for the next run" with scenarios {
+  with_machine(() => {
+    text = feed_of(["A 김 5"])
+    write_file("inbox/mart.tsv", text.trim_suffix("#end\t1\n"))
+    run = start_command("once inbox store")
+    wait(9s)
+    write_file("inbox/mart.tsv", text)
+    expect run.wait_for_exit(1m) == 0 and run.stdout() == ""
+    expect run.stderr() == "\"mart\": left for the next run\n"
+  })
+}

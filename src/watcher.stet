@@ -1,0 +1,152 @@
+// Looks after one inbox. A merchant's bad upload is reported, and doesn't stop the others'.
+import file_changes
+import file_details
+import io
+import tasks
+import ./arrivals { Arrivals, Version }
+import ./comparing
+import ./feed { Refusal }
+import ./intake { Report }
+import ./rules { Percent }
+import ./sorting { Space }
+import ./store { Shelf }
+
+// How long to wait after a failure of our own, such as a full disk.
+const retry_delay = 1m
+
+pub data Settings { settle: Duration, max_drop: Percent, memory: Size }
+
+pub data StoreInUse {}
+
+StoreInUse is Shown {
+  fn text(self) -> LogLine { "another pricewatch is using this store" }
+}
+
+pub type Watcher {
+  inbox: io.Folder,  // Merchants fill it, so no link in it is followed.
+  store: Path,
+  _lock: io.Lock,
+  settings: Settings,
+  space: Space,
+  arrivals: Arrivals,
+  pub readonly had_trouble: Bool = false,
+}
+
+// Locks the store, and publishes any list that a crash held up.
+pub fn Watcher.open(inbox: Path, store_folder: Path, settings: Settings) -> Watcher {
+  folder = io.Folder.open_to_read(inbox)
+
+  // The sorts use the store's disk, since /tmp is often in memory.
+  scratch: Path = "{store_folder}/scratch"
+  io.make_folders(store_folder)
+  lock = io.lock("{store_folder}/lock", 0s) catch io.Error { reason: :busy, .. } {
+    fail StoreInUse {}
+  }
+
+  io.make_folders(scratch)
+  _ = file_changes.remove_temps(scratch)
+
+  var watcher = Watcher {
+    inbox: folder,
+    store: store_folder,
+    _lock: lock,
+    settings,
+    space: Space { folder: scratch, memory: settings.memory / comparing.sorts_at_once },
+    arrivals: Arrivals.new(settings.settle),
+  }
+
+  for merchant in store.merchants(store_folder) {
+    _ = Shelf.of(store_folder, merchant).recover() catch e { watcher.complain(merchant, "{e}") }
+  }
+
+  watcher
+}
+
+// Takes the uploads that are there now, and that stay as they are until they've settled.
+pub fn Watcher.run_once(edit self) {
+  @look_at_all()
+  if @arrivals.waiting().is_empty() { return }
+  if tasks.sleep(@settings.settle) is not :woke { fail NoAnswer {} }
+  @take_settled()
+  for (_, merchant) in @arrivals.waiting() { Log.line("{merchant}: left for the next run") }
+}
+
+fn Watcher.look_at_all(edit self) {
+  for name in @inbox.list_names() {
+    if arrivals.merchant_of(name) is some(merchant) { @look_at(merchant) }
+  }
+}
+
+fn Watcher.look_at(edit self, merchant: Str) {
+  found = file_details.metadata_in(@inbox, arrivals.file_name(merchant))
+  @arrivals.see(merchant, found.map(Version.of), Clock.monotonic())
+}
+
+fn Watcher.take_settled(edit self) {
+  for (due, merchant) in @arrivals.waiting() {
+    if due > Clock.monotonic() { break }
+    @look_at(merchant)
+    version = @arrivals.settled(merchant, Clock.monotonic()) else continue
+    delay = @attempt(merchant, version) catch e {
+      match e {
+        Refusal(refusal) => {
+          @complain(merchant, "refused, because {refusal.message}")
+          none
+        }
+        else => {
+          @complain(merchant, "failed: {e}")
+          retry_delay
+        }
+      }
+    }
+
+    @arrivals.set_due(merchant, delay.map(wait => Clock.monotonic() + wait))
+  }
+}
+
+// Returns how long to wait before trying again, or none if this version is done with.
+fn Watcher.attempt(self, merchant: Str, version: Version) -> Duration? {
+  name = arrivals.file_name(merchant)
+  if @inbox.stat(name) is some(found) and found.kind is not :file { fail Refusal.not_regular }
+
+  // A transfer can stall for longer than the settling time. Linux only tells the file's owner or
+  // root about that, so the closing line is the last defense.
+  if @inbox.is_open_for_writing(name) == true { return @settings.settle }
+
+  shelf = Shelf.of(@store, merchant)
+  match intake.take_upload(@inbox.open(name), version, shelf, @settings.max_drop, @space) {
+    :accepted(report) => print_report(merchant, report)
+    :already_accepted => {}
+    :unsettled => return @settings.settle
+  }
+
+  none
+}
+
+fn Watcher.complain(edit self, merchant: Str, problem: LogLine) {
+  @had_trouble = true
+  Log.line("{merchant}: {problem}")
+}
+
+fn print_report(merchant: Str, report: Report) {
+  tally = report.tally
+  list: LogLine = if report.list is some(number) {
+    "list {number} ({tally.added} added, {tally.changed} changed, {tally.renumbered} renumbered, {tally.removed} removed)"
+  } else {
+    "no changes"
+  }
+
+  Console.line("{merchant}: {list}, {tally.products} accepted, {tally.doubted} in doubt")
+
+  if report.first_bad_row is some(bad) {
+    Log.line("{merchant}: bad rows: {report.bad_rows}. Line {bad.line_number} {bad.fault.message}")
+  }
+
+  if tally.conflicting_codes > 0 {
+    Log.line("{merchant}: codes whose rows disagree: {tally.conflicting_codes}")
+  }
+
+  if report.gap is some(gap) {
+    Log.line("{merchant}: this upload removes and confirms nothing, because {gap.message}")
+  }
+}
