@@ -2,14 +2,17 @@
 import cli
 import io
 import ./products
+import ./replaying
 import ./rules { Percent }
+import ./sorting { Space }
 import ./store { Catalog, Shelf }
 import ./watcher { Settings, Watcher }
 
 // Turns merchants' whole catalogs into numbered lists of changes.
 type Command =
   | once(inbox: cli.File, store: cli.File, Options)  // take the uploads that are there, and exit
-  | catalog(store: cli.File, merchant: Text)         // print a merchant's accepted catalog
+  | catalog(store: cli.File, merchant: Text)  // print a merchant's accepted catalog
+  | replay(lists: cli.File, ReplayOptions)  // print the catalog that a folder of lists adds up to
 
 data Options {
   settle: Settle = 10s,     // how long a file has to stay the same before it's read
@@ -17,7 +20,12 @@ data Options {
   memory: Megabytes = 256,  // how much to sort in memory before using the disk
 }
 
+data ReplayOptions {
+  memory: Megabytes = 256,  // how much to sort in memory before using the disk
+}
+
 Command is cli.Cli
+ReplayOptions is cli.Cli { memory as "--memory MB" }
 
 Options is cli.Cli {
   settle as "--settle DURATION"
@@ -50,6 +58,15 @@ fn print_catalog(take catalog: Catalog) {
   })
 }
 
+fn print_replay(lists: Path, options: ReplayOptions) {
+  space = Space { folder: io.temp_folder(), memory: options.memory << 20 }
+  var replay = replaying.Replay.of(lists, space)
+  io.with_stdout(add => {
+    add("{products.columns}\n")
+    while replay.next() is some(product) { add("{product.cells()}\n") }
+  })
+}
+
 fn run(command: Command) -> u8 {
   match command {
     :once(inbox, store_folder, options) => {
@@ -58,6 +75,7 @@ fn run(command: Command) -> u8 {
       if running.had_trouble { return 1 }
     }
     :catalog(store_folder, merchant) => print_catalog(open_catalog(store_folder.path(), merchant))
+    :replay(lists, options) => print_replay(lists.path(), options)
   }
 
   0

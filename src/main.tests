@@ -41,6 +41,7 @@ test "a merchant's morning" with scenarios {
       == "\"mart\": no changes, 3 accepted, 0 in doubt\n"
     expect run_command("catalog store mart").stdout
       == "{products.columns}\nA\t4990\t김\t\t\t\t\nB\t3000\t쌀\t\t\t\t\nZ\t9100\t배\t\t\t\t\n"
+    expect run_command("replay store/lists/mart") == run_command("catalog store mart")
   })
 }
 
