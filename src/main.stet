@@ -10,6 +10,7 @@ import ./watcher { Settings, Watcher }
 
 // Turns merchants' whole catalogs into numbered lists of changes.
 type Command =
+  | watch(inbox: cli.File, store: cli.File, Options)  // take each upload when it has settled
   | once(inbox: cli.File, store: cli.File, Options)  // take the uploads that are there, and exit
   | catalog(store: cli.File, merchant: Text)  // print a merchant's accepted catalog
   | replay(lists: cli.File, ReplayOptions)  // print the catalog that a folder of lists adds up to
@@ -69,6 +70,10 @@ fn print_replay(lists: Path, options: ReplayOptions) {
 
 fn run(command: Command) -> u8 {
   match command {
+    :watch(inbox, store_folder, options) => {
+      var running = Watcher.open(inbox.path(), store_folder.path(), options.settings())
+      running.run_forever()
+    }
     :once(inbox, store_folder, options) => {
       var running = Watcher.open(inbox.path(), store_folder.path(), options.settings())
       running.run_once()

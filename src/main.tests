@@ -1,6 +1,8 @@
 // These tests run the real main on a simulated machine.
 import time
-import server/scenarios { CommandResult, read_file, run_command, start_command, wait, write_file }
+import server/scenarios {
+  CommandResult, read_file, run_command, set_disk_fault, start_command, wait, write_file,
+}
 
 fn with_machine(scene: fn()) {
   scenarios.run(main, autostart: false, files: [("inbox/.keep", "")], scene)
@@ -86,5 +88,60 @@ test "a file that's still changing is left for the next run" with scenarios {
     write_file("inbox/mart.tsv", text)
     expect run.wait_for_exit(1m) == 0 and run.stdout() == ""
     expect run.stderr() == "\"mart\": left for the next run\n"
+  })
+}
+
+fn has_list(number: Int) -> Bool {
+  read_file("store/lists/mart/{number.zero_pad(8)}.tsv") is not none
+}
+
+test "the watcher takes an upload once it has settled, and only once" with scenarios {
+  with_machine(() => {
+    watching = start_command("watch inbox store")
+    wait(1s)
+    text = feed_of(["A 김 5000", "B 쌀 30000"])
+    for size in [40, 60, text.size] {
+      write_file("inbox/mart.tsv", text.bytes[..size])
+      wait(9s)
+      expect not has_list(1)
+    }
+
+    wait(2s)
+    expect changes_in(1) == ["add A 5000 김", "add B 30000 쌀"]
+
+    write_file("inbox/mart.tsv", feed_of(["A 김 5000"]))
+    wait(1h)
+    expect not has_list(2) and watching.stdout().lines().size == 2
+
+    write_file("inbox/mart.tsv", feed_of(["A 김 5000"]))
+    wait(11s)
+    expect changes_in(2) == ["remove B 30000"]
+  })
+}
+
+test "an upload is tried again when the disk has room, but a refused one isn't" with scenarios {
+  with_machine(() => {
+    watching = start_command("watch inbox store")
+    write_file("inbox/bad.tsv", "")
+    write_file("inbox/mart.tsv", feed_of(["A 김 5000"]))
+    wait(1s)
+    set_disk_fault(:full)
+    wait(5m)
+    expect not has_list(1) and watching.stderr().contains("\"mart\": failed")
+
+    set_disk_fault(:ok)
+    wait(61s)
+    expect has_list(1) and watching.stderr().count("refused") == 1
+  })
+}
+
+test "only one program writes to a store" with scenarios {
+  with_machine(() => {
+    _ = start_command("watch inbox store")
+    wait(1s)
+    expect run_command("once inbox store") == CommandResult {
+      exit_code: 2,
+      stderr: "pricewatch: another pricewatch is using this store\n",
+    }
   })
 }

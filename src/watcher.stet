@@ -1,7 +1,9 @@
 // Looks after one inbox. A merchant's bad upload is reported, and doesn't stop the others'.
 import file_changes
 import file_details
+import file_watch
 import io
+import system
 import tasks
 import ./arrivals { Arrivals, Version }
 import ./comparing
@@ -14,6 +16,9 @@ import ./store { Shelf }
 // How long to wait after a failure of our own, such as a full disk.
 const retry_delay = 1m
 
+// How often to look at the whole inbox, since inotify misses what's written over a network mount.
+const scan_interval = 1m
+
 pub data Settings { settle: Duration, max_drop: Percent, memory: Size }
 
 pub data StoreInUse {}
@@ -23,6 +28,7 @@ StoreInUse is Shown {
 }
 
 pub type Watcher {
+  inbox_path: Path,
   inbox: io.Folder,  // Merchants fill it, so no link in it is followed.
   store: Path,
   _lock: io.Lock,
@@ -47,6 +53,7 @@ pub fn Watcher.open(inbox: Path, store_folder: Path, settings: Settings) -> Watc
   _ = file_changes.remove_temps(scratch)
 
   var watcher = Watcher {
+    inbox_path: inbox,
     inbox: folder,
     store: store_folder,
     _lock: lock,
@@ -71,10 +78,42 @@ pub fn Watcher.run_once(edit self) {
   for (_, merchant) in @arrivals.waiting() { Log.line("{merchant}: left for the next run") }
 }
 
-fn Watcher.look_at_all(edit self) {
-  for name in @inbox.list_names() {
-    if arrivals.merchant_of(name) is some(merchant) { @look_at(merchant) }
+// Takes uploads as they settle. It has nothing to clean up, so any signal may end it at any point.
+pub fn Watcher.run_forever(edit self) {
+  // The watch begins before the first scan, so that no file can arrive unseen between the two.
+  var watch = file_watch.watch_tree_filtered(@inbox_path, [], is_subfolder)
+  var next_scan = Clock.monotonic()
+  while not tasks.is_canceled() {
+    if Clock.monotonic() >= next_scan {
+      @look_at_all()
+      next_scan = Clock.monotonic() + scan_interval
+    }
+
+    @take_settled()
+
+    wake = min(next_scan, @arrivals.waiting().first()?.0 else next_scan)
+    events = tasks.limit_waits(wake - Clock.monotonic(), () => watch.next_skipping(is_subfolder))
+    for event in events else [] {
+      match event.kind {
+        :watch_ended => fail io.error(@inbox_path, :missing)
+        :events_lost => next_scan = Clock.monotonic()
+        else => @look_at_file(system.decode_file_name(event.name))
+      }
+    }
   }
+}
+
+fn is_subfolder(_path: [u8], is_folder: Bool) -> Bool { is_folder }
+
+fn Watcher.look_at_all(edit self) {
+  // Linux doesn't say that a folder was removed or replaced while we have it open.
+  @inbox = io.Folder.open_to_read(@inbox_path)
+  for merchant in @arrivals.merchants() { @look_at(merchant) }
+  for name in @inbox.list_names() { @look_at_file(name) }
+}
+
+fn Watcher.look_at_file(edit self, name: Str) {
+  if arrivals.merchant_of(name) is some(merchant) { @look_at(merchant) }
 }
 
 fn Watcher.look_at(edit self, merchant: Str) {
