@@ -1,6 +1,7 @@
 // pricewatch turns merchants' whole catalogs into numbered lists of changes. See README.md.
 import cli
 import io
+import time
 import ./products
 import ./replaying
 import ./rules { Percent }
@@ -13,6 +14,7 @@ type Command =
   | watch(inbox: cli.File, store: cli.File, Options)  // take each upload when it has settled
   | once(inbox: cli.File, store: cli.File, Options)  // take the uploads that are there, and exit
   | catalog(store: cli.File, merchant: Text)  // print a merchant's accepted catalog
+  | doubts(store: cli.File, merchant: Text)  // print what is waiting for a second upload
   | replay(lists: cli.File, ReplayOptions)  // print the catalog that a folder of lists adds up to
 
 data Options {
@@ -59,6 +61,21 @@ fn print_catalog(take catalog: Catalog) {
   })
 }
 
+fn print_doubts(take catalog: Catalog) {
+  io.with_stdout(add => {
+    add("doubt\tsince\tnew_price\t{products.columns}\n")
+    while catalog.next() is some(entry) {
+      doubt = entry.doubt else continue
+      cells = match doubt {
+        :missing(since) => "missing\t{time.format(since)}\t"
+        :drop(price, since) => "drop\t{time.format(since)}\t{price}"
+      }
+
+      add("{cells}\t{entry.product.cells()}\n")
+    }
+  })
+}
+
 fn print_replay(lists: Path, options: ReplayOptions) {
   space = Space { folder: io.temp_folder(), memory: options.memory << 20 }
   var replay = replaying.Replay.of(lists, space)
@@ -80,6 +97,7 @@ fn run(command: Command) -> u8 {
       if running.had_trouble { return 1 }
     }
     :catalog(store_folder, merchant) => print_catalog(open_catalog(store_folder.path(), merchant))
+    :doubts(store_folder, merchant) => print_doubts(open_catalog(store_folder.path(), merchant))
     :replay(lists, options) => print_replay(lists.path(), options)
   }
 

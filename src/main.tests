@@ -145,3 +145,16 @@ test "only one program writes to a store" with scenarios {
     }
   })
 }
+
+test "doubts shows what is waiting, and since when" with scenarios {
+  with_machine(() => {
+    _ = upload(feed_of(["A 김 5000", "B 쌀 30000", "C 배 9000"]))
+    since = time.format(Clock.now())
+    _ = upload(feed_of(["A 김 5000", "B 쌀 3000"]))
+    expect run_command("doubts store mart").stdout.lines() == [
+      "doubt\tsince\tnew_price\t{products.columns}",
+      "drop\t{since}\t3000\tB\t30000\t쌀\t\t\t\t",
+      "missing\t{since}\t\tC\t9000\t배\t\t\t\t",
+    ]
+  })
+}
