@@ -1,7 +1,8 @@
 // These tests run the real main on a simulated machine.
 import time
 import server/scenarios {
-  CommandResult, read_file, run_command, set_disk_fault, start_command, wait, write_file,
+  CommandResult, check_all_or_nothing, check_concurrent, power_loss, read_file, run_command,
+  set_disk_fault, start_command, wait, write_file,
 }
 
 fn with_machine(scene: fn()) {
@@ -156,5 +157,45 @@ test "doubts shows what is waiting, and since when" with scenarios {
       "drop\t{since}\t3000\tB\t30000\t쌀\t\t\t\t",
       "missing\t{since}\t\tC\t9000\t배\t\t\t\t",
     ]
+  })
+}
+
+// Leaves an upload in the inbox that adds, changes, removes and doubts a product.
+fn prepare_busy_upload() {
+  _ = upload(feed_of(["A 김 5000", "B 쌀 30000", "C 배 9000"]))
+  _ = upload(feed_of(["A 김 5000", "B 쌀 30000"]))
+  write_file("inbox/mart.tsv", feed_of(["A 김 5100", "B 쌀 300", "D 감 700"]))
+}
+
+const reads: List<Text> = ["catalog store mart", "doubts store mart"]
+
+test "whatever fails, an upload is accepted whole or not at all" with scenarios {
+  with_machine(() => {
+    prepare_busy_upload()
+    check_all_or_nothing("once inbox store", reads: reads)
+  })
+}
+
+test "whatever fails, a list that the portal has seen stays as it is" with scenarios {
+  with_machine(() => {
+    prepare_busy_upload()
+    simulate(() => { _ = run_command("once inbox store") })
+    seen = read_file("store/lists/mart/00000002.tsv")
+
+    // The interrupted upload is gone by the time of the next run.
+    expect upload(feed_of(["A 김 5200", "B 쌀 30000"])).exit_code == 0
+    power_loss()
+
+    if seen is not none { expect read_file("store/lists/mart/00000002.tsv") == seen }
+    catalog = run_command("catalog store mart")
+    expect catalog.stdout.contains("A\t5200") and run_command("replay store/lists/mart") == catalog
+  })
+}
+
+test "two commands at once act as if one ran after the other" with scenarios {
+  second = each("once inbox store", "catalog store mart", "replay store/lists/mart")
+  with_machine(() => {
+    prepare_busy_upload()
+    check_concurrent("once inbox store", second, reads: reads, busy: ["another pricewatch"])
   })
 }
