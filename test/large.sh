@@ -1,0 +1,50 @@
+#!/bin/sh
+# Runs the built program, $PROGRAM, on catalogs many times the size of its memory. It runs in an empty
+# folder.
+set -eu
+export LC_ALL=C
+size=${PRODUCTS:-200000}
+memory=${MEMORY:-4}
+
+# rows EDITION STRIDE: prints the rows in an order that depends on STRIDE, a prime. In edition 2, of
+# every 100 products one is gone, one is renumbered, one costs a won more and one costs 9 won.
+rows() {
+  awk -v size="$size" -v edition="$1" -v stride="$2" 'BEGIN {
+    for (row = 0; row < size; row++) {
+      n = (row * stride) % size; code = "P" n; price = 1000 + n
+      kind = edition == 2 ? n % 100 : -1
+      if (kind == 0) continue
+      if (kind == 1) code = "N" n
+      if (kind == 2) price++
+      if (kind == 3) price = 9
+      printf "%s\t%d\t국내산 햇사과 선물세트 %d호\t한빛농원\tM-%d\t5kg\thttps://shop.example/p/%s\n",
+        code, price, n, n % 977, code
+    }
+  }'
+}
+
+# upload HOUR EDITION STRIDE EXPECTED
+upload() {
+  rows "$2" "$3" > rows
+  {
+    printf '#feed\t2020-01-07T%s:00:00+09:00\n' "$1"
+    printf 'code\tprice\tname\tbrand\tmodel\toption\tlink\n'
+    cat rows
+    printf '#end\t%d\n' "$(wc -l < rows)"
+  } > inbox/mart.tsv
+  "$PROGRAM" once inbox store --settle 100ms --memory "$memory" > report
+  grep -qF -- "$4" report || { echo "expected $4, but got $(cat report)"; exit 1; }
+}
+
+mkdir inbox
+few=$((size / 100))
+upload 09 1 7919 "list 1 ($size added, 0 changed, 0 renumbered, 0 removed)"
+upload 10 1 104729 "no changes, $size accepted, 0 in doubt"
+upload 11 2 7919 "list 2 (0 added, $few changed, $few renumbered, 0 removed)"
+upload 12 2 104729 "list 3 (0 added, $few changed, 0 renumbered, $few removed)"
+
+"$PROGRAM" catalog store mart > accepted
+sort rows > expected
+tail -n +2 accepted | cmp - expected
+TMPDIR=$PWD "$PROGRAM" replay store/lists/mart --memory "$memory" | cmp - accepted
+test -z "$(ls -A store/scratch)"
