@@ -76,6 +76,17 @@ pub fn Shelf.recover(self) -> Catalog? {
 // Accepts the outcome, and returns the number of its list if anything changed. `last_list` is that
 // of the recovered catalog, or 0 if there was none.
 pub fn Shelf.commit(self, last_list: Int, source: Source, take outcome: Outcome) -> Int? {
+  // The portal never sees a list before both it and its catalog are saved.
+  claim before Shelf.publish(_, published) {
+    lists.save(number: published) returned _ and Shelf.save_catalog returned _
+  }
+
+  // The catalog never moves on to a list that isn't saved.
+  claim before Shelf.save_catalog(_, saved, _) {
+    saved.last_list == last_list
+      or (saved.last_list == last_list + 1 and lists.save(number: saved.last_list) returned _)
+  }
+
   Outcome { entries, changes, tally } = take outcome
   io.make_folders(@state)
   io.make_folders(@published)
