@@ -5,6 +5,10 @@ import io
 
 const header_bytes = 8
 
+// A record holds at most two lines of a feed. So a larger size is damage, which mustn't make us
+// read the rest of a large file into memory.
+const max_body_bytes = 1 << 24
+
 pub data Damaged { path: Text }
 
 Damaged is Shown {
@@ -25,6 +29,7 @@ pub fn next<T: Bytes<Anywhere> + Owned>(edit input: io.Reader) -> T? {
   if input.fill(header_bytes) == 0 { return none }
   size = input.buffered().le32(0) else fail Damaged { path: input.name }
   checksum = input.buffered().le32(4) else fail Damaged { path: input.name }
+  if size > max_body_bytes { fail Damaged { path: input.name } }
 
   end = header_bytes + Int(size)
   if input.fill(end) < end { fail Damaged { path: input.name } }

@@ -24,3 +24,12 @@ test "a changed byte or a cut is noticed" {
   contents[at] ^= 1
   expect read_all(contents) fails Damaged { .. }
 }
+
+test "a damaged size doesn't read the rest of the file" {
+  var contents = written(["x".repeat(1 << 20)])
+  contents[3] = 0x7f
+  Fs.files["records"] = contents
+  var input = io.reader("records")
+  expect next<Text>(edit input) fails Damaged { .. }
+  expect input.buffered().size < 1 << 20
+}
