@@ -59,3 +59,26 @@ test "a catalog that was cut short isn't taken for a smaller one" {
   io.save("store/state/mart/catalog", saved[..each(0..saved.size)])
   expect upload(120) fails Damaged { .. }
 }
+
+test "a rename that a kill left unsynced isn't built on, if the power then fails" {
+  _ = upload(100)
+  first_catalog = io.read("store/state/mart/catalog")
+  _ = upload(120)
+
+  // Go back to before the second commit, and redo one or both of its renames without their syncs.
+  io.rename("store/lists/mart/00000002.tsv", "store/state/mart/00000002.tsv")
+  io.rename("store/state/mart/catalog", "store/state/mart/next")
+  io.save("store/state/mart/catalog", first_catalog)
+  io.rename("store/state/mart/next", "store/state/mart/catalog", durable: false)
+  if each(false, true) {
+    io.sync("store/state/mart")
+    io.rename("store/state/mart/00000002.tsv", "store/lists/mart/00000002.tsv", durable: false)
+  }
+
+  Disk.power_loss_after = each(0..10)
+  _ = shelf().recover() catch _ { none }
+  Disk.restart(each(0..20))
+
+  last_list = shelf().recover()?.header.last_list
+  expect published() == if last_list == 2 { "00000001.tsv 00000002.tsv" } else { "00000001.tsv" }
+}
