@@ -14,3 +14,22 @@
 4. A feed that's missing its closing line removes nothing.
 5. A product takes over another's code only if nothing else that vanished or appeared has the same details, and that's no way around rule 3.
 6. The portal gets every list once, whole and in order, and a list never changes, even after a crash.
+
+## Other rules
+- A drop is confirmed only by the same price. Another extreme price starts a new doubt, and a plausible one ends it.
+- While a drop is in doubt, the rest of its row waits too, including a new code.
+- A new product's price is never doubted, since there's nothing to compare it with.
+- A doubt lasts through a feed that isn't whole and doesn't list the product.
+- Details are compared byte for byte. A code that's in both catalogs is the same product, even if all its details changed.
+- A row with a readable code but a bad price (0 included), no name, a control character or text that isn't UTF-8 keeps its accepted product as it is, and ends any doubt about it. It adds no product.
+- Identical rows count once. Rows of one code that disagree count as one bad row.
+- A feed isn't whole if its closing line has the wrong count, or if a row has no readable code or the wrong number of cells.
+- A last row with no line ending isn't used, since it may have been cut in its price. Empty lines, CR LF and a byte-order mark are allowed.
+- An upload is refused if it lacks its opening line or header, has an unknown, repeated or missing column, goes on after its closing line, has a line over 1 MiB, or isn't a regular file.
+- It's also refused if it was exported before the last accepted one, or claims to be from more than an hour ahead of our clock. The same export may be sent again.
+- `watch` doesn't read a refused file again until it changes. After a failure of its own, such as a full disk, it tries again every minute.
+- Names that begin with a dot or don't end in .tsv are ignored, and so is all that's in a subfolder. Nothing in the inbox is changed, and deleting a merchant's file removes no products.
+- Uploads are taken one at a time, so a large one delays the others. One that's replaced before its turn is skipped.
+- Only one `watch` or `once` may use a store at a time. `watch` exits if its inbox is removed or moved.
+- If a merchant's catalog is damaged, or its next list's number is already published, its uploads fail until someone repairs the store.
+- Lists are never deleted, and `replay` needs all of them.
