@@ -78,7 +78,8 @@ pub fn Shelf.recover(self) -> Catalog? {
 pub fn Shelf.commit(self, last_list: Int, source: Source, take outcome: Outcome) -> Int? {
   // The portal never sees a list before both it and its catalog are saved.
   claim before Shelf.publish(_, published) {
-    lists.save(number: published) returned _ and Shelf.save_catalog returned _
+    lists.save(number: published) returned _
+      and any Shelf.save_catalog(_, saved, _) returned _ { saved.last_list == published }
   }
 
   // The catalog never moves on to a list that isn't saved.
