@@ -80,6 +80,31 @@ test "a command that can't start exits with 2" with scenarios {
   })
 }
 
+test "--max-drop sets how far a price may fall unconfirmed, to the won" with scenarios {
+  command = each("once", "watch")
+  (option, lowest) =
+    each(("", 5000), (" --max-drop 0", 10_000), (" --max-drop 10", 9000), (" --max-drop 99", 100))
+  with_machine(() => {
+    _ = upload(feed_of(["A 김 10000", "B 쌀 10000"]))
+    write_file("inbox/mart.tsv", feed_of(["A 김 {lowest}", "B 쌀 {lowest - 1}"]))
+    _ = start_command("{command} inbox store{option}")
+    wait(11s)
+    expect run_command("catalog store mart").stdout
+      == "{products.columns}\nA\t{lowest}\t김\t\t\t\t\nB\t10000\t쌀\t\t\t\t\n"
+    doubts = run_command("doubts store mart").stdout
+    expect doubts.count("\ndrop\t") == 1 and doubts.contains("\t{lowest - 1}\tB\t")
+  })
+}
+
+test "with --max-drop 100 no price is doubted, but a removal still is" with scenarios {
+  with_machine(() => {
+    _ = upload(feed_of(["A 김 10000", "B 쌀 10000"]))
+    write_file("inbox/mart.tsv", feed_of(["A 김 1"]))
+    expect run_command("once inbox store --max-drop 100").stdout.ends_with(", 1 in doubt\n")
+    expect changes_in(2) == ["change A 10000 A 1 김"]
+  })
+}
+
 test "a file that's still changing is left for the next run" with scenarios {
   with_machine(() => {
     text = feed_of(["A 김 5"])
