@@ -8,6 +8,7 @@ import time
 import ./arrivals { Version }
 import ./intake
 import ./replaying { Replay }
+import ./rules { Percent }
 import ./sorting { Space }
 import ./store { Shelf }
 
@@ -15,7 +16,15 @@ with Fs, Disk, FileInfo, FileControl = FakeDisk.new()
 
 // There are few of each, so that rows often share a code or their details.
 type Code = a | b | c | d
-type Name = kimchi | rice | pear
+
+// A name, a brand, a model and an option. Each of the others differs from the first in one of them.
+table Details | cells: Str {
+  kimchi      | "김치\t\t\t"
+  rice        | "쌀\t\t\t"
+  with_brand  | "김치\tX\t\t"
+  with_model  | "김치\t\tX\t"
+  with_option | "김치\t\t\tX"
+}
 
 table Price | won: Int {
   full      | 1000
@@ -25,7 +34,7 @@ table Price | won: Int {
   unusable  | 0
 }
 
-data Line { code: Code, name: Name, price: Price }
+data Line { code: Code, details: Details, price: Price, has_link: Bool }
 
 // Each step edits the merchant's catalog, or uploads it.
 type Step =
@@ -39,6 +48,7 @@ type Step =
   | export_cut(lost_rows: u8)
 
 data Model {
+  max_drop: Percent,
   accepted: Map<Code, Line> = Map(),
   // The number of the export that first lacked a product, or first gave its low price.
   missed: Map<Code, Int> = Map(),
@@ -57,14 +67,14 @@ fn Model.upload(edit self, lines: [Line], export: Int, is_whole: Bool) {
   var appeared = believed.filter(line => not before.has(line.code))
 
   for code, was in before {
-    same_name = appeared.filter(line => line.name == was.name)
+    lookalikes = appeared.filter(line => line.details == was.details)
     if believed.first_where(line => line.code == code) is some(line) {
       @see(was, line, export, is_whole)
     } else if not vanished.has(was) {
       @forget_doubts(code)
-    } else if same_name.size == 1 and vanished.count(line => line.name == was.name) == 1 {
-      appeared.retain(line => line.name != was.name)
-      if is_whole { @see(was, same_name[0], export, is_whole) }
+    } else if lookalikes.size == 1 and vanished.count(line => line.details == was.details) == 1 {
+      appeared.retain(line => line.details != was.details)
+      if is_whole { @see(was, lookalikes[0], export, is_whole) }
     } else if is_whole {
       @dropped.swap_remove(code)
       if @missed.get_or_insert(code, export) < export {
@@ -82,7 +92,8 @@ fn Model.see(edit self, was: Line, line: Line, export: Int, is_whole: Bool) {
   if @dropped.get(was.code) is some((price, said)) and price == line.price { first_said = said }
   @forget_doubts(was.code)
 
-  if line.price.won * 2 >= was.price.won or (is_whole and first_said < export) {
+  fall = was.price.won - line.price.won
+  if fall * 100 <= was.price.won * @max_drop or (is_whole and first_said < export) {
     @accepted.swap_remove(was.code)
     @accepted[line.code] = line
   } else {
@@ -96,13 +107,25 @@ fn Model.forget_doubts(edit self, code: Code) {
 }
 
 fn Line.cells(self) -> Text {
-  "{@code.name}\t{@price.won}\t{@name.name}\t\t\t\t/{@code.name}"
+  link = if @has_link { "/{@code.name}" } else { "" }
+  "{@code.name}\t{@price.won}\t{@details.cells}\t{link}"
 }
 
 fn Model.catalog(self) -> List<Text> { @accepted.values().map(line => line.cells()).sorted() }
 
-fn upload(merchant: Str, lines: [Line], export: Int, is_whole: Bool, space: Space) {
-  var text = "#feed\t{time.format(Moment.from_seconds(export))}\n"
+fn Model.doubts(self) -> List<Text> {
+  missing = @missed.map((code, export) => "{code.name} missing {time_of(export)}")
+  drops = @dropped.map((code, drop) => "{code.name} {drop.0.won} {time_of(drop.1)}")
+  (missing + drops).sorted()
+}
+
+// Exports are as close together as times can be, so that rounding one would show.
+fn time_of(export: Int) -> Moment { Moment.epoch() + 1us * export }
+
+data Merchant { name: Text, max_drop: Percent, space: Space }
+
+fn Merchant.upload(self, lines: [Line], export: Int, is_whole: Bool) {
+  var text = "#feed\t{time.format(time_of(export))}\n"
   text.add("code\tprice\tname\tbrand\tmodel\toption\tlink\n")
   for line in lines { text.add("{line.cells()}\n") }
   if is_whole { text.add("#end\t{lines.size}\n") }
@@ -110,15 +133,24 @@ fn upload(merchant: Str, lines: [Line], export: Int, is_whole: Bool, space: Spac
 
   file = io.open("upload")
   version = Version.of(file_details.metadata_of(file))
-  taken = intake.take_upload(file, version, Shelf.of("store", merchant), 50, space)
+  taken = intake.take_upload(file, version, Shelf.of("store", @name), @max_drop, @space)
   expect taken is :accepted(_)
 }
 
-fn accepted() -> List<Text> {
-  var catalog = Shelf.of("store", "mart").open_catalog() else panic("it has uploaded")
-  var found = List<Text>()
-  while catalog.next() is some(entry) { found.push(entry.product.cells()) }
-  found
+// Returns the accepted catalog, and its doubts.
+fn Merchant.saved(self) -> (List<Text>, List<Text>) {
+  var catalog = Shelf.of("store", @name).open_catalog() else panic("it has uploaded")
+  var found = List<Text>(), doubts = List<Text>()
+  while catalog.next() is some(entry) {
+    found.push(entry.product.cells())
+    match entry.doubt {
+      some(:missing(since)) => doubts.push("{entry.product.code} missing {since}")
+      some(:drop(price, since)) => doubts.push("{entry.product.code} {price} {since}")
+      none => {}
+    }
+  }
+
+  (found, doubts)
 }
 
 fn replayed(space: Space) -> List<Text> {
@@ -127,16 +159,42 @@ fn replayed(space: Space) -> List<Text> {
   found
 }
 
-fn lists_of(merchant: Str) -> List<Text> {
-  folder: Path = "store/lists/{merchant}"
+fn Merchant.lists(self) -> List<Text> {
+  folder: Path = "store/lists/{@name}"
   io.list_names(folder).map(name => io.read_text("{folder}/{name}"))
 }
 
-fn check(steps: [Step]) {
+// Applies lists as README.md tells the portal to. `replay` could share a mistake with their writer.
+fn portal_after(lists: [Text]) -> List<Text> {
+  var by_code = Map<Text, Text>()
+  for list in lists {
+    lines = list.lines()
+    expect lines.size > 3 and lines.last() == "#end\t{lines.size - 3}"
+    for line in lines[2..lines.size - 1] {
+      cells = line.split('\t').list()
+      [action, old_code, old_price, code, ..] = cells else panic("a row has ten cells")
+      expect action == if old_code == "" { "add" } else if code == "" { "remove" } else { "change" }
+
+      product = cells[3..].join("\t")
+      if old_code != "" {
+        was = by_code.swap_remove(old_code) else panic("the portal doesn't have {old_code}")
+        expect was.starts_with("{old_code}\t{old_price}\t") and was != product
+      }
+
+      if code != "" { expect by_code.put(code, product) is none }
+    }
+  }
+
+  by_code.values().sorted()
+}
+
+fn check(steps: [Step], max_drop: Percent) {
   io.make_folders("scratch")
   in_memory = Space { folder: "scratch", memory: 1 << 20 }
   on_disk = Space { folder: "scratch", memory: 300 }
-  var model = Model {}, lines = List<Line>(), export = 0
+  mart = Merchant { name: "mart", max_drop, space: in_memory }
+  twin = Merchant { name: "twin", max_drop, space: on_disk }
+  var model = Model { max_drop }, lines = List<Line>(), export = 0
   for step in steps {
     match step {
       :list(line) => lines.push(line)
@@ -159,28 +217,36 @@ fn check(steps: [Step]) {
         model.upload(sent, export, is_whole)
 
         // The second merchant sends the same rows in another order, twice, and is sorted on disk.
-        upload("mart", sent, export, is_whole, in_memory)
-        for _ in 0..2 { upload("twin", sent.reversed(), export, is_whole, on_disk) }
+        mart.upload(sent, export, is_whole)
+        for _ in 0..2 { twin.upload(sent.reversed(), export, is_whole) }
 
-        expect accepted() == model.catalog()
+        expect mart.saved() == (model.catalog(), model.doubts())
         expect replayed(on_disk) == model.catalog()
-        expect lists_of("twin") == lists_of("mart")
-        if not is_whole { expect accepted().size >= before.size }
+        expect portal_after(mart.lists()) == model.catalog()
+        expect twin.lists() == mart.lists() and twin.saved() == mart.saved()
+        if not is_whole { expect mart.saved().0.size >= before.size }
       }
     }
   }
 }
 
-test "any series of uploads gives the model's catalog" (steps: List<Step>) { check(steps) }
+test "any series of uploads gives the model's catalog" (steps: List<Step>, max_drop: Percent) {
+  check(steps, max_drop)
+}
 
 // Generated lists of steps are mostly short, and doubts take several uploads to play out.
 test "so does a long series" (seed: u32) {
   var rng = random.new(seed)
-  check(List.filled_by(60, _ => {
+
+  // A series keeps to three sets of details, or it would seldom have lookalikes.
+  var details = copy Details.all
+  rng.shuffle(edit details)
+  steps = List.filled_by(60, _ => {
     line = Line {
       code: Code.all[rng.below(4)],
-      name: Name.all[rng.below(3)],
+      details: details[rng.below(3)],
       price: Price.all[rng.below(5)],
+      has_link: rng.below(4) > 0,
     }
 
     choices: List<Step> = [
@@ -196,5 +262,8 @@ test "so does a long series" (seed: u32) {
       :export_cut(u8(rng.below(3))),
     ]
     choices[rng.below(choices.size)]
-  }))
+  })
+
+  max_drops: [Percent; 4] = [50, 50, 0, 98]
+  check(steps, max_drops[rng.below(4)])
 }
