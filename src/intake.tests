@@ -53,6 +53,21 @@ test "an export from the past or the future is refused, and doesn't hold up the 
   expect upload(feed_at(now + 1h, "A\t김\t5\n#end\t1\n")).list == 1
 }
 
+// The price comes last, where a cut leaves a row that looks good.
+test "wherever a feed is cut, it confirms nothing and gives no price but its own" {
+  now = Clock.now()
+  rest = "A\t김\t50\nC\t배\t12900\n#end\t2".replace("\n", each("\n", "\r\n"))
+  _ = upload(feed_at(now, "A\t김\t500\nB\t쌀\t500\nC\t배\t12900\n#end\t3\n"))
+  _ = upload(feed_at(now + 1s, rest))
+
+  sent = feed_at(now + 2s, rest.replace("#end\t2", "D\t감\t700\n#end\t3"))
+  kept = sent.bytes[..each(feed_at(now, "").size..sent.size)]
+  io.save("mart.tsv", kept)
+  :accepted(report) = read(version_now()) else panic("it's a new file")
+  added = if kept.contains("700\n") { 1 } else { 0 }
+  expect report.tally == Tally { products: 3 + added, doubted: 2, added }
+}
+
 test "a file that changed after it settled isn't used" {
   io.save("mart.tsv", feed_at(Clock.now(), "A\t김\t5\n"))
   settled = version_now()

@@ -6,6 +6,7 @@ import random
 import system { FakeDisk }
 import time
 import ./arrivals { Version }
+import ./feed { Refusal }
 import ./intake
 import ./replaying { Replay }
 import ./rules { Percent }
@@ -36,6 +37,9 @@ table Price | won: Int {
 
 data Line { code: Code, details: Details, price: Price, has_link: Bool }
 
+// What happens to a feed on its way.
+type Transfer = intact | cut(lost_bytes: u8) | miscounted(count: u8) | with_garbled_row
+
 // Each step edits the merchant's catalog, or uploads it.
 type Step =
   | list(Line)
@@ -43,9 +47,10 @@ type Step =
   | delist(Code)
   | renumber(Code, Code)
   | reverse
-  | export
-  | resend
-  | export_cut(lost_rows: u8)
+  | export(Transfer)
+  | resend(Transfer)
+  | send_older(Transfer)
+  | send_from_future(Transfer)
 
 data Model {
   max_drop: Percent,
@@ -122,14 +127,36 @@ fn Model.doubts(self) -> List<Text> {
 // Exports are as close together as times can be, so that rounding one would show.
 fn time_of(export: Int) -> Moment { Moment.epoch() + 1us * export }
 
+// What arrives: some whole rows, and then the rest.
+data Arrival { lines: List<Line>, rest: List<u8>, is_whole: Bool = false }
+
+fn Transfer.deliver(self, lines: [Line]) -> Arrival {
+  closing = "#end\t{lines.size}\n"
+  match self {
+    :intact => Arrival { lines, rest: closing.bytes, is_whole: true }
+    :miscounted(count) => Arrival {
+      lines,
+      rest: "#end\t{count}\n".bytes,
+      is_whole: count == lines.size,
+    }
+    :with_garbled_row => Arrival { lines, rest: "a 1000 쌀\n#end\t{lines.size + 1}\n".bytes }
+    :cut(lost_bytes) => {
+      sent = lines.map(line => "{line.cells()}\n").join("") + closing
+      kept = sent.bytes[..sent.size - 1 - lost_bytes % sent.size]
+      whole_rows = kept.count(byte => byte == '\n')
+      rest = kept.cut_last('\n').1 else kept
+      Arrival { lines: lines[..whole_rows], rest, is_whole: kept.size == sent.size - 1 }
+    }
+  }
+}
+
 data Merchant { name: Text, max_drop: Percent, space: Space }
 
-fn Merchant.upload(self, lines: [Line], export: Int, is_whole: Bool) {
-  var text = "#feed\t{time.format(time_of(export))}\n"
+fn Merchant.upload(self, arrival: Arrival, exported: Moment) {
+  var text = "#feed\t{time.format(exported)}\n"
   text.add("code\tprice\tname\tbrand\tmodel\toption\tlink\n")
-  for line in lines { text.add("{line.cells()}\n") }
-  if is_whole { text.add("#end\t{lines.size}\n") }
-  io.save("upload", text)
+  for line in arrival.lines { text.add("{line.cells()}\n") }
+  io.save("upload", concat([text, arrival.rest]))
 
   file = io.open("upload")
   version = Version.of(file_details.metadata_of(file))
@@ -204,27 +231,32 @@ fn check(steps: [Step], max_drop: Percent) {
         if line.code == from { line.code = to }
       }
       :reverse => lines.reverse()
-      :export | :resend | :export_cut(_) => {
-        if step is not :resend { export += 1 }
-        sent = if step is :export_cut(lost) {
-          lines[..lines.size - lost % (lines.size + 1)]
-        } else {
-          lines[..]
-        }
-
-        is_whole = step is not :export_cut(_)
-        before = model.catalog()
-        model.upload(sent, export, is_whole)
+      :export(transfer) | :resend(transfer) => {
+        if step is :export(_) or export == 0 { export += 1 }
+        arrival = transfer.deliver(lines)
+        codes_before = model.accepted.keys()
+        model.upload(arrival.lines, export, arrival.is_whole)
+        mart.upload(arrival, time_of(export))
 
         // The second merchant sends the same rows in another order, twice, and is sorted on disk.
-        mart.upload(sent, export, is_whole)
-        for _ in 0..2 { twin.upload(sent.reversed(), export, is_whole) }
+        reordered = Arrival { ..arrival, lines: arrival.lines.reversed() }
+        for _ in 0..2 { twin.upload(reordered, time_of(export)) }
 
+        portal = portal_after(mart.lists())
         expect mart.saved() == (model.catalog(), model.doubts())
-        expect replayed(on_disk) == model.catalog()
-        expect portal_after(mart.lists()) == model.catalog()
+        expect replayed(on_disk) == model.catalog() and portal == model.catalog()
         expect twin.lists() == mart.lists() and twin.saved() == mart.saved()
-        if not is_whole { expect mart.saved().0.size >= before.size }
+        if not arrival.is_whole {
+          expect codes_before.all(code => portal.any(row => row.starts_with("{code.name}\t")))
+        }
+      }
+      :send_older(transfer) => if export > 0 {
+        expect mart.upload(transfer.deliver(lines), time_of(export - 1)) fails Refusal.stale
+        expect mart.saved() == twin.saved() and mart.lists() == twin.lists()
+      }
+      :send_from_future(transfer) => if export > 0 {
+        expect mart.upload(transfer.deliver(lines), Clock.now() + 61m) fails Refusal.from_future
+        expect mart.saved() == twin.saved() and mart.lists() == twin.lists()
       }
     }
   }
@@ -241,12 +273,19 @@ test "so does a long series" (seed: u32) {
   // A series keeps to three sets of details, or it would seldom have lookalikes.
   var details = copy Details.all
   rng.shuffle(edit details)
-  steps = List.filled_by(60, _ => {
+  steps = List.filled_by(72, _ => {
     line = Line {
       code: Code.all[rng.below(4)],
       details: details[rng.below(3)],
       price: Price.all[rng.below(5)],
       has_link: rng.below(4) > 0,
+    }
+
+    transfer: Transfer = match rng.below(6) {
+      0 => :intact
+      1 => :miscounted(u8(rng.below(8)))
+      2 => :with_garbled_row
+      else => :cut(u8(rng.below(64)))
     }
 
     choices: List<Step> = [
@@ -256,10 +295,12 @@ test "so does a long series" (seed: u32) {
       :delist(line.code),
       :renumber(line.code, Code.all[rng.below(4)]),
       :reverse,
-      :export,
-      :export,
-      :resend,
-      :export_cut(u8(rng.below(3))),
+      :export(:intact),
+      :export(:intact),
+      :export(transfer),
+      :resend(:intact),
+      :resend(transfer),
+      if rng.below(2) == 0 { :send_older(transfer) } else { :send_from_future(transfer) },
     ]
     choices[rng.below(choices.size)]
   })
