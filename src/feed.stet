@@ -66,7 +66,20 @@ pub type Parser {
   pub readonly rows: Int = 0,
   pub readonly bad_rows: Int = 0,
   pub readonly first_bad_row: BadRow? = none,
+  pub readonly lines: ProofOnly<List<Line>> = proof_only([]),  // Those that weren't empty.
 }
+  claim @rows == @lines.count(is_row)
+  claim @stated_rows == if @lines.last() is some(line) { closing_count(line.text) } else { none }
+  claim @has_unknown_row == @lines.any(line => is_row(line) and not line.names_product)
+
+pub spec data Line { text: List<u8>, has_ending: Bool, names_product: Bool = false }
+
+// The number on a closing line, or none if this isn't one.
+pub spec fn closing_count(line: [u8]) -> Int? {
+  if line.starts_with("#end\t") { line[5..].parse_digits(10) } else { none }
+}
+
+spec fn is_row(line: Line) -> Bool { line.has_ending and closing_count(line.text) is none }
 
 // Returns the time at which the feed says it was exported.
 pub fn parse_opening(line: [u8]) -> Moment {
@@ -93,22 +106,53 @@ pub fn Parser.new(header: [u8]) -> Parser {
 
 // Takes the next line without its ending, and returns the row that's on it, if any.
 pub fn Parser.add_line(edit self, line: [u8], has_ending: Bool) -> Row? {
+  claim if succeeds and not line.is_empty() {
+    @lines == old @lines + [Line { text: line, has_ending, names_product: result is not none }]
+  } else {
+    @lines == old @lines
+  }
+
+  // A row that may have been cut short is never used.
+  claim if succeeds and result is not none { has_ending }
+
   @line_number += 1
   if line.is_empty() { return none }
   if @stated_rows is not none { fail Refusal.text_after_closing }
-  if line.strip_prefix("#end\t") is some(digits) and digits.parse_digits(10) is some(count) {
-    @stated_rows = count
+
+  // Without an ending, the transfer stopped in this row, perhaps after the 129 of 12900.
+  stated_rows = line.strip_prefix("#end\t")?.parse_digits(10)
+  if stated_rows is not none or not has_ending {
+    @stated_rows = stated_rows
+    @lines = proof_only(@lines + [Line { text: line, has_ending }])
     return none
   }
 
-  // The transfer stopped in this row, perhaps after the 129 of 12900.
-  if not has_ending { return none }
-
+  row = @read_row(line)
   @rows += 1
+  @has_unknown_row |= row is none
+  @lines = proof_only(@lines + [Line { text: line, has_ending, names_product: row is not none }])
+  row
+}
+
+// Returns none if the lines so far are a whole catalog.
+pub fn Parser.gap(self) -> Gap? {
+  // A feed is whole exactly when it ends with a closing line that counts its rows, and each of
+  // those names a product.
+  claim (result is none)
+    == (@lines.last() is some(last)
+      and closing_count(last.text) is some(count)
+      and count == @lines.count(is_row)
+      and @lines.all(line => line.names_product or not is_row(line)))
+
+  stated = @stated_rows else return :no_closing
+  if stated != @rows { :wrong_count } else if @has_unknown_row { :unknown_row } else { none }
+}
+
+// Returns none if nobody can tell which product the row is about.
+fn Parser.read_row(edit self, line: [u8]) -> Row? {
   cells = line.split('\t').list()
   code = @read_code(cells) catch fault {
     @note(fault)
-    @has_unknown_row = true
     return none
   }
 
@@ -118,12 +162,6 @@ pub fn Parser.add_line(edit self, line: [u8], has_ending: Bool) -> Row? {
   }
 
   Row { code, offer }
-}
-
-// Returns none if the lines so far are a whole catalog.
-pub fn Parser.gap(self) -> Gap? {
-  stated = @stated_rows else return :no_closing
-  if stated != @rows { :wrong_count } else if @has_unknown_row { :unknown_row } else { none }
 }
 
 fn Parser.note(edit self, fault: Fault) {

@@ -25,6 +25,21 @@ pub fn take_upload(
   max_drop: Percent,
   space: Space,
 ) -> Taken {
+  // A feed is compared under its own time and the operator's limit, and as whole only if the parser
+  // found it so.
+  claim before comparing.compare(_, upload, limit, _, _) {
+    limit == max_drop
+      and (last feed.parse_opening returned stated and upload.exported == stated)
+      and (last Parser.gap returned gap and upload.is_whole == (gap is none))
+  }
+
+  // A feed with no closing line is never taken for a whole one.
+  claim before comparing.compare(_, upload, _, _, _) {
+    if upload.is_whole {
+      any Parser.add_line(_, line, _) returned _ { feed.closing_count(line) is not none }
+    }
+  }
+
   var catalog = shelf.recover()
   header = copy catalog?.header
 
