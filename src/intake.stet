@@ -40,6 +40,23 @@ pub fn take_upload(
     }
   }
 
+  // Nothing is accepted from an export that's older than the saved one. What's accepted is saved
+  // under the feed's own time, and goes on from the saved catalog's list.
+  claim before Shelf.commit(_, last_list, source, _) {
+    (last feed.parse_opening returned stated and source.exported == stated)
+      and any Shelf.recover returned saved {
+        match saved {
+          some(was) =>
+            was.header.source.exported <= source.exported and last_list == was.header.last_list
+          none => last_list == 0
+        }
+      }
+  }
+
+  // An upload is accepted at most once, and a refused one not at all.
+  claim Shelf.commit.calls.size <= 1
+  claim if fails Refusal { Shelf.commit never called }
+
   var catalog = shelf.recover()
   header = copy catalog?.header
 
@@ -85,6 +102,10 @@ fn next_line(file: io.File, edit lines: streams.LineReader) -> Bool {
 // after it look older. The same export may come again, since its first transfer may have broken
 // off.
 fn untimely(exported: Moment, last_accepted: Moment?, now: Moment) -> Refusal? {
+  spec is_older = last_accepted is some(accepted) and exported < accepted
+  claim (result == :stale) == is_older
+  claim (result is none) == (not is_older and exported.micros() - now.micros() <= 3_600_000_000)
+
   if last_accepted is some(last) and exported < last { return :stale }
   if exported - now > clock_tolerance { :from_future } else { none }
 }

@@ -2,12 +2,17 @@
 import cli
 import io
 import time
+import ./intake
 import ./products
 import ./replaying
 import ./rules { Percent }
 import ./sorting { Space }
 import ./store { Catalog, Shelf }
 import ./watcher { Settings, Watcher }
+
+// The claims on these two functions cover every catalog that's saved, even by a later command.
+claim never uses Shelf.commit except [intake.take_upload]
+claim never uses Shelf.save_catalog except [Shelf.commit]
 
 // Turns merchants' whole catalogs into numbered lists of changes.
 type Command =
