@@ -10,9 +10,10 @@ import ./sorting { Space }
 import ./store { Catalog, Shelf }
 import ./watcher { Settings, Watcher }
 
-// The claims on these two functions cover every catalog that's saved, even by a later command.
+// The claims on these functions cover every catalog and list, even those of a later command.
 claim never uses Shelf.commit except [intake.take_upload]
 claim never uses Shelf.save_catalog except [Shelf.commit]
+claim never uses Shelf.publish except [Shelf.commit, Shelf.recover]
 
 // Turns merchants' whole catalogs into numbered lists of changes.
 type Command =

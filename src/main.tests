@@ -217,6 +217,18 @@ test "whatever fails, a list that the portal has seen stays as it is" with scena
   })
 }
 
+test "whatever fails, the next start gives the portal what was accepted" with scenarios {
+  with_machine(() => {
+    prepare_busy_upload()
+    simulate(() => { _ = run_command("once inbox store") })
+
+    // The merchant may never upload again.
+    write_file("empty/.keep", "")
+    expect run_command("once empty store") == CommandResult {}
+    expect run_command("replay store/lists/mart") == run_command("catalog store mart")
+  })
+}
+
 test "two commands at once act as if one ran after the other" with scenarios {
   second = each("once inbox store", "catalog store mart", "replay store/lists/mart")
   with_machine(() => {

@@ -60,6 +60,16 @@ pub fn Catalog.next(edit self) -> Entry? {
 
 // Finishes what an interrupted commit left, and returns the catalog. The caller holds the lock.
 pub fn Shelf.recover(self) -> Catalog? {
+  // A list that was staged, but whose catalog was never saved, isn't published.
+  claim before Shelf.publish(_, number) {
+    any Shelf.open_catalog returned some(saved) { saved.header.last_list == number }
+  }
+
+  // Both folders are synced before the catalog is read, and the portal's goes first. No test can
+  // show this, since the simulated disk never keeps half of a rename.
+  claim before Shelf.open_catalog(_) { io.sync(@state) returned _ }
+  claim before io.sync(folder) { folder == @published or io.sync(@published) returned _ }
+
   if not io.exists(@state) { return none }
   _ = file_changes.remove_temps(@state)
 
