@@ -13,17 +13,22 @@ pub trait Sortable: Bytes<Anywhere> + Owned { sort_key(self) -> Str }
 // What one sort may use. Its files in `folder` have no names, so even a kill leaves none behind.
 pub type Space { pub folder: Path, pub memory: Size }
 
-pub type Sorter<T: Sortable> {
+pub type Sorter<T: Sortable + Copy> {
   space: Space,
   held: List<T> = [],
   held_bytes: Int = 0,
   spilled: Runs? = none,
+  pub readonly added: ProofOnly<List<T>> = proof_only([]),
 }
+  claim if @spilled is none { identical(@held, @added) }
 
-pub fn Sorter.new<T: Sortable>(space: Space) -> Sorter<T> { Sorter { space } }
+pub fn Sorter.new<T: Sortable + Copy>(space: Space) -> Sorter<T> { Sorter { space } }
 
 pub fn Sorter.add(edit self, take item: T) {
+  claim identical(@added, old @added + [item])
+
   @held_bytes += bytes.memory_size(item) else panic("an item is ordinary data")
+  @added = proof_only(@added + [item])
   @held.push(item)
   if @held_bytes > @space.memory { @spill() }
 }
@@ -36,6 +41,22 @@ fn Sorter.spill(edit self) {
 }
 
 pub fn Sorter.finish(take self) -> Sorted<T> {
+  claim if succeeds and result.is_faithful {
+    is_permutation(result.owed, @added) and is_in_order(result.owed)
+  }
+
+  claim if @spilled is none { succeeds and result.holds_all_it_owes() }
+
+  spec added = @added
+  var sorted = @sort()
+
+  // The claims say nothing of more items than a list can hold.
+  sorted.is_faithful = proof_only(added.size <= 1 << 48)
+  sorted.owed = proof_only(if sorted.is_faithful { in_order(added) } else { [] })
+  sorted
+}
+
+fn Sorter.sort(take self) -> Sorted<T> {
   if @spilled is none { return Sorted.of(take @held) }
   @spill()
 
@@ -74,11 +95,25 @@ fn Runs.add<T: Sortable>(edit self, take items: Sorted<T>) {
 }
 
 // The items in order. They come either from `held`, whose last is next, or from merging `runs`.
+//
+// A proof can't know what a disk gives back. So `owed` is what a stable sort would have yet to
+// return, and `is_faithful` says that every answer so far has agreed with it. Claims about sorted
+// items have that as their condition, and sorting.tests checks that it holds.
 pub type Sorted<T: Sortable> {
   held: List<T> = [],
   runs: List<io.Reader> = [],
   heads: Heap<Head<T>> = Heap(),
   file: io.File? = none,  // This keeps the runs' file open.
+  pub readonly owed: ProofOnly<List<T>> = proof_only([]),
+  pub readonly is_faithful: ProofOnly<Bool> = proof_only(true),
+}
+  // A sort that stayed in memory is always faithful.
+  claim every pub method {
+    if (old self).holds_all_it_owes() { succeeds and @holds_all_it_owes() }
+  }
+
+spec fn Sorted.holds_all_it_owes(self) -> Bool {
+  @is_faithful and @runs.is_empty() and @heads.is_empty() and identical(@held.reversed(), @owed)
 }
 
 // The first item of a run that hasn't been returned yet.
@@ -88,10 +123,17 @@ fn comes_first<T: Sortable>(a: Head<T>, b: Head<T>) -> Bool {
   (a.item.sort_key(), a.run) < (b.item.sort_key(), b.run)
 }
 
-fn Sorted.of<T: Sortable>(take items: List<T>) -> Sorted<T> {
+fn in_order<T: Sortable>(take items: List<T>) -> List<T> {
+  claim is_permutation(result, items) and is_in_order(result)
+
   items.sort_by(item => item.sort_key())
-  items.reverse()
-  Sorted { held: items }
+  items
+}
+
+fn Sorted.of<T: Sortable>(take items: List<T>) -> Sorted<T> {
+  var held = in_order(items)
+  held.reverse()
+  Sorted { held }
 }
 
 fn Sorted.merging<T: Sortable>(file: io.File, spans: [Span]) -> Sorted<T> {
@@ -105,16 +147,55 @@ fn Sorted.refill(edit self, run: Size) {
   @heads.push(Head { item, run }, comes_first)
 }
 
-pub fn Sorted.peek(self) -> read T? { @held.last() else @heads.peek()?.item }
+fn Sorted.peek(self) -> read T? { @held.last() else @heads.peek()?.item }
 
-pub fn Sorted.next(edit self) -> T? {
+fn Sorted.pop(edit self) -> T? {
   if @runs.is_empty() { return @held.pop() }
   Head { item, run } = try @heads.pop(comes_first)
   @refill(run)
   item
 }
 
+pub fn Sorted.next(edit self) -> T? {
+  claim if succeeds {
+    @is_faithful == (old @is_faithful and identical(result, (old @owed).first()))
+      and identical(@owed, after_first(old @owed))
+  }
+
+  item = @pop()
+  @is_faithful = proof_only(@is_faithful and identical(item, @owed.first()))
+  @owed = proof_only(after_first(@owed))
+  item
+}
+
 // Returns the next item only if it has this key.
 pub fn Sorted.next_with_key(edit self, key: Str) -> T? {
-  if @peek()?.sort_key() == key { @next() } else { none }
+  claim if succeeds and @is_faithful {
+    old @is_faithful
+      and if starts_with_key(old @owed, key) {
+        identical(result, (old @owed).first()) and identical(@owed, after_first(old @owed))
+      } else {
+        result is none and identical(@owed, old @owed)
+      }
+  }
+
+  if @peek()?.sort_key() == key {
+    @is_faithful = proof_only(@is_faithful and starts_with_key(@owed, key))
+    return @next()
+  }
+
+  @is_faithful = proof_only(@is_faithful and not starts_with_key(@owed, key))
+  none
+}
+
+pub spec fn starts_with_key<T: Sortable>(items: [T], key: [u8]) -> Bool {
+  items.size > 0 and items[0].sort_key() == key
+}
+
+pub spec fn after_first<T: Exact>(items: [T]) -> [T] { items[min(1, items.size)..] }
+
+pub spec fn is_in_order<T: Sortable>(items: [T]) -> Bool {
+  every j in 0..items.size {
+    every i in 0..j { items[i].sort_key() <= items[j].sort_key() }
+  }
 }
