@@ -5,6 +5,7 @@
 import bytes { Bytes }
 import ./changes { Change }
 import ./feed { Row }
+import ./findings { Finding }
 import ./products { Product }
 import ./rules { Entry, Percent, Sighting, Upload }
 import ./sorting { Sortable, Sorted, Sorter, Space }
@@ -25,7 +26,12 @@ pub data Tally {
 pub fn Tally.changes(self) -> Int { @added + @changed + @renumbered + @removed }
 
 // The next catalog, and the changes that lead to it, both in order of code.
-pub type Outcome { pub entries: Sorted<Entry>, pub changes: Sorted<Change>, pub tally: Tally }
+pub type Outcome {
+  pub entries: Sorted<Entry>,
+  pub changes: Sorted<Change>,
+  pub tally: Tally,
+  pub found: ProofOnly<List<Finding>>,
+}
 
 // A product whose code is only in the catalog, or only in the upload.
 type Stray = vanished(Entry) | appeared(Product)
@@ -47,6 +53,20 @@ type Comparison {
   entries: Sorter<Entry>,
   changes: Sorter<Change>,
   tally: Tally = Tally {},
+  found: ProofOnly<List<Finding>> = proof_only([]),
+}
+  claim every method except [record] {
+    if succeeds and (old self).is_in_step() { @is_in_step() }
+  }
+
+spec fn Comparison.is_in_step(self) -> Bool {
+  @entries.added == findings.entries_of(@found, @upload, @max_drop)
+    and @changes.added == findings.changes_of(@found, @upload, @max_drop)
+    and @tally.counts(@entries.added, @changes.added)
+}
+
+spec fn Tally.counts(self, entries: [Entry], list: [Change]) -> Bool {
+  @products == entries.size and @added + @changed + @renumbered + @removed == list.size
 }
 
 // `next_accepted` gives the accepted catalog in order of code.
@@ -57,6 +77,14 @@ pub fn compare<E>(
   space: Space,
   next_accepted: fn() -> Entry? fails E,
 ) -> Outcome {
+  // Each finding gives the catalog its entry and the list its change, and they have nothing else.
+  // The store relies on the tally, to know whether there's a list and where the catalog ends.
+  claim if succeeds and result.entries.is_faithful and result.changes.is_faithful {
+    is_permutation(result.entries.owed, findings.entries_of(result.found, upload, max_drop))
+      and is_permutation(result.changes.owed, findings.changes_of(result.found, upload, max_drop))
+      and result.tally.counts(result.entries.owed, result.changes.owed)
+  }
+
   var comparison = Comparison {
     upload,
     max_drop,
@@ -86,8 +114,8 @@ pub fn compare<E>(
   }
 
   comparison.pair(strays.finish())
-  Comparison { entries, changes: found, tally, .. } = take comparison
-  Outcome { entries: entries.finish(), changes: found.finish(), tally }
+  Comparison { entries, changes: list, tally, found, .. } = take comparison
+  Outcome { entries: entries.finish(), changes: list.finish(), tally, found }
 }
 
 // Returns one row for each code. If a code's rows disagree none is believed, since to take the
@@ -137,16 +165,33 @@ fn renumbering(lookalikes: [Stray]) -> (Entry, Product)? {
 fn Comparison.leave_unpaired(edit self, take stray: Stray) {
   match take stray {
     :vanished(entry) => @review(entry, :absent)
-    :appeared(product) => @record(none, Entry { product })
+    :appeared(product) => @add(product)
   }
 }
 
 fn Comparison.review(edit self, entry: Entry, sighting: Sighting) {
+  @found = proof_only(@found + [:seen(entry, sighting)])
   @record(entry.product, rules.review(entry, sighting, @upload, @max_drop))
+}
+
+fn Comparison.add(edit self, take product: Product) {
+  @found = proof_only(@found + [:new(product)])
+  @record(none, Entry { product })
 }
 
 // Every entry and every change goes through here, which keeps the catalog and the list in step.
 fn Comparison.record(edit self, before: Product?, take after: Entry?) {
+  claim if succeeds {
+    @entries.added == old @entries.added + (if after is some(kept) { [kept] } else { [] })
+      and @changes.added
+        == old @changes.added
+          + (if changes.between(before, after?.product) is some(made) { [made] } else { [] })
+  }
+
+  claim if succeeds and (old @tally).counts(old @entries.added, old @changes.added) {
+    @tally.counts(@entries.added, @changes.added)
+  }
+
   if changes.between(before, after?.product) is some(change) {
     match change {
       :add(_) => @tally.added += 1

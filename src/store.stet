@@ -98,7 +98,7 @@ pub fn Shelf.commit(self, last_list: Int, source: Source, take outcome: Outcome)
       or (saved.last_list == last_list + 1 and lists.save(number: saved.last_list) returned _)
   }
 
-  Outcome { entries, changes, tally } = take outcome
+  Outcome { entries, changes, tally, .. } = take outcome
   io.make_folders(@state)
   io.make_folders(@published)
 
