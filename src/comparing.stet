@@ -2,6 +2,8 @@
 //
 // The first pass goes through both in order of code. What's in only one of them is sorted by its
 // details, so that a second pass finds the two halves of a renumbered product side by side.
+part proofs/pairing
+
 import bytes { Bytes }
 import ./changes { Change }
 import ./feed { Row }
@@ -113,7 +115,8 @@ pub fn compare<E>(
     accepted = next_accepted()
   }
 
-  comparison.pair(strays.finish())
+  var by_details = strays.finish()
+  comparison.pair(edit by_details)
   Comparison { entries, changes: list, tally, found, .. } = take comparison
   Outcome { entries: entries.finish(), changes: list.finish(), tally, found }
 }
@@ -130,23 +133,86 @@ fn Comparison.next_row(edit self, edit rows: Sorted<Row>) -> Row? {
   Row { code: row.code, offer: none }
 }
 
-fn Comparison.pair(edit self, take strays: Sorted<Stray>) {
-  while strays.next() is some(first) {
-    details = copy first.sort_key()
-
-    // There may be millions of lookalikes, but three are enough to rule out a pair.
-    var lookalikes: List<Stray> = [first]
-    while lookalikes.size < 3 and strays.next_with_key(details) is some(next) {
-      lookalikes.push(next)
-    }
-
-    if renumbering(lookalikes) is some((entry, product)) {
-      @review(entry, :listed(product))
-    } else {
-      for stray in take lookalikes { @leave_unpaired(stray) }
-      while strays.next_with_key(details) is some(stray) { @leave_unpaired(stray) }
+fn Comparison.pair(edit self, edit strays: Sorted<Stray>) {
+  spec all = old strays.owed
+  claim if succeeds and strays.is_faithful { old strays.is_faithful }
+  claim if succeeds and strays.is_faithful and sorting.is_in_order(all) {
+    every finding: Finding {
+      @found.count_of(finding) == (old @found).count_of(finding) + times_among(all, finding)
     }
   }
+
+  while @pair_next(edit strays) {
+    invariant if strays.is_faithful { old strays.is_faithful }
+    invariant if strays.is_faithful and sorting.is_in_order(all) {
+      sorting.is_in_order(strays.owed) and every finding: Finding {
+        @found.count_of(finding) + times_among(strays.owed, finding)
+          == (old @found).count_of(finding) + times_among(all, finding)
+      }
+    }
+  }
+}
+
+// Decides about the next stray and all of its lookalikes. Returns false if there are no more.
+fn Comparison.pair_next(edit self, edit strays: Sorted<Stray>) -> Bool {
+  spec all = old strays.owed
+  claim if succeeds and strays.is_faithful {
+    old strays.is_faithful and (result or strays.owed.is_empty())
+  }
+
+  claim if succeeds and strays.is_faithful and sorting.is_in_order(all) {
+    sorting.is_in_order(strays.owed) and every finding: Finding {
+      @found.count_of(finding) + times_among(strays.owed, finding)
+        == (old @found).count_of(finding) + times_among(all, finding)
+    }
+  }
+
+  first = strays.next() else return false
+  details = copy first.sort_key()
+
+  // There may be millions of lookalikes, but three are enough to rule out a pair.
+  var lookalikes: List<Stray> = [first]
+  while lookalikes.size < 3 and strays.next_with_key(details) is some(next) {
+    invariant if strays.is_faithful {
+      old strays.is_faithful
+        and all == lookalikes + strays.owed
+        and sorting.skips_to(all, details, strays.owed)
+    }
+
+    lookalikes.push(next)
+  }
+
+  if renumbering(lookalikes) is some((entry, product)) {
+    @review(entry, :listed(product))
+  } else {
+    spec few = lookalikes
+    for at, stray in take lookalikes {
+      invariant @found == old @found + few[..at].map(unpaired)
+
+      @leave_unpaired(stray)
+    }
+
+    while strays.next_with_key(details) is some(stray) {
+      invariant if strays.is_faithful {
+        spec read = all.size - strays.owed.size
+        old strays.is_faithful
+          and sorting.skips_to(all, details, strays.owed)
+          and @found == old @found + all[..read].map(unpaired)
+          and (read >= 3
+            or (all[..read] == few and not sorting.starts_with_key(strays.owed, details)))
+      }
+
+      @leave_unpaired(stray)
+    }
+  }
+
+  proof if strays.is_faithful and sorting.is_in_order(all) {
+    sorting.first_group(all, details, strays.owed)
+    prove @found == old @found + findings_among(sorting.with_key(all, details))
+    group_is_counted(all, details, strays.owed, old @found)
+  }
+
+  true
 }
 
 // Returns the old and the new product, if these strays are one product that was renumbered.
@@ -154,6 +220,9 @@ fn renumbering(lookalikes: [Stray]) -> (Entry, Product)? {
   claim (result is not none)
     == (lookalikes.count(stray => stray is :vanished(_)) == 1
       and lookalikes.count(stray => stray is :appeared(_)) == 1)
+  claim if result is some((entry, product)) {
+    lookalikes.has(:vanished(entry)) and lookalikes.has(:appeared(product))
+  }
 
   match lookalikes {
     [:vanished(entry), :appeared(product)] | [:appeared(product), :vanished(entry)] =>
@@ -163,6 +232,8 @@ fn renumbering(lookalikes: [Stray]) -> (Entry, Product)? {
 }
 
 fn Comparison.leave_unpaired(edit self, take stray: Stray) {
+  claim @found == old @found + [unpaired(stray)]
+
   match take stray {
     :vanished(entry) => @review(entry, :absent)
     :appeared(product) => @add(product)

@@ -6,6 +6,14 @@ import ./rules { Entry, Percent, Sighting, Upload }
 // What an upload says of an accepted product, or a product that it adds.
 pub spec type Finding = seen(Entry, Sighting) | new(Product)
 
+// The product that it's about, as it was before if it isn't new.
+pub spec fn Finding.product(self) -> Product {
+  match self {
+    :seen(entry, _) => entry.product
+    :new(product) => product
+  }
+}
+
 pub spec fn Finding.before(self) -> Product? {
   match self {
     :seen(entry, _) => entry.product

@@ -199,3 +199,30 @@ pub spec fn is_in_order<T: Sortable>(items: [T]) -> Bool {
     every i in 0..j { items[i].sort_key() <= items[j].sort_key() }
   }
 }
+
+pub spec fn with_key<T: Sortable>(items: [T], key: [u8]) -> [T] {
+  items.filter(item => item.sort_key() == key)
+}
+
+// The items begin with some that have this key, and `rest` is what follows those.
+pub spec fn skips_to<T: Sortable>(items: [T], key: [u8], rest: [T]) -> Bool {
+  skipped = items.size - rest.size
+  skipped > 0
+    and identical(items[skipped..], rest)
+    and every i in 0..skipped { items[i].sort_key() == key }
+}
+
+// To read on while the key stays the same is to read all of the items that have it.
+pub proof fn first_group<T: Sortable>(items: [T], key: [u8], rest: [T]) {
+  require is_in_order(items), skips_to(items, key, rest), not starts_with_key(rest, key)
+
+  claim identical(with_key(items, key), items[..items.size - rest.size])
+  claim is_in_order(rest) and every item in rest { item.sort_key() > key }
+  claim with_key(rest, key).is_empty()
+  claim every other: Text {
+    other == key or identical(with_key(items, other), with_key(rest, other))
+  }
+
+  prove identical(items, items[..items.size - rest.size] + rest)
+  prove every item in rest { item.sort_key() > key }
+}
