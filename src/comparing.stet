@@ -2,12 +2,12 @@
 //
 // The first pass goes through both in order of code. What's in only one of them is sorted by its
 // details, so that a second pass finds the two halves of a renumbered product side by side.
-part proofs/pairing
+part proofs/matching, proofs/pairing
 
 import bytes { Bytes }
 import ./changes { Change }
 import ./feed { Row }
-import ./findings { Finding }
+import ./findings { Finding, Sides }
 import ./products { Product }
 import ./rules { Entry, Percent, Sighting, Upload }
 import ./sorting { Sortable, Sorted, Sorter, Space }
@@ -71,6 +71,20 @@ spec fn Tally.counts(self, entries: [Entry], list: [Change]) -> Bool {
   @products == entries.size and @added + @changed + @renumbered + @removed == list.size
 }
 
+// A place in the accepted catalog.
+type Cursor { current: Entry?, passed: ProofOnly<List<Entry>> = proof_only([]) }
+
+spec fn Cursor.read(self) -> [Entry] {
+  if @current is some(entry) { @passed + [entry] } else { @passed }
+}
+
+fn Cursor.advance(edit self, take next: Entry?) {
+  claim self == (old self).then(next)
+
+  @passed = proof_only(@read())
+  @current = next
+}
+
 // `next_accepted` gives the accepted catalog in order of code.
 pub fn compare<E>(
   take rows: Sorted<Row>,
@@ -94,39 +108,97 @@ pub fn compare<E>(
     changes: Sorter.new<Change>(space),
   }
 
-  var strays = Sorter.new<Stray>(space), accepted = next_accepted()
-  while comparison.next_row(edit rows) is some(row) {
-    while accepted is some(entry) and entry.product.code < row.code {
-      strays.add(:vanished(entry))
-      accepted = next_accepted()
-    }
-
-    listed = row.offer.map(offer => Product { code: row.code, offer })
-    if accepted is some(entry) and entry.product.code == row.code {
-      comparison.review(entry, if listed is some(product) { :listed(product) } else { :unusable })
-      accepted = next_accepted()
-    } else if listed is some(product) {
-      strays.add(:appeared(product))
-    }
-  }
-
-  while accepted is some(entry) {
-    strays.add(:vanished(entry))
-    accepted = next_accepted()
-  }
-
+  var catalog = Cursor { current: next_accepted() }, strays = Sorter.new<Stray>(space)
+  comparison.match_codes(edit rows, edit catalog, edit strays, next_accepted)
   var by_details = strays.finish()
   comparison.pair(edit by_details)
   Comparison { entries, changes: list, tally, found, .. } = take comparison
   Outcome { entries: entries.finish(), changes: list.finish(), tally, found }
 }
 
+// Decides about each product whose code is on both sides, and leaves the others in `strays`.
+fn Comparison.match_codes<E>(
+  edit self,
+  edit rows: Sorted<Row>,
+  edit catalog: Cursor,
+  edit strays: Sorter<Stray>,
+  next_accepted: fn() -> Entry? fails E,
+) {
+  proved require @found.is_empty() and catalog.passed.is_empty() and strays.added.is_empty()
+
+  spec all = old rows.owed
+  claim if succeeds and rows.is_faithful and findings.is_catalog(catalog.read()) {
+    is_matched_all(Sides { accepted: catalog.read(), rows: all }, @found, strays.added)
+  }
+
+  spec var left = rows.owed
+  while @next_row(edit rows) is some(row) {
+    invariant left == rows.owed
+    invariant if rows.is_faithful { is_matching(all, left, catalog, @found, strays.added) }
+
+    while catalog.current is some(entry) and entry.product.code < row.code {
+      invariant if rows.is_faithful { is_matching(all, left, catalog, @found, strays.added) }
+
+      proof if rows.is_faithful { vanishes(all, left, catalog, @found, strays.added, entry) }
+      strays.add(:vanished(entry))
+      catalog.advance(next_accepted())
+    }
+
+    listed = row.offer.map(offer => Product { code: row.code, offer })
+    if catalog.current is some(entry) and entry.product.code == row.code {
+      sighting: Sighting = if listed is some(product) { :listed(product) } else { :unusable }
+      proof if rows.is_faithful {
+        stays(all, left, catalog, @found, strays.added, row, rows.owed, entry, sighting)
+      }
+
+      @review(entry, sighting)
+      catalog.advance(next_accepted())
+    } else {
+      proof if rows.is_faithful {
+        appears(all, left, catalog, @found, strays.added, row, rows.owed)
+      }
+
+      if listed is some(product) { strays.add(:appeared(product)) }
+    }
+
+    spec left = rows.owed
+  }
+
+  while catalog.current is some(entry) {
+    invariant if rows.is_faithful { is_matching(all, [], catalog, @found, strays.added) }
+
+    proof if rows.is_faithful { vanishes(all, [], catalog, @found, strays.added, entry) }
+    strays.add(:vanished(entry))
+    catalog.advance(next_accepted())
+  }
+}
+
 // Returns one row for each code. If a code's rows disagree none is believed, since to take the
 // first or the last would depend on their order.
 fn Comparison.next_row(edit self, edit rows: Sorted<Row>) -> Row? {
+  spec all = old rows.owed
+  claim @found == old @found
+  claim if succeeds and rows.is_faithful {
+    old rows.is_faithful and match result {
+      some(next) => is_next_row(all, next, rows.owed)
+      none => all.is_empty()
+    }
+  }
+
   row = try rows.next()
   var is_conflicting = false
-  while rows.next_with_key(row.code) is some(repeat) { is_conflicting |= repeat != row }
+  while rows.next_with_key(row.code) is some(repeat) {
+    invariant if rows.is_faithful {
+      old rows.is_faithful
+        and sorting.skips_to(all, row.code, rows.owed)
+        and all[0] == row
+        and is_conflicting == all[..all.size - rows.owed.size].any(other => other != row)
+    }
+
+    is_conflicting |= repeat != row
+  }
+
+  proof if rows.is_faithful { rows_are_merged(all, rows.owed) }
   if not is_conflicting { return row }
 
   @tally.conflicting_codes += 1
@@ -136,7 +208,7 @@ fn Comparison.next_row(edit self, edit rows: Sorted<Row>) -> Row? {
 fn Comparison.pair(edit self, edit strays: Sorted<Stray>) {
   spec all = old strays.owed
   claim if succeeds and strays.is_faithful { old strays.is_faithful }
-  claim if succeeds and strays.is_faithful and sorting.is_in_order(all) {
+  claim if succeeds and strays.is_faithful {
     every finding: Finding {
       @found.count_of(finding) == (old @found).count_of(finding) + times_among(all, finding)
     }
@@ -144,8 +216,8 @@ fn Comparison.pair(edit self, edit strays: Sorted<Stray>) {
 
   while @pair_next(edit strays) {
     invariant if strays.is_faithful { old strays.is_faithful }
-    invariant if strays.is_faithful and sorting.is_in_order(all) {
-      sorting.is_in_order(strays.owed) and every finding: Finding {
+    invariant if strays.is_faithful {
+      every finding: Finding {
         @found.count_of(finding) + times_among(strays.owed, finding)
           == (old @found).count_of(finding) + times_among(all, finding)
       }
@@ -160,8 +232,8 @@ fn Comparison.pair_next(edit self, edit strays: Sorted<Stray>) -> Bool {
     old strays.is_faithful and (result or strays.owed.is_empty())
   }
 
-  claim if succeeds and strays.is_faithful and sorting.is_in_order(all) {
-    sorting.is_in_order(strays.owed) and every finding: Finding {
+  claim if succeeds and strays.is_faithful {
+    every finding: Finding {
       @found.count_of(finding) + times_among(strays.owed, finding)
         == (old @found).count_of(finding) + times_among(all, finding)
     }
@@ -206,7 +278,7 @@ fn Comparison.pair_next(edit self, edit strays: Sorted<Stray>) -> Bool {
     }
   }
 
-  proof if strays.is_faithful and sorting.is_in_order(all) {
+  proof if strays.is_faithful {
     sorting.first_group(all, details, strays.owed)
     prove @found == old @found + findings_among(sorting.with_key(all, details))
     group_is_counted(all, details, strays.owed, old @found)
@@ -241,6 +313,8 @@ fn Comparison.leave_unpaired(edit self, take stray: Stray) {
 }
 
 fn Comparison.review(edit self, entry: Entry, sighting: Sighting) {
+  claim @found == old @found + [:seen(entry, sighting)]
+
   @found = proof_only(@found + [:seen(entry, sighting)])
   @record(entry.product, rules.review(entry, sighting, @upload, @max_drop))
 }

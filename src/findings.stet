@@ -1,5 +1,6 @@
 // Says what a comparison has to find in a whole upload. Only proofs use this, so it needs no sorts.
 import ./changes { Change }
+import ./feed { Row }
 import ./products { Product }
 import ./rules { Entry, Percent, Sighting, Upload }
 
@@ -38,4 +39,49 @@ pub spec fn entries_of(found: [Finding], upload: Upload, max_drop: Percent) -> [
 
 pub spec fn changes_of(found: [Finding], upload: Upload, max_drop: Percent) -> [Change] {
   found.filter_map(finding => finding.change(upload, max_drop))
+}
+
+// What all the rows with this code come to, which is none if there aren't any.
+pub spec fn believed(rows: [Row], code: Text) -> Row? {
+  first = try rows.first_where(row => row.code == code)
+  if rows.all(row => row.code != code or row == first) { first } else { Row { code, offer: none } }
+}
+
+pub spec fn offers(rows: [Row], product: Product) -> Bool {
+  believed(rows, product.code) is some(row) and row.offer == product.offer
+}
+
+// What the rows say under this code, if they list it.
+pub spec fn own_sighting(rows: [Row], code: Text) -> Sighting? {
+  row = try believed(rows, code)
+  if row.offer is some(offer) { :listed(Product { code, offer }) } else { :unusable }
+}
+
+// A catalog is in order of code, and has no code twice.
+pub spec fn is_catalog(entries: [Entry]) -> Bool {
+  every j in 0..entries.size {
+    every i in 0..j { entries[i].product.code < entries[j].product.code }
+  }
+}
+
+pub spec fn has_code(entries: [Entry], code: Text) -> Bool {
+  entries.any(entry => entry.product.code == code)
+}
+
+// All that a comparison reads.
+pub spec data Sides { accepted: List<Entry>, rows: List<Row> }
+
+pub spec fn Sides.has_vanished(self, entry: Entry) -> Bool {
+  @accepted.has(entry) and believed(@rows, entry.product.code) is none
+}
+
+pub spec fn Sides.has_appeared(self, product: Product) -> Bool {
+  offers(@rows, product) and not has_code(@accepted, product.code)
+}
+
+// The finding is about a product that kept its code, and has what its own rows say.
+pub spec fn Sides.is_matched(self, finding: Finding) -> Bool {
+  finding is :seen(entry, sighting)
+    and @accepted.has(entry)
+    and own_sighting(@rows, entry.product.code) == sighting
 }

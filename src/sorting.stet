@@ -41,10 +41,7 @@ fn Sorter.spill(edit self) {
 }
 
 pub fn Sorter.finish(take self) -> Sorted<T> {
-  claim if succeeds and result.is_faithful {
-    is_permutation(result.owed, @added) and is_in_order(result.owed)
-  }
-
+  claim if succeeds and result.is_faithful { is_permutation(result.owed, @added) }
   claim if @spilled is none { succeeds and result.holds_all_it_owes() }
 
   spec added = @added
@@ -107,6 +104,7 @@ pub type Sorted<T: Sortable> {
   pub readonly owed: ProofOnly<List<T>> = proof_only([]),
   pub readonly is_faithful: ProofOnly<Bool> = proof_only(true),
 }
+  claim if @is_faithful { is_in_order(@owed) }
   // A sort that stayed in memory is always faithful.
   claim every pub method {
     if (old self).holds_all_it_owes() { succeeds and @holds_all_it_owes() }
