@@ -32,7 +32,17 @@ pub type Outcome {
   pub entries: Sorted<Entry>,
   pub changes: Sorted<Change>,
   pub tally: Tally,
+  pub accepted: ProofOnly<List<Entry>>,  // The catalog that was read.
   pub found: ProofOnly<List<Finding>>,
+  pub were_passes_faithful: ProofOnly<Bool>,
+}
+
+// What the claims ask of the disk: each sort gave what it owed, and the saved catalog was one.
+pub spec fn Outcome.was_read_faithfully(self) -> Bool {
+  @were_passes_faithful
+    and @entries.is_faithful
+    and @changes.is_faithful
+    and findings.is_catalog(@accepted)
 }
 
 // A product whose code is only in the catalog, or only in the upload.
@@ -93,9 +103,14 @@ pub fn compare<E>(
   space: Space,
   next_accepted: fn() -> Entry? fails E,
 ) -> Outcome {
+  // Each accepted product is decided about once, with its own rows or else its only lookalike's.
+  claim if succeeds and result.was_read_faithfully() {
+    Sides { accepted: result.accepted, rows: rows.owed }.is_compared_in(result.found)
+  }
+
   // Each finding gives the catalog its entry and the list its change, and they have nothing else.
   // The store relies on the tally, to know whether there's a list and where the catalog ends.
-  claim if succeeds and result.entries.is_faithful and result.changes.is_faithful {
+  claim if succeeds and result.was_read_faithfully() {
     is_permutation(result.entries.owed, findings.entries_of(result.found, upload, max_drop))
       and is_permutation(result.changes.owed, findings.changes_of(result.found, upload, max_drop))
       and result.tally.counts(result.entries.owed, result.changes.owed)
@@ -110,10 +125,30 @@ pub fn compare<E>(
 
   var catalog = Cursor { current: next_accepted() }, strays = Sorter.new<Stray>(space)
   comparison.match_codes(edit rows, edit catalog, edit strays, next_accepted)
+  spec matched = comparison.found
+  spec unsorted = strays.added
   var by_details = strays.finish()
+  spec sorted = by_details.owed
   comparison.pair(edit by_details)
+  proof if rows.is_faithful and by_details.is_faithful and findings.is_catalog(catalog.read()) {
+    passes_find_what_is_due(
+      Sides { accepted: catalog.read(), rows: old rows.owed },
+      matched,
+      unsorted,
+      sorted,
+      comparison.found,
+    )
+  }
+
   Comparison { entries, changes: list, tally, found, .. } = take comparison
-  Outcome { entries: entries.finish(), changes: list.finish(), tally, found }
+  Outcome {
+    entries: entries.finish(),
+    changes: list.finish(),
+    tally,
+    accepted: proof_only(catalog.read()),
+    found,
+    were_passes_faithful: proof_only(rows.is_faithful and by_details.is_faithful),
+  }
 }
 
 // Decides about each product whose code is on both sides, and leaves the others in `strays`.

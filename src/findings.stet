@@ -85,3 +85,37 @@ pub spec fn Sides.is_matched(self, finding: Finding) -> Bool {
     and @accepted.has(entry)
     and own_sighting(@rows, entry.product.code) == sighting
 }
+
+// One vanished and the other appeared, and nothing else that did either has their details.
+pub spec fn Sides.is_pair(self, entry: Entry, product: Product) -> Bool {
+  details = product.offer.details
+  @has_vanished(entry)
+    and @has_appeared(product)
+    and entry.product.offer.details == details
+    and (every other: Entry {
+      if @has_vanished(other) and other.product.offer.details == details { other == entry }
+    })
+    and every other: Product {
+      if @has_appeared(other) and other.offer.details == details { other == product }
+    }
+}
+
+// The finding is about a product that vanished or appeared, or about a pair of them.
+pub spec fn Sides.is_unmatched(self, finding: Finding) -> Bool {
+  match finding {
+    :seen(entry, :listed(product)) => @is_pair(entry, product)
+    :seen(entry, :absent) => @has_vanished(entry)
+      and not any product: Product { @is_pair(entry, product) }
+    :seen(_, :unusable) => false
+    :new(product) => @has_appeared(product) and not any entry: Entry { @is_pair(entry, product) }
+  }
+}
+
+pub spec fn Sides.is_due(self, finding: Finding) -> Bool {
+  @is_matched(finding) or @is_unmatched(finding)
+}
+
+// Each finding that's due was made once, and no other was made.
+pub spec fn Sides.is_compared_in(self, found: [Finding]) -> Bool {
+  every finding: Finding { found.count_of(finding) == Int(@is_due(finding)) }
+}

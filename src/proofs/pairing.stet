@@ -35,3 +35,98 @@ proof fn group_is_counted(all: [Stray], details: Text, rest: [Stray], earlier: [
   sorting.first_group(all, details, rest)
   prove every finding in later { finding.product().offer.details == details }
 }
+
+// The group has each stray with these details once, and nothing else.
+spec fn is_group(sides: Sides, details: Text, group: [Stray]) -> Bool {
+  every stray: Stray {
+    group.count_of(stray) == Int(is_stray(sides, stray) and stray.sort_key() == details)
+  }
+}
+
+spec fn is_just(group: [Stray], entry: Entry, product: Product) -> Bool {
+  group == [:vanished(entry), :appeared(product)] or group == [:appeared(product), :vanished(entry)]
+}
+
+proof fn pair_is_whole_group(
+  sides: Sides,
+  details: Text,
+  group: [Stray],
+  entry: Entry,
+  product: Product,
+) {
+  require is_group(sides, details, group)
+
+  claim (sides.is_pair(entry, product) and product.offer.details == details)
+    == is_just(group, entry, product)
+
+  spec halves: [Stray] = [:vanished(entry), :appeared(product)]
+  if sides.is_pair(entry, product) and product.offer.details == details {
+    prove is_permutation(group, halves)
+    permutation_size(group, halves)
+    prove group.has(:vanished(entry)) and group.has(:appeared(product))
+  } else {
+    prove every other: Entry {
+      group.has(:vanished(other))
+        == (sides.has_vanished(other) and other.product.offer.details == details)
+    }
+
+    prove every other: Product {
+      group.has(:appeared(other)) == (sides.has_appeared(other) and other.offer.details == details)
+    }
+  }
+}
+
+proof fn group_finds_what_is_due(sides: Sides, group: [Stray], finding: Finding) {
+  require is_group(sides, finding.product().offer.details, group)
+
+  claim findings_among(group).count_of(finding) == Int(sides.is_unmatched(finding))
+
+  details = finding.product().offer.details
+  prove every entry: Entry {
+    every product: Product {
+      (sides.is_pair(entry, product) and product.offer.details == details)
+        == is_just(group, entry, product)
+    }
+  } by {
+    pair_is_whole_group(sides, details, group, entry, product)
+  }
+
+  unpaired_are_counted(group, finding)
+}
+
+proof fn unpaired_are_counted(group: [Stray], finding: Finding) {
+  claim group.map(unpaired).count_of(finding) == match finding {
+    :seen(entry, :absent) => group.count_of(:vanished(entry))
+    :seen(_, _) => 0
+    :new(product) => group.count_of(:appeared(product))
+  }
+}
+
+proof fn passes_find_what_is_due(
+  sides: Sides,
+  matched: [Finding],
+  strays: [Stray],
+  sorted: [Stray],
+  found: [Finding],
+) {
+  require is_matched_all(sides, matched, strays), is_permutation(sorted, strays)
+  require every finding: Finding {
+    found.count_of(finding) == matched.count_of(finding) + times_among(sorted, finding)
+  }
+
+  claim sides.is_compared_in(found)
+
+  prove every stray: Stray { sorted.count_of(stray) == strays.count_of(stray) } by {
+    permutation_count_of(sorted, strays, stray)
+  }
+
+  prove every finding: Finding {
+    times_among(sorted, finding) == Int(sides.is_unmatched(finding))
+  } by {
+    group_finds_what_is_due(
+      sides,
+      sorting.with_key(sorted, finding.product().offer.details),
+      finding,
+    )
+  }
+}
