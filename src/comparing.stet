@@ -7,8 +7,9 @@ part proofs/matching, proofs/pairing
 import bytes { Bytes }
 import ./changes { Change }
 import ./feed { Row }
-import ./findings { Finding, Sides }
+import ./findings { Compared, Finding, Sides }
 import ./products { Product }
+import ./promises { Portal }
 import ./rules { Entry, Percent, Sighting, Upload }
 import ./sorting { Sortable, Sorted, Sorter, Space }
 
@@ -43,6 +44,11 @@ pub spec fn Outcome.was_read_faithfully(self) -> Bool {
     and @entries.is_faithful
     and @changes.is_faithful
     and findings.is_catalog(@accepted)
+}
+
+pub spec fn Outcome.compared(self, rows: [Row], upload: Upload, max_drop: Percent) -> Compared {
+  sides = Sides { accepted: @accepted, rows }
+  Compared { sides, upload, max_drop, found: @found, entries: @entries.owed, list: @changes.owed }
 }
 
 // A product whose code is only in the catalog, or only in the upload.
@@ -103,17 +109,25 @@ pub fn compare<E>(
   space: Space,
   next_accepted: fn() -> Entry? fails E,
 ) -> Outcome {
-  // Each accepted product is decided about once, with its own rows or else its only lookalike's.
+  // Each accepted product is decided about once, with its own rows or else its only lookalike's,
+  // and the outcome has just what was decided.
   claim if succeeds and result.was_read_faithfully() {
-    Sides { accepted: result.accepted, rows: rows.owed }.is_compared_in(result.found)
+    result.compared(rows.owed, upload, max_drop).is_right()
   }
 
-  // Each finding gives the catalog its entry and the list its change, and they have nothing else.
+  // So the changes lead from the old catalog to the new one.
+  claim every portal: Portal {
+    if succeeds and result.was_read_faithfully() and promises.shows(portal, result.accepted) {
+      promises.replayed(portal, result.changes.owed) is some(after)
+        and promises.shows(after, result.entries.owed)
+    }
+  } by {
+    promises.list_leads_to_catalog(result.compared(rows.owed, upload, max_drop), portal)
+  }
+
   // The store relies on the tally, to know whether there's a list and where the catalog ends.
   claim if succeeds and result.was_read_faithfully() {
-    is_permutation(result.entries.owed, findings.entries_of(result.found, upload, max_drop))
-      and is_permutation(result.changes.owed, findings.changes_of(result.found, upload, max_drop))
-      and result.tally.counts(result.entries.owed, result.changes.owed)
+    result.tally.counts(result.entries.owed, result.changes.owed)
   }
 
   var comparison = Comparison {

@@ -3,6 +3,7 @@ import ./changes { Change }
 import ./feed { Row }
 import ./products { Product }
 import ./rules { Entry, Percent, Sighting, Upload }
+import ./sorting
 
 // What an upload says of an accepted product, or a product that it adds.
 pub spec type Finding = seen(Entry, Sighting) | new(Product)
@@ -118,4 +119,30 @@ pub spec fn Sides.is_due(self, finding: Finding) -> Bool {
 // Each finding that's due was made once, and no other was made.
 pub spec fn Sides.is_compared_in(self, found: [Finding]) -> Bool {
   every finding: Finding { found.count_of(finding) == Int(@is_due(finding)) }
+}
+
+// One comparison: what it was given, what it found, and the catalog and the list that it made.
+pub spec data Compared {
+  sides: Sides,
+  upload: Upload,
+  max_drop: Percent,
+  found: List<Finding>,
+  entries: List<Entry>,
+  list: List<Change>,
+}
+
+pub spec fn Compared.after(self, finding: Finding) -> Entry? { finding.after(@upload, @max_drop) }
+
+pub spec fn Compared.change(self, finding: Finding) -> Change? {
+  finding.change(@upload, @max_drop)
+}
+
+// Each finding gave the catalog its entry and the list its change, and they have nothing else.
+pub spec fn Compared.is_right(self) -> Bool {
+  is_catalog(@sides.accepted)
+    and @sides.is_compared_in(@found)
+    and is_permutation(@entries, entries_of(@found, @upload, @max_drop))
+    and is_permutation(@list, changes_of(@found, @upload, @max_drop))
+    and sorting.is_in_order(@entries)
+    and sorting.is_in_order(@list)
 }

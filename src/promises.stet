@@ -1,0 +1,77 @@
+// SPEC.md's promises about whole catalogs. Each is proved of any comparison that `is_right`, as
+// `comparing.compare` claims that its own are.
+part proofs/members, proofs/replay
+
+import ./changes { Change }
+import ./findings { Compared, Finding, Sides }
+import ./products { Offer, Product }
+import ./rules { Entry }
+
+// What the portal has, by code.
+pub type Portal = SpecMap<Text, Offer>
+
+// The portal has exactly these products, with the same prices, details and links.
+pub spec fn shows(portal: Portal, catalog: [Entry]) -> Bool {
+  every product: Product {
+    (portal.get(product.code) == product.offer) == catalog.any(entry => entry.product == product)
+  }
+}
+
+// This is none if the portal doesn't have the change's old code at its old price, or if its new
+// code is taken.
+spec fn applied(portal: Portal, change: Change) -> Portal? {
+  var after = portal
+  if change.prior() is some(prior) {
+    if after.get(prior.code)?.price != prior.price { return none }
+    after = after.without(prior.code)
+  }
+
+  product = change.product() else return after
+  if after.has(product.code) { none } else { after.with_entry(product.code, product.offer) }
+}
+
+pub spec fn replayed(portal: Portal, list: [Change]) -> Portal? {
+  last = list.last() else return portal
+  applied(try replayed(portal, list[..list.size - 1]), last)
+}
+
+// Every change in a list fits, and together they lead from the old catalog to the new one.
+pub proof fn list_leads_to_catalog(compared: Compared, portal: Portal) {
+  require compared.is_right(), shows(portal, compared.sides.accepted)
+
+  claim replayed(portal, compared.list) is some(after) and shows(after, compared.entries)
+
+  changes_fit(compared, portal)
+  changes_are_apart(compared)
+  replay_in_any_order(portal, compared.list)
+  if replayed(portal, compared.list) is some(after) { sum_is_catalog(compared, portal, after) }
+}
+
+// A merchant's uploads from the first on, each compared with the catalog that the last one left.
+spec fn is_history(history: [Compared]) -> Bool {
+  every at, compared in history {
+    compared.is_right() and compared.sides.accepted == catalog_after(history[..at])
+  }
+}
+
+spec fn catalog_after(history: [Compared]) -> [Entry] {
+  if history.last() is some(last) { last.entries } else { [] }
+}
+
+spec fn portal_after(history: [Compared]) -> Portal? {
+  last = history.last() else return SpecMap<Text, Offer>()
+  replayed(try portal_after(history[..history.size - 1]), last.list)
+}
+
+// Replaying all of the lists, from nothing, gives exactly the accepted catalog.
+pub proof fn lists_add_up_to_catalog(history: [Compared]) {
+  require is_history(history)
+
+  claim portal_after(history) is some(portal) and shows(portal, catalog_after(history))
+
+  if history.last() is some(last) {
+    earlier = history[..history.size - 1]
+    lists_add_up_to_catalog(earlier)
+    if portal_after(earlier) is some(portal) { list_leads_to_catalog(last, portal) }
+  }
+}

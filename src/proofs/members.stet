@@ -1,0 +1,183 @@
+// What's in the catalog and the list that a comparison makes, and why neither has a code twice.
+part of promises
+
+import /src/rules { Percent, Upload }
+
+spec fn is_about(finding: Finding, code: Text) -> Bool {
+  finding.product().code == code or (finding is :seen(_, :listed(product)) and product.code == code)
+}
+
+proof fn one_entry_for_a_code(catalog: [Entry]) {
+  require findings.is_catalog(catalog)
+
+  claim every a in catalog {
+    every b in catalog { a.product.code != b.product.code or a == b }
+  }
+}
+
+proof fn one_finding_for_a_code(sides: Sides, a: Finding, b: Finding, code: Text) {
+  require findings.is_catalog(sides.accepted)
+
+  claim if sides.is_due(a) and sides.is_due(b) and is_about(a, code) and is_about(b, code) {
+    a == b
+  }
+
+  one_entry_for_a_code(sides.accepted)
+}
+
+spec fn are_apart(a: Finding, b: Finding) -> Bool {
+  every code: Text { not (is_about(a, code) and is_about(b, code)) }
+}
+
+spec fn are_all_apart(found: [Finding]) -> Bool {
+  every j in 0..found.size {
+    every i in 0..j { are_apart(found[i], found[j]) }
+  }
+}
+
+proof fn findings_are_apart(compared: Compared) {
+  require compared.is_right()
+
+  claim are_all_apart(compared.found)
+
+  found = compared.found
+  prove every j in 0..found.size {
+    every i in 0..j { found[i] != found[j] }
+  } by {
+    prove found.count_of(found[j]) <= 1
+  }
+
+  prove every j in 0..found.size {
+    every i in 0..j {
+      every code: Text { not (is_about(found[i], code) and is_about(found[j], code)) }
+    }
+  } by {
+    one_finding_for_a_code(compared.sides, found[i], found[j], code)
+  }
+}
+
+proof fn keeps_to_its_codes(finding: Finding, upload: Upload, max_drop: Percent) {
+  claim if finding.after(upload, max_drop) is some(entry) { is_about(finding, entry.product.code) }
+  claim if finding.change(upload, max_drop) is some(change) {
+    every code: Text {
+      if is_change_to(change, code) { is_about(finding, code) }
+    }
+  }
+}
+
+spec fn is_change_to(change: Change, code: Text) -> Bool {
+  change.prior()?.code == code or change.product()?.code == code
+}
+
+proof fn entries_are_distinct(found: [Finding], upload: Upload, max_drop: Percent) {
+  require are_all_apart(found)
+
+  claim findings.entries_of(found, upload, max_drop).all_distinct(entry => entry.product.code)
+
+  if found.size > 0 {
+    entries_are_distinct(found[..found.size - 1], upload, max_drop)
+    prove every finding in found {
+      if finding.after(upload, max_drop) is some(entry) { is_about(finding, entry.product.code) }
+    }
+  }
+}
+
+// So the next comparison may start from it.
+pub proof fn outcome_is_a_catalog(compared: Compared) {
+  require compared.is_right()
+
+  claim findings.is_catalog(compared.entries)
+
+  findings_are_apart(compared)
+  entries_are_distinct(compared.found, compared.upload, compared.max_drop)
+  permutation_distinct(
+    compared.entries,
+    findings.entries_of(compared.found, compared.upload, compared.max_drop),
+    entry => entry.product.code,
+  )
+}
+
+spec fn share_no_code(a: Change, b: Change) -> Bool {
+  every code: Text { not (is_change_to(a, code) and is_change_to(b, code)) }
+}
+
+spec fn has_no_code_twice(list: [Change]) -> Bool {
+  every j in 0..list.size {
+    every i in 0..j { share_no_code(list[i], list[j]) }
+  }
+}
+
+proof fn changes_are_distinct(found: [Finding], upload: Upload, max_drop: Percent) {
+  require are_all_apart(found)
+
+  claim has_no_code_twice(findings.changes_of(found, upload, max_drop))
+
+  if found.size > 0 {
+    changes_are_distinct(found[..found.size - 1], upload, max_drop)
+    prove every finding in found {
+      if finding.change(upload, max_drop) is some(change) {
+        every code: Text {
+          if is_change_to(change, code) { is_about(finding, code) }
+        }
+      }
+    } by {
+      keeps_to_its_codes(finding, upload, max_drop)
+    }
+  }
+}
+
+proof fn changes_are_apart(compared: Compared) {
+  require compared.is_right()
+
+  claim has_no_code_twice(compared.list)
+
+  findings_are_apart(compared)
+  changes_are_distinct(compared.found, compared.upload, compared.max_drop)
+  permutation_all_pairs(
+    compared.list,
+    findings.changes_of(compared.found, compared.upload, compared.max_drop),
+    share_no_code,
+  )
+}
+
+proof fn members(compared: Compared) {
+  require compared.is_right()
+
+  claim every entry: Entry {
+    compared.entries.has(entry) == compared.found.any(finding => compared.after(finding) == entry)
+  }
+
+  claim every change: Change {
+    compared.list.has(change) == compared.found.any(finding => compared.change(finding) == change)
+  }
+
+  permutation_has_same_items(
+    compared.entries,
+    findings.entries_of(compared.found, compared.upload, compared.max_drop),
+  )
+  permutation_has_same_items(
+    compared.list,
+    findings.changes_of(compared.found, compared.upload, compared.max_drop),
+  )
+}
+
+// No accepted product is passed over.
+pub proof fn entry_is_seen(compared: Compared, entry: Entry) {
+  require compared.is_right(), compared.sides.accepted.has(entry)
+
+  claim any finding in compared.found { finding is :seen(seen, _) and seen == entry }
+
+  sides = compared.sides
+  if findings.own_sighting(sides.rows, entry.product.code) is some(sighting) {
+    prove compared.found.count_of(:seen(entry, sighting)) == 1
+  } else {
+    prove every product: Product {
+      if sides.is_pair(entry, product) {
+        compared.found.count_of(:seen(entry, :listed(product))) == 1
+      }
+    }
+
+    prove compared.found.count_of(:seen(entry, :absent)) == 1
+      or any product: Product { sides.is_pair(entry, product) }
+  }
+}
