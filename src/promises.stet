@@ -1,8 +1,9 @@
 // SPEC.md's promises about whole catalogs. Each is proved of any comparison that `is_right`, as
 // `comparing.compare` claims that its own are.
-part proofs/members, proofs/replay
+part proofs/members, proofs/order, proofs/replay
 
 import ./changes { Change }
+import ./feed { Row }
 import ./findings { Compared, Finding, Sides }
 import ./products { Offer, Product }
 import ./rules { Entry }
@@ -74,4 +75,25 @@ pub proof fn lists_add_up_to_catalog(history: [Compared]) {
     lists_add_up_to_catalog(earlier)
     if portal_after(earlier) is some(portal) { list_leads_to_catalog(last, portal) }
   }
+}
+
+// The same rows, in any order and however often each is repeated.
+spec fn are_same_rows(a: [Row], b: [Row]) -> Bool {
+  every row: Row { a.has(row) == b.has(row) }
+}
+
+// They give the same catalog with the same doubts, and the same list in the same order.
+pub proof fn order_of_rows_is_ignored(a: Compared, b: Compared) {
+  require a.is_right(), b.is_right(), are_same_rows(a.sides.rows, b.sides.rows)
+  require a.sides.accepted == b.sides.accepted, a.upload == b.upload, a.max_drop == b.max_drop
+
+  claim a.entries == b.entries and a.list == b.list
+
+  same_rows_are_believed(a.sides.rows, b.sides.rows)
+  prove every finding: Finding { a.found.count_of(finding) == b.found.count_of(finding) } by {
+    same_is_due(a.sides, b.sides, finding)
+  }
+
+  same_entries(a, b)
+  same_list(a, b)
 }
