@@ -1,6 +1,6 @@
 // SPEC.md's promises about whole catalogs. Each is proved of any comparison that `is_right`, as
 // `comparing.compare` claims that its own are.
-part proofs/members, proofs/order, proofs/replay
+part proofs/members, proofs/order, proofs/replay, proofs/rereading
 
 import ./changes { Change }
 import ./feed { Row }
@@ -96,4 +96,59 @@ pub proof fn order_of_rows_is_ignored(a: Compared, b: Compared) {
 
   same_entries(a, b)
   same_list(a, b)
+}
+
+// Reading an upload again, even with its rows reordered, makes no list and confirms no doubt.
+pub proof fn second_reading_changes_nothing(first: Compared, second: Compared) {
+  require first.is_right(), second.is_right(), second.sides.accepted == first.entries
+  require are_same_rows(first.sides.rows, second.sides.rows)
+  require first.upload == second.upload, first.max_drop == second.max_drop
+
+  claim second.list.is_empty() and second.entries == first.entries
+
+  same_rows_are_believed(first.sides.rows, second.sides.rows)
+  prove every finding in second.found { is_left_alone(second, finding) } by {
+    finding_is_left_alone(first, second, finding)
+  }
+
+  all_is_left_alone(second)
+}
+
+// A feed that isn't whole takes no code out of the catalog, and asks the portal to delete none.
+pub proof fn partial_feed_removes_nothing(compared: Compared) {
+  require compared.is_right(), not compared.upload.is_whole
+
+  claim every entry in compared.sides.accepted {
+    findings.has_code(compared.entries, entry.product.code)
+  } by {
+    entry_is_seen(compared, entry)
+  }
+
+  claim every change in compared.list {
+    if change.prior() is some(prior) { change.product()?.code == prior.code }
+  }
+
+  members(compared)
+}
+
+// Whatever an upload says, a product that no earlier export put in doubt is still on sale, at a
+// price that hasn't collapsed. It has its own code, or else that of its only lookalike.
+pub proof fn one_export_does_no_harm(compared: Compared, entry: Entry) {
+  require compared.is_right(), compared.sides.accepted.has(entry)
+  require if entry.doubt is some(:missing(since) | :drop(_, since)) {
+    since >= compared.upload.exported
+  }
+
+  spec was = entry.product
+  claim any kept in compared.entries {
+    (kept.product.code == was.code or compared.sides.is_pair(entry, kept.product))
+      and kept.product.offer.price * 100 >= was.offer.price * (100 - compared.max_drop)
+  }
+
+  entry_is_seen(compared, entry)
+  members(compared)
+  if compared.found.first_where(each => each is :seen(seen, _) and seen == entry) is some(finding) {
+    prove compared.sides.is_due(finding)
+    prove compared.after(finding) is some(kept) and compared.entries.has(kept)
+  }
 }

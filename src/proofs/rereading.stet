@@ -1,0 +1,158 @@
+// Why a second reading changes nothing: it sees each product just as the first did.
+part of promises
+
+spec fn is_rereading(first: Compared, second: Compared) -> Bool {
+  first.is_right()
+    and second.sides.accepted == first.entries
+    and are_believed_alike(first.sides.rows, second.sides.rows)
+    and first.upload == second.upload
+    and first.max_drop == second.max_drop
+}
+
+spec fn is_left_alone(compared: Compared, finding: Finding) -> Bool {
+  finding is :seen(entry, _) and compared.after(finding) == entry
+}
+
+proof fn due_is_kept(compared: Compared, finding: Finding) {
+  require compared.is_right()
+
+  claim if compared.sides.is_due(finding) and compared.after(finding) is some(kept) {
+    compared.entries.has(kept)
+  }
+
+  members(compared)
+  prove compared.found.count_of(finding) == Int(compared.sides.is_due(finding))
+}
+
+// A code is only still new if its renumbering was held back.
+proof fn still_appeared(first: Compared, second: Compared, product: Product) {
+  require is_rereading(first, second), second.sides.has_appeared(product)
+
+  claim any entry: Entry { first.sides.is_pair(entry, product) }
+
+  prove every entry in first.sides.accepted { entry.product.code != product.code } by {
+    due_is_kept(first, :seen(entry, :listed(product)))
+  }
+
+  due_is_kept(first, :new(product))
+}
+
+proof fn still_vanished(first: Compared, second: Compared, kept: Entry, finding: Finding) {
+  require is_rereading(first, second), second.sides.has_vanished(kept)
+  require first.sides.is_due(finding), first.after(finding) == kept
+
+  claim finding is :seen(entry, _)
+    and first.sides.has_vanished(entry)
+    and entry.product == kept.product
+}
+
+proof fn still_a_pair(first: Compared, second: Compared, entry: Entry, product: Product) {
+  require is_rereading(first, second),
+    second.sides.has_appeared(product),
+    first.sides.is_pair(entry, product)
+
+  claim first.after(:seen(entry, :listed(product))) is some(kept)
+    and second.sides.is_pair(kept, product)
+
+  spec pair: Finding = :seen(entry, :listed(product))
+  due_is_kept(first, pair)
+  prove first.after(pair) is some(kept)
+    and second.sides.has_vanished(kept)
+    and kept.product == entry.product
+  prove every other: Product {
+    if second.sides.has_appeared(other) { first.sides.has_appeared(other) }
+  } by {
+    still_appeared(first, second, other)
+  }
+
+  prove every other: Entry {
+    if second.sides.has_vanished(other) and other.product.offer.details == product.offer.details {
+      first.after(pair) == other
+    }
+  } by {
+    finding = source_of(first, other)
+    still_vanished(first, second, other, finding)
+    one_finding_for_a_code(first.sides, finding, pair, entry.product.code)
+  }
+}
+
+// The finding that gave the catalog this entry.
+spec fn source_of(compared: Compared, entry: Entry) -> Finding {
+  opaque
+
+  claim if compared.is_right() and compared.entries.has(entry) {
+    compared.sides.is_due(result) and compared.after(result) == entry
+  } by {
+    members(compared)
+  }
+
+  compared.found.first_where(finding => compared.after(finding) == entry) else :new(entry.product)
+}
+
+proof fn finding_is_left_alone(first: Compared, second: Compared, finding: Finding) {
+  require is_rereading(first, second), second.sides.is_due(finding)
+
+  claim is_left_alone(second, finding)
+
+  if finding is :seen(kept, _) {
+    source = source_of(first, kept)
+    again: Finding =
+      :seen(kept, if source is :seen(_, sighting) { sighting } else { :listed(kept.product) })
+    is_seen_again(first, second, source, kept)
+    outcome_is_a_catalog(first)
+    one_finding_for_a_code(second.sides, finding, again, kept.product.code)
+  } else {
+    product = finding.product()
+    still_appeared(first, second, product)
+    prove every entry: Entry {
+      if first.sides.is_pair(entry, product) { false }
+    } by {
+      still_a_pair(first, second, entry, product)
+    }
+  }
+}
+
+proof fn is_seen_again(first: Compared, second: Compared, source: Finding, kept: Entry) {
+  require is_rereading(first, second), first.sides.is_due(source), first.after(source) == kept
+
+  claim second.sides.is_due(
+    :seen(kept, if source is :seen(_, sighting) { sighting } else { :listed(kept.product) })
+  )
+
+  due_is_kept(first, source)
+  if source is :seen(entry, :absent) {
+    prove every product: Product {
+      if second.sides.is_pair(kept, product) { first.sides.is_pair(entry, product) }
+    } by {
+      still_appeared(first, second, product)
+    }
+  }
+
+  if source is :seen(entry, :listed(product))
+      and first.sides.is_pair(entry, product)
+      and kept.product != product {
+    prove every other in first.entries { other.product.code != product.code } by {
+      keeps_to_its_codes(source_of(first, other), first.upload, first.max_drop)
+      one_finding_for_a_code(first.sides, source, source_of(first, other), product.code)
+    }
+
+    still_a_pair(first, second, entry, product)
+  }
+}
+
+proof fn all_is_left_alone(compared: Compared) {
+  require compared.is_right(), every finding in compared.found { is_left_alone(compared, finding) }
+
+  claim compared.list.is_empty() and compared.entries == compared.sides.accepted
+
+  accepted = compared.sides.accepted
+  members(compared)
+  prove compared.list.is_empty() or not compared.list.has(compared.list[0])
+  prove every entry in accepted { compared.entries.has(entry) } by {
+    entry_is_seen(compared, entry)
+  }
+
+  prove every entry in compared.entries { accepted.has(entry) }
+  outcome_is_a_catalog(compared)
+  same_members_sorted(compared.entries, accepted, (x, y) => x.product.code < y.product.code)
+}
