@@ -98,6 +98,21 @@ pub fn Shelf.commit(self, last_list: Int, source: Source, take outcome: Outcome)
       or (saved.last_list == last_list + 1 and lists.save(number: saved.last_list) returned _)
   }
 
+  // It moves on exactly when the outcome has changes, and says which export it's from.
+  claim before Shelf.save_catalog(_, saved, _) {
+    (saved.last_list == last_list) == (outcome.tally.changes() == 0)
+      and saved.source == source
+      and saved.products == outcome.tally.products
+  }
+
+  // A commit that succeeds has saved the catalog, and published its list if there is one.
+  claim if succeeds { Shelf.save_catalog returned _ }
+  claim if succeeds and outcome.tally.changes() != 0 {
+    any Shelf.publish(_, published) returned _ {
+      published == last_list + 1 and result == published
+    }
+  }
+
   Outcome { entries, changes, tally, .. } = take outcome
   io.make_folders(@state)
   io.make_folders(@published)
