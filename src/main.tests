@@ -1,8 +1,8 @@
 // These tests run the real main on a simulated machine.
 import time
 import server/scenarios {
-  CommandResult, check_all_or_nothing, check_concurrent, power_loss, read_file, run_command,
-  set_disk_fault, start_command, wait, write_file,
+  CommandResult, check_all_or_nothing, check_concurrent, power_loss, read_file, read_file_bytes,
+  run_command, set_disk_fault, start_command, wait, write_file,
 }
 
 fn with_machine(scene: fn()) {
@@ -182,6 +182,32 @@ test "doubts shows what is waiting, and since when" with scenarios {
       "drop\t{since}\t3000\tB\t30000\t쌀\t\t\t\t",
       "missing\t{since}\t\tC\t9000\t배\t\t\t\t",
     ]
+  })
+}
+
+test "a store that was tampered with is reported, and its lists stay as they are" with scenarios {
+  with_machine(() => {
+    _ = upload(feed_of(["A 김 5000"]))
+    backup = read_file_bytes("store/state/mart/catalog") else panic("it was accepted")
+    _ = upload(feed_of(["A 김 5100"]))
+
+    left = "\"mart\": left for the next run\n"
+    write_file("store/state/mart/catalog", backup[..backup.size - 1])
+    expect upload(feed_of(["A 김 5200"])) == CommandResult {
+      exit_code: 1,
+      stderr: "\"mart\": failed: \"store/state/mart/catalog\" is damaged\n{left}",
+    }
+
+    // The old catalog has 5000, but the portal doesn't, so even that isn't "no changes".
+    write_file("store/state/mart/catalog", backup)
+    for price in [5200, 5000] {
+      expect upload(feed_of(["A 김 {price}"])) == CommandResult {
+        exit_code: 1,
+        stderr: "\"mart\": failed: list 2 is already published, but the catalog is older\n{left}",
+      }
+    }
+
+    expect changes_in(2) == ["change A 5000 A 5100 김"] and not has_list(3)
   })
 }
 

@@ -8,6 +8,7 @@ import time
 import ./arrivals { Version }
 import ./feed { Refusal }
 import ./intake
+import ./products { Won }
 import ./replaying { Replay }
 import ./rules { Percent }
 import ./sorting { Space }
@@ -307,4 +308,21 @@ test "so does a long series" (seed: u32) {
 
   max_drops: [Percent; 4] = [50, 50, 0, 98]
   check(steps, max_drops[rng.below(4)])
+}
+
+// The proofs stop at a list's changes. This follows odd text and large prices through its bytes.
+data Odd { code: OneLine, price: Won, name: OneLine, link: OneLine }
+type OneLine = Text where not it.contains("\n")
+
+test "whatever a row holds, the portal gets what was accepted" (first: List<Odd>, next: List<Odd>) {
+  io.make_folders("scratch")
+  mart = Merchant { name: "mart", max_drop: 50, space: Space { folder: "scratch", memory: 300 } }
+  for export, rows in [first, next, next] {
+    text = rows.map(row => "{row.code}\t{row.price}\t{row.name}\t\t\t\t{row.link}\n").join("")
+    rest = "{text}#end\t{rows.size}\n"
+    mart.upload(Arrival { lines: [], rest: rest.bytes }, time_of(export))
+
+    (catalog, _) = mart.saved()
+    expect replayed(mart.space) == catalog and portal_after(mart.lists()) == catalog
+  }
 }

@@ -117,14 +117,16 @@ pub fn Shelf.commit(self, last_list: Int, source: Source, take outcome: Outcome)
   io.make_folders(@state)
   io.make_folders(@published)
 
+  // Even with no changes, since the portal would go on with prices that this catalog never had.
+  number = last_list + 1
+  if io.exists("{@published}/{lists.file_name(number)}") { fail ListExists { number } }
+
   header = Header { last_list, source, products: tally.products }
   if tally.changes() == 0 {
     @save_catalog(header, entries)
     return none
   }
 
-  number = last_list + 1
-  if io.exists("{@published}/{lists.file_name(number)}") { fail ListExists { number } }
   lists.save(@staged(number), number, source.exported, changes)
   @save_catalog(Header { ..header, last_list: number }, entries)
   @publish(number)
