@@ -186,8 +186,6 @@ fn Comparison.match_codes<E>(
     invariant if rows.is_faithful { is_matching(all, left, catalog, @found, strays.added) }
 
     while catalog.current is some(entry) and entry.product.code < row.code {
-      invariant if rows.is_faithful { is_matching(all, left, catalog, @found, strays.added) }
-
       proof if rows.is_faithful { vanishes(all, left, catalog, @found, strays.added, entry) }
       strays.add(:vanished(entry))
       catalog.advance(next_accepted())
@@ -214,8 +212,6 @@ fn Comparison.match_codes<E>(
   }
 
   while catalog.current is some(entry) {
-    invariant if rows.is_faithful { is_matching(all, [], catalog, @found, strays.added) }
-
     proof if rows.is_faithful { vanishes(all, [], catalog, @found, strays.added, entry) }
     strays.add(:vanished(entry))
     catalog.advance(next_accepted())
@@ -263,15 +259,7 @@ fn Comparison.pair(edit self, edit strays: Sorted<Stray>) {
     }
   }
 
-  while @pair_next(edit strays) {
-    invariant if strays.is_faithful { old strays.is_faithful }
-    invariant if strays.is_faithful {
-      every finding: Finding {
-        @found.count_of(finding) + times_among(strays.owed, finding)
-          == (old @found).count_of(finding) + times_among(all, finding)
-      }
-    }
-  }
+  while @pair_next(edit strays) {}
 }
 
 // Decides about the next stray and all of its lookalikes. Returns false if there are no more.

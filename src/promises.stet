@@ -127,8 +127,6 @@ pub proof fn partial_feed_removes_nothing(compared: Compared) {
   claim every change in compared.list {
     if change.prior() is some(prior) { change.product()?.code == prior.code }
   }
-
-  members(compared)
 }
 
 // Whatever an upload says, a product that no earlier export put in doubt is still on sale, at a
@@ -146,7 +144,6 @@ pub proof fn one_export_does_no_harm(compared: Compared, entry: Entry) {
   }
 
   entry_is_seen(compared, entry)
-  members(compared)
   if compared.found.first_where(each => each is :seen(seen, _) and seen == entry) is some(finding) {
     prove compared.sides.is_due(finding)
     prove compared.after(finding) is some(kept) and compared.entries.has(kept)

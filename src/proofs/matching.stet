@@ -131,7 +131,4 @@ proof fn rows_are_merged(rows: [Row], rest: [Row]) {
   }
 
   claim is_next_row(rows, row, rest)
-
-  sorting.first_group(rows, row.code, rest)
-  prove rows == own + rest
 }

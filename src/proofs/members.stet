@@ -7,22 +7,12 @@ spec fn is_about(finding: Finding, code: Text) -> Bool {
   finding.product().code == code or (finding is :seen(_, :listed(product)) and product.code == code)
 }
 
-proof fn one_entry_for_a_code(catalog: [Entry]) {
-  require findings.is_catalog(catalog)
-
-  claim every a in catalog {
-    every b in catalog { a.product.code != b.product.code or a == b }
-  }
-}
-
 proof fn one_finding_for_a_code(sides: Sides, a: Finding, b: Finding, code: Text) {
   require findings.is_catalog(sides.accepted)
 
   claim if sides.is_due(a) and sides.is_due(b) and is_about(a, code) and is_about(b, code) {
     a == b
   }
-
-  one_entry_for_a_code(sides.accepted)
 }
 
 spec fn are_apart(a: Finding, b: Finding) -> Bool {
@@ -41,11 +31,6 @@ proof fn findings_are_apart(compared: Compared) {
   claim are_all_apart(compared.found)
 
   found = compared.found
-  prove every j in 0..found.size {
-    every i in 0..j { found[i] != found[j] }
-  } by {
-    prove found.count_of(found[j]) <= 1
-  }
 
   prove every j in 0..found.size {
     every i in 0..j {
@@ -90,11 +75,6 @@ pub proof fn outcome_is_a_catalog(compared: Compared) {
 
   findings_are_apart(compared)
   entries_are_distinct(compared.found, compared.upload, compared.max_drop)
-  permutation_distinct(
-    compared.entries,
-    findings.entries_of(compared.found, compared.upload, compared.max_drop),
-    entry => entry.product.code,
-  )
 }
 
 spec fn share_no_code(a: Change, b: Change) -> Bool {
@@ -133,11 +113,6 @@ proof fn changes_are_apart(compared: Compared) {
 
   findings_are_apart(compared)
   changes_are_distinct(compared.found, compared.upload, compared.max_drop)
-  permutation_all_pairs(
-    compared.list,
-    findings.changes_of(compared.found, compared.upload, compared.max_drop),
-    share_no_code,
-  )
 }
 
 proof fn members(compared: Compared) {
@@ -150,15 +125,6 @@ proof fn members(compared: Compared) {
   claim every change: Change {
     compared.list.has(change) == compared.found.any(finding => compared.change(finding) == change)
   }
-
-  permutation_has_same_items(
-    compared.entries,
-    findings.entries_of(compared.found, compared.upload, compared.max_drop),
-  )
-  permutation_has_same_items(
-    compared.list,
-    findings.changes_of(compared.found, compared.upload, compared.max_drop),
-  )
 }
 
 // No accepted product is passed over.

@@ -16,12 +16,6 @@ proof fn same_is_due(a: Sides, b: Sides, finding: Finding) {
   require a.accepted == b.accepted, are_believed_alike(a.rows, b.rows)
 
   claim a.is_due(finding) == b.is_due(finding)
-
-  prove every entry: Entry { a.has_vanished(entry) == b.has_vanished(entry) }
-  prove every product: Product { a.has_appeared(product) == b.has_appeared(product) }
-  prove every entry: Entry {
-    every product: Product { a.is_pair(entry, product) == b.is_pair(entry, product) }
-  }
 }
 
 proof fn same_entries(a: Compared, b: Compared) {
@@ -30,12 +24,8 @@ proof fn same_entries(a: Compared, b: Compared) {
 
   claim a.entries == b.entries
 
-  members(a)
-  members(b)
   outcome_is_a_catalog(a)
   outcome_is_a_catalog(b)
-  permutation_has_same_items(a.found, b.found)
-  prove every entry: Entry { a.entries.has(entry) == b.entries.has(entry) }
   same_members_sorted(a.entries, b.entries, (x, y) => x.product.code < y.product.code)
 }
 
@@ -45,12 +35,10 @@ proof fn same_list(a: Compared, b: Compared) {
 
   claim a.list == b.list
 
-  members(a)
-  members(b)
+  // No two changes have the same code, so sorting leaves nothing to the order that they came in.
   list_has_no_ties(a)
-  list_has_no_ties(b)
+  list_has_no_ties(b)  // The same goes for the other list.
   permutation_has_same_items(a.found, b.found)
-  prove every change: Change { a.list.has(change) == b.list.has(change) }
   same_members_sorted(a.list, b.list, (x, y) => x.sort_key() < y.sort_key())
 }
 

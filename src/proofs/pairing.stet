@@ -62,8 +62,6 @@ proof fn pair_is_whole_group(
   spec halves: [Stray] = [:vanished(entry), :appeared(product)]
   if sides.is_pair(entry, product) and product.offer.details == details {
     prove is_permutation(group, halves)
-    permutation_size(group, halves)
-    prove group.has(:vanished(entry)) and group.has(:appeared(product))
   } else {
     prove every other: Entry {
       group.has(:vanished(other))
@@ -115,10 +113,6 @@ proof fn passes_find_what_is_due(
   }
 
   claim sides.is_compared_in(found)
-
-  prove every stray: Stray { sorted.count_of(stray) == strays.count_of(stray) } by {
-    permutation_count_of(sorted, strays, stray)
-  }
 
   prove every finding: Finding {
     times_among(sorted, finding) == Int(sides.is_unmatched(finding))

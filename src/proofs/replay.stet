@@ -17,19 +17,6 @@ spec fn is_sum(portal: Portal, list: [Change], after: Portal) -> Bool {
   }
 }
 
-proof fn apply_one(portal: Portal, change: Change) {
-  require fits(portal, change)
-
-  claim applied(portal, change) is some(after) and every code: Text {
-    after.get(code)
-      == if is_change_to(change, code) {
-        offer_at(change.product(), code)
-      } else {
-        portal.get(code)
-      }
-  }
-}
-
 proof fn replay_in_any_order(portal: Portal, list: [Change]) {
   require has_no_code_twice(list), every change in list { fits(portal, change) }
 
@@ -42,8 +29,6 @@ proof fn replay_in_any_order(portal: Portal, list: [Change]) {
       prove every code: Text {
         if is_change_to(last, code) { midway.get(code) == portal.get(code) }
       }
-
-      apply_one(midway, last)
     }
   }
 }
@@ -80,12 +65,10 @@ proof fn changes_fit(compared: Compared, portal: Portal) {
 
   claim every change in compared.list { fits(portal, change) }
 
-  members(compared)
   prove every finding in compared.found {
     if compared.change(finding) is some(change) { fits(portal, change) }
   } by {
     portal_has_prior(compared.sides, portal, finding)
-    keeps_to_its_codes(finding, compared.upload, compared.max_drop)
   }
 }
 
@@ -142,8 +125,6 @@ proof fn sum_has_product(compared: Compared, portal: Portal, after: Portal, prod
     is_about(other, product.code)
       or (compared.after(other)?.product != product
         and not (compared.change(other) is some(change) and is_change_to(change, product.code)))
-  } by {
-    keeps_to_its_codes(other, compared.upload, compared.max_drop)
   }
 
   if compared.found.first_where(each => is_about(each, product.code)) is some(finding) {
@@ -157,7 +138,5 @@ proof fn sum_has_product(compared: Compared, portal: Portal, after: Portal, prod
     prove every entry in compared.sides.accepted { entry.product != product } by {
       entry_is_seen(compared, entry)
     }
-
-    prove after.get(product.code) == portal.get(product.code)
   }
 }

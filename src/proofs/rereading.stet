@@ -19,9 +19,6 @@ proof fn due_is_kept(compared: Compared, finding: Finding) {
   claim if compared.sides.is_due(finding) and compared.after(finding) is some(kept) {
     compared.entries.has(kept)
   }
-
-  members(compared)
-  prove compared.found.count_of(finding) == Int(compared.sides.is_due(finding))
 }
 
 // A code is only still new if its renumbering was held back.
@@ -96,11 +93,10 @@ proof fn finding_is_left_alone(first: Compared, second: Compared, finding: Findi
 
   if finding is :seen(kept, _) {
     source = source_of(first, kept)
-    again: Finding =
-      :seen(kept, if source is :seen(_, sighting) { sighting } else { :listed(kept.product) })
     is_seen_again(first, second, source, kept)
+
+    // The catalog has no code twice, so that's the only finding about this entry.
     outcome_is_a_catalog(first)
-    one_finding_for_a_code(second.sides, finding, again, kept.product.code)
   } else {
     product = finding.product()
     still_appeared(first, second, product)
@@ -119,7 +115,6 @@ proof fn is_seen_again(first: Compared, second: Compared, source: Finding, kept:
     :seen(kept, if source is :seen(_, sighting) { sighting } else { :listed(kept.product) })
   )
 
-  due_is_kept(first, source)
   if source is :seen(entry, :absent) {
     prove every product: Product {
       if second.sides.is_pair(kept, product) { first.sides.is_pair(entry, product) }
@@ -132,7 +127,6 @@ proof fn is_seen_again(first: Compared, second: Compared, source: Finding, kept:
       and first.sides.is_pair(entry, product)
       and kept.product != product {
     prove every other in first.entries { other.product.code != product.code } by {
-      keeps_to_its_codes(source_of(first, other), first.upload, first.max_drop)
       one_finding_for_a_code(first.sides, source, source_of(first, other), product.code)
     }
 
@@ -147,7 +141,6 @@ proof fn all_is_left_alone(compared: Compared) {
 
   accepted = compared.sides.accepted
   members(compared)
-  prove compared.list.is_empty() or not compared.list.has(compared.list[0])
   prove every entry in accepted { compared.entries.has(entry) } by {
     entry_is_seen(compared, entry)
   }
