@@ -28,7 +28,7 @@ test "a feed is whole only if its closing line counts its rows" {
   expect parser_after(["A\t김\t5", "", "#end\t1", ""]).gap() is none
   expect parser_after(["#end\t0"]).gap() is none
   expect parser_after(["A\t김\t5"]).gap() == :no_closing
-  expect parser_after(["A\t김\t5", "#end\t2"]).gap() == :wrong_count
+  expect parser_after(["A\t김\t5", each("#end\t0", "#end\t2")]).gap() == :wrong_count
   expect parser_after(["#end\t0", "A\t김\t5"]) fails Refusal.text_after_closing
 }
 

@@ -65,8 +65,7 @@ pub fn Shelf.recover(self) -> Catalog? {
     any Shelf.open_catalog returned some(saved) { saved.header.last_list == number }
   }
 
-  // Both folders are synced before the catalog is read, and the portal's goes first. No test can
-  // show this, since the simulated disk never keeps half of a rename.
+  // Both folders are synced before the catalog is read, and the portal's goes first.
   claim before Shelf.open_catalog(_) { io.sync(@state) returned _ }
   claim before io.sync(folder) { folder == @published or io.sync(@published) returned _ }
 
