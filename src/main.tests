@@ -66,6 +66,22 @@ test "what's wrong with an upload is reported, and other merchants go on" with s
   })
 }
 
+test "a transfer that breaks off is no way around the doubt of a drop" with scenarios {
+  with_machine(() => {
+    _ = upload(feed_of(["A 김 10000", "B 김 10000"]))
+
+    // A becomes C. But until B's row arrives, either of them could have.
+    rows = ["C 김 100", "B 김 10000"]
+    text = feed_of(rows)
+    _ = upload(text.cut_text("B\t").0)
+    _ = upload(text)
+    expect not has_list(2)
+
+    _ = upload(feed_of(rows))
+    expect changes_in(2) == ["change A 10000 C 100 김"]
+  })
+}
+
 test "a command that can't start exits with 2" with scenarios {
   with_machine(() => {
     expect run_command("once nowhere store")
