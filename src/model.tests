@@ -310,6 +310,45 @@ test "so does a long series" (seed: u32) {
   check(steps, max_drops[rng.below(4)])
 }
 
+// Some of the codes, once each and in any order. Many of them are lookalikes.
+fn draw_catalog(edit rng: random.Rng) -> List<Line> {
+  var lines = Code.all.map(code => Line {
+    code,
+    details: Details.all[rng.below(2)],
+    price: Price.all[rng.below(5)],
+    has_link: true,
+  })
+
+  rng.shuffle(edit lines)
+  lines.truncate(2 + rng.below(2))
+  lines
+}
+
+fn Merchant.changes(self) -> List<Text> {
+  @lists()
+    .flat_map(list => {
+      lines = list.lines()
+      lines[2..lines.size - 1].map(line => copy line)
+    })
+    .sorted()
+}
+
+test "an export leads to the same changes, even if part of it arrives first" (seed: u32) {
+  var rng = random.new(seed)
+  space = Space { folder: "scratch", memory: 1 << 20 }
+  mart = Merchant { name: "mart", max_drop: 50, space }
+  twin = Merchant { ..mart, name: "twin" }
+  for export in 0..24 {
+    lines = draw_catalog(edit rng)
+    twin.upload(Arrival { lines: lines[..1 + rng.below(lines.size)], rest: [] }, time_of(export))
+    for merchant in [mart, twin] {
+      merchant.upload(Transfer.intact.deliver(lines), time_of(export))
+    }
+
+    expect twin.saved() == mart.saved() and twin.changes() == mart.changes()
+  }
+}
+
 // The proofs stop at a list's changes. This follows odd text and large prices through its bytes.
 data Odd { code: OneLine, price: Won, name: OneLine, link: OneLine }
 type OneLine = Text where not it.contains("\n")

@@ -129,6 +129,19 @@ pub proof fn partial_feed_removes_nothing(compared: Compared) {
   }
 }
 
+// Nor does it add what could be the new code of a product that it lacks. That would lose the
+// renumbering for good, and let a collapsed price through as a new product's.
+pub proof fn partial_feed_adds_no_successor(compared: Compared, entry: Entry, product: Product) {
+  require compared.is_right(), not compared.upload.is_whole
+  require compared.sides.accepted.has(entry), entry.product.offer.details == product.offer.details
+  require every row in compared.sides.rows { row.code != entry.product.code }
+
+  claim not compared.list.has(:add(product))
+
+  members(compared)
+  prove compared.sides.has_vanished(entry)
+}
+
 // Whatever an upload says, a product that no earlier export put in doubt is still on sale, at a
 // price that hasn't collapsed. It has its own code, or else that of its only lookalike.
 pub proof fn one_export_does_no_harm(compared: Compared, entry: Entry) {
