@@ -63,6 +63,11 @@ Stray is Sortable {
       :appeared(product) => product.offer.details
     }
   }
+
+  // So the first of a group of lookalikes shows whether any of them vanished.
+  fn sort_rank(self) -> Int {
+    if self is :vanished(_) { 0 } else { 1 }
+  }
 }
 
 type Comparison {
@@ -293,12 +298,18 @@ fn Comparison.pair_next(edit self, edit strays: Sorted<Stray>) -> Bool {
 
   if renumbering(lookalikes) is some((entry, product)) {
     @review(entry, :listed(product))
+    proof if strays.is_faithful {
+      sorting.first_group(all, details, strays.owed)
+      prove sorting.with_key(all, details) == lookalikes
+      prove @found == old @found + findings_among(sorting.with_key(all, details))
+    }
   } else {
+    any_vanished = lookalikes[0] is :vanished(_)
     spec few = lookalikes
     for at, stray in take lookalikes {
-      invariant @found == old @found + few[..at].map(unpaired)
+      invariant @found == old @found + all_unpaired(few[..at], any_vanished)
 
-      @leave_unpaired(stray)
+      @leave_unpaired(stray, any_vanished)
     }
 
     while strays.next_with_key(details) is some(stray) {
@@ -306,12 +317,19 @@ fn Comparison.pair_next(edit self, edit strays: Sorted<Stray>) -> Bool {
         spec read = all.size - strays.owed.size
         old strays.is_faithful
           and sorting.skips_to(all, details, strays.owed)
-          and @found == old @found + all[..read].map(unpaired)
+          and all[0] == few[0]
+          and @found == old @found + all_unpaired(all[..read], any_vanished)
           and (read >= 3
             or (all[..read] == few and not sorting.starts_with_key(strays.owed, details)))
       }
 
-      @leave_unpaired(stray)
+      @leave_unpaired(stray, any_vanished)
+    }
+
+    proof if strays.is_faithful {
+      group_is_unpaired(all, few, strays.owed)
+      prove all[0].sort_key() == details and any_vanished == (all[0] is :vanished(_))
+      prove @found == old @found + findings_among(sorting.with_key(all, details))
     }
   }
 
@@ -340,12 +358,12 @@ fn renumbering(lookalikes: [Stray]) -> (Entry, Product)? {
   }
 }
 
-fn Comparison.leave_unpaired(edit self, take stray: Stray) {
-  claim @found == old @found + [unpaired(stray)]
+fn Comparison.leave_unpaired(edit self, take stray: Stray, any_vanished: Bool) {
+  claim @found == old @found + [unpaired(stray, any_vanished)]
 
   match take stray {
     :vanished(entry) => @review(entry, :absent)
-    :appeared(product) => @add(product)
+    :appeared(product) => @admit(product, any_vanished)
   }
 }
 
@@ -356,9 +374,9 @@ fn Comparison.review(edit self, entry: Entry, sighting: Sighting) {
   @record(entry.product, rules.review(entry, sighting, @upload, @max_drop))
 }
 
-fn Comparison.add(edit self, take product: Product) {
-  @found = proof_only(@found + [:new(product)])
-  @record(none, Entry { product })
+fn Comparison.admit(edit self, take product: Product, resembles_vanished: Bool) {
+  @found = proof_only(@found + [:new(product, resembles_vanished)])
+  @record(none, rules.admit(product, resembles_vanished, @upload))
 }
 
 // Every entry and every change goes through here, which keeps the catalog and the list in step.

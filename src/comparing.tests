@@ -60,6 +60,12 @@ test "in a partial feed, a renumbered product waits and isn't added a second tim
   expect changes_from("A:김:10", "B:김:10 C:쌀:20", is_whole: false) == "+C"
 }
 
+test "in a partial feed, any lookalike of a product that it lacks waits" {
+  accepted = each("M:김:10", "M:김:10 N:김:10")
+  expect changes_from(accepted, "A:김:1 B:김:1 C:김:1 D:김:1 Z:김:1", is_whole: false) == ""
+  expect changes_from("M:김:10", "A:김:1 M:김:10 Z:김:1", is_whole: false) == "+A +Z"
+}
+
 test "a repeated row counts once, and rows that disagree aren't believed" {
   expect changes_from("A:김:10", "A:김:11 A:김:11") == "A>A:11"
   expect changes_from("A:김:10", "A:김:11 A:김:12 A:김:11 B:쌀:1 B:쌀:2") == ""

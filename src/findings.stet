@@ -5,28 +5,28 @@ import ./products { Product }
 import ./rules { Entry, Percent, Sighting, Upload }
 import ./sorting
 
-// What an upload says of an accepted product, or a product that it adds.
-pub spec type Finding = seen(Entry, Sighting) | new(Product)
+// What an upload says of an accepted product, or a new code that isn't paired with one.
+pub spec type Finding = seen(Entry, Sighting) | new(Product, resembles_vanished: Bool)
 
 // The product that it's about, as it was before if it isn't new.
 pub spec fn Finding.product(self) -> Product {
   match self {
     :seen(entry, _) => entry.product
-    :new(product) => product
+    :new(product, _) => product
   }
 }
 
 pub spec fn Finding.before(self) -> Product? {
   match self {
     :seen(entry, _) => entry.product
-    :new(_) => none
+    :new(_, _) => none
   }
 }
 
 pub spec fn Finding.after(self, upload: Upload, max_drop: Percent) -> Entry? {
   match self {
     :seen(entry, sighting) => rules.review(entry, sighting, upload, max_drop)
-    :new(product) => Entry { product }
+    :new(product, resembles_vanished) => rules.admit(product, resembles_vanished, upload)
   }
 }
 
@@ -76,6 +76,12 @@ pub spec fn Sides.has_vanished(self, entry: Entry) -> Bool {
   @accepted.has(entry) and believed(@rows, entry.product.code) is none
 }
 
+pub spec fn Sides.lacks_one_with(self, details: Text) -> Bool {
+  any entry: Entry {
+    @has_vanished(entry) and entry.product.offer.details == details
+  }
+}
+
 pub spec fn Sides.has_appeared(self, product: Product) -> Bool {
   offers(@rows, product) and not has_code(@accepted, product.code)
 }
@@ -108,7 +114,9 @@ pub spec fn Sides.is_unmatched(self, finding: Finding) -> Bool {
     :seen(entry, :absent) => @has_vanished(entry)
       and not any product: Product { @is_pair(entry, product) }
     :seen(_, :unusable) => false
-    :new(product) => @has_appeared(product) and not any entry: Entry { @is_pair(entry, product) }
+    :new(product, resembles_vanished) => @has_appeared(product)
+      and resembles_vanished == @lacks_one_with(product.offer.details)
+      and not any entry: Entry { @is_pair(entry, product) }
   }
 }
 

@@ -90,7 +90,9 @@ fn Model.upload(edit self, lines: [Line], export: Int, is_whole: Bool) {
     }
   }
 
-  for line in appeared { @accepted[line.code] = line }
+  for line in appeared {
+    if is_whole or vanished.all(was => was.details != line.details) { @accepted[line.code] = line }
+  }
 }
 
 fn Model.see(edit self, was: Line, line: Line, export: Int, is_whole: Bool) {

@@ -1,4 +1,4 @@
-// Decides what an upload does to one accepted product.
+// Decides what an upload does to one product.
 import bytes { Bytes }
 import ./products { Product, Won }
 import ./sorting { Sortable }
@@ -102,6 +102,12 @@ fn review_absent(entry: Entry, upload: Upload) -> Entry? {
   }
 
   Entry { ..entry, doubt: :missing(upload.exported) }
+}
+
+// Returns the entry for a new code that wasn't paired, or none if it has to wait. If it has the
+// details of a product that the upload lacks, only a whole feed can show that it isn't that one.
+pub fn admit(take product: Product, resembles_vanished: Bool, upload: Upload) -> Entry? {
+  if resembles_vanished and not upload.is_whole { none } else { Entry { product } }
 }
 
 pub proof fn rereading_changes_nothing(

@@ -8,7 +8,10 @@ import ./records
 const fan_in = 32
 const write_buffer_bytes = 1 << 16
 
-pub trait Sortable: Bytes<Anywhere> + Owned { sort_key(self) -> Str }
+pub trait Sortable: Bytes<Anywhere> + Owned {
+  sort_key(self) -> Str
+  sort_rank(self) -> Int { 0 }  // This orders the items that have the same key.
+}
 
 // What one sort may use. Its files in `folder` have no names, so even a kill leaves none behind.
 pub type Space { pub folder: Path, pub memory: Size }
@@ -118,13 +121,13 @@ spec fn Sorted.holds_all_it_owes(self) -> Bool {
 type Head<T> { item: T, run: Size }
 
 fn comes_first<T: Sortable>(a: Head<T>, b: Head<T>) -> Bool {
-  (a.item.sort_key(), a.run) < (b.item.sort_key(), b.run)
+  (a.item.sort_key(), a.item.sort_rank(), a.run) < (b.item.sort_key(), b.item.sort_rank(), b.run)
 }
 
 fn in_order<T: Sortable>(take items: List<T>) -> List<T> {
   claim is_permutation(result, items) and is_in_order(result)
 
-  items.sort_by(item => item.sort_key())
+  items.sort_by(item => (item.sort_key(), item.sort_rank()))
   items
 }
 
@@ -194,7 +197,9 @@ pub spec fn after_first<T: Exact>(items: [T]) -> [T] { items[min(1, items.size).
 
 pub spec fn is_in_order<T: Sortable>(items: [T]) -> Bool {
   every j in 0..items.size {
-    every i in 0..j { items[i].sort_key() <= items[j].sort_key() }
+    every i in 0..j {
+      (items[i].sort_key(), items[i].sort_rank()) <= (items[j].sort_key(), items[j].sort_rank())
+    }
   }
 }
 

@@ -7,19 +7,48 @@ spec fn findings_among(lookalikes: [Stray]) -> [Finding] {
     [:vanished(entry), :appeared(product)] | [:appeared(product), :vanished(entry)] => [
       :seen(entry, :listed(product)),
     ]
-    else => lookalikes.map(unpaired)
+    else => all_unpaired(lookalikes, has_vanished(lookalikes))
   }
 }
 
-spec fn unpaired(stray: Stray) -> Finding {
+spec fn has_vanished(strays: [Stray]) -> Bool { strays.any(stray => stray is :vanished(_)) }
+
+spec fn all_unpaired(strays: [Stray], any_vanished: Bool) -> [Finding] {
+  strays.map(stray => unpaired(stray, any_vanished))
+}
+
+spec fn unpaired(stray: Stray, any_vanished: Bool) -> Finding {
   match stray {
     :vanished(entry) => :seen(entry, :absent)
-    :appeared(product) => :new(product)
+    :appeared(product) => :new(product, any_vanished)
   }
 }
 
 spec fn times_among(strays: [Stray], finding: Finding) -> Int {
   findings_among(sorting.with_key(strays, finding.product().offer.details)).count_of(finding)
+}
+
+proof fn vanished_come_first(all: [Stray]) {
+  require all.size > 0, sorting.is_in_order(all)
+
+  claim (all[0] is :vanished(_)) == has_vanished(sorting.with_key(all, all[0].sort_key()))
+}
+
+// If the first few of a group aren't a pair, then nor is the whole group.
+proof fn group_is_unpaired(all: [Stray], few: [Stray], rest: [Stray]) {
+  require all.size > 0, sorting.is_in_order(all), sorting.skips_to(all, all[0].sort_key(), rest)
+  require not sorting.starts_with_key(rest, all[0].sort_key())
+
+  spec read = all[..all.size - rest.size]
+
+  require read.size >= 3 or read == few
+  require few is not ([:vanished(_), :appeared(_)] | [:appeared(_), :vanished(_)])
+
+  claim findings_among(sorting.with_key(all, all[0].sort_key()))
+    == all_unpaired(read, all[0] is :vanished(_))
+
+  sorting.first_group(all, all[0].sort_key(), rest)
+  vanished_come_first(all)
 }
 
 proof fn group_is_counted(all: [Stray], details: Text, rest: [Stray], earlier: [Finding]) {
@@ -89,14 +118,30 @@ proof fn group_finds_what_is_due(sides: Sides, group: [Stray], finding: Finding)
     pair_is_whole_group(sides, details, group, entry, product)
   }
 
-  unpaired_are_counted(group, finding)
+  group_has_the_vanished(sides, details, group)
+  unpaired_are_counted(group, has_vanished(group), finding)
 }
 
-proof fn unpaired_are_counted(group: [Stray], finding: Finding) {
-  claim group.map(unpaired).count_of(finding) == match finding {
+proof fn group_has_the_vanished(sides: Sides, details: Text, group: [Stray]) {
+  require is_group(sides, details, group)
+
+  claim has_vanished(group) == sides.lacks_one_with(details)
+
+  prove every entry: Entry {
+    group.has(:vanished(entry))
+      == (sides.has_vanished(entry) and entry.product.offer.details == details)
+  }
+}
+
+proof fn unpaired_are_counted(group: [Stray], any_vanished: Bool, finding: Finding) {
+  claim all_unpaired(group, any_vanished).count_of(finding) == match finding {
     :seen(entry, :absent) => group.count_of(:vanished(entry))
     :seen(_, _) => 0
-    :new(product) => group.count_of(:appeared(product))
+    :new(product, resembles_vanished) => if resembles_vanished == any_vanished {
+      group.count_of(:appeared(product))
+    } else {
+      0
+    }
   }
 }
 

@@ -10,7 +10,10 @@ spec fn is_rereading(first: Compared, second: Compared) -> Bool {
 }
 
 spec fn is_left_alone(compared: Compared, finding: Finding) -> Bool {
-  finding is :seen(entry, _) and compared.after(finding) == entry
+  match finding {
+    :seen(entry, _) => compared.after(finding) == entry
+    :new(_, _) => compared.after(finding) is none
+  }
 }
 
 proof fn due_is_kept(compared: Compared, finding: Finding) {
@@ -21,17 +24,20 @@ proof fn due_is_kept(compared: Compared, finding: Finding) {
   }
 }
 
-// A code is only still new if its renumbering was held back.
+// A code is only still new if its renumbering was held back, or it waits for a whole feed.
 proof fn still_appeared(first: Compared, second: Compared, product: Product) {
   require is_rereading(first, second), second.sides.has_appeared(product)
 
-  claim any entry: Entry { first.sides.is_pair(entry, product) }
+  claim first.sides.has_appeared(product) and first.sides.lacks_one_with(product.offer.details)
+  claim if first.upload.is_whole {
+    any entry: Entry { first.sides.is_pair(entry, product) }
+  }
 
   prove every entry in first.sides.accepted { entry.product.code != product.code } by {
     due_is_kept(first, :seen(entry, :listed(product)))
   }
 
-  due_is_kept(first, :new(product))
+  due_is_kept(first, :new(product, first.sides.lacks_one_with(product.offer.details)))
 }
 
 proof fn still_vanished(first: Compared, second: Compared, kept: Entry, finding: Finding) {
@@ -73,6 +79,37 @@ proof fn still_a_pair(first: Compared, second: Compared, entry: Entry, product: 
   }
 }
 
+// A feed that isn't whole leaves the products that it lacks just as they were.
+proof fn still_lacks(first: Compared, second: Compared) {
+  require is_rereading(first, second), not first.upload.is_whole
+
+  claim every entry: Entry {
+    first.sides.has_vanished(entry) == second.sides.has_vanished(entry)
+  } by {
+    if first.sides.has_vanished(entry) { entry_is_seen(first, entry) }
+    if second.sides.has_vanished(entry) {
+      still_vanished(first, second, entry, source_of(first, entry))
+    }
+  }
+
+  members(first)
+}
+
+// And their lookalikes stay new.
+proof fn still_waits(first: Compared, second: Compared, entry: Entry, product: Product) {
+  require is_rereading(first, second), not first.upload.is_whole
+  require first.sides.has_vanished(entry), product.offer.details == entry.product.offer.details
+
+  claim first.sides.has_appeared(product) == second.sides.has_appeared(product)
+
+  if second.sides.has_appeared(product) { still_appeared(first, second, product) }
+  if first.sides.has_appeared(product) {
+    prove every other in first.entries { other.product.code != product.code } by {
+      prove first.sides.is_due(source_of(first, other))
+    }
+  }
+}
+
 // The finding that gave the catalog this entry.
 spec fn source_of(compared: Compared, entry: Entry) -> Finding {
   opaque
@@ -83,7 +120,7 @@ spec fn source_of(compared: Compared, entry: Entry) -> Finding {
     members(compared)
   }
 
-  compared.found.first_where(finding => compared.after(finding) == entry) else :new(entry.product)
+  compared.found.first_where(finding => compared.after(finding) == entry) else :seen(entry, :absent)
 }
 
 proof fn finding_is_left_alone(first: Compared, second: Compared, finding: Finding) {
@@ -105,6 +142,8 @@ proof fn finding_is_left_alone(first: Compared, second: Compared, finding: Findi
     } by {
       still_a_pair(first, second, entry, product)
     }
+
+    if not first.upload.is_whole { still_lacks(first, second) }
   }
 }
 
@@ -115,7 +154,18 @@ proof fn is_seen_again(first: Compared, second: Compared, source: Finding, kept:
     :seen(kept, if source is :seen(_, sighting) { sighting } else { :listed(kept.product) })
   )
 
-  if source is :seen(entry, :absent) {
+  if source is :seen(entry, :absent) and not first.upload.is_whole {
+    still_lacks(first, second)
+    prove every product: Product {
+      if product.offer.details == entry.product.offer.details {
+        first.sides.has_appeared(product) == second.sides.has_appeared(product)
+      }
+    } by {
+      still_waits(first, second, entry, product)
+    }
+  }
+
+  if source is :seen(entry, :absent) and first.upload.is_whole {
     prove every product: Product {
       if second.sides.is_pair(kept, product) { first.sides.is_pair(entry, product) }
     } by {
