@@ -82,6 +82,15 @@ test "a transfer that breaks off is no way around the doubt of a drop" with scen
   })
 }
 
+test "a lookalike stops a pair even if its price can't be used" with scenarios {
+  lookalike: List<Text> = each(["B 김 품절"], ["B 김 0"], ["B 김 10000", "B 김 9900"])
+  with_machine(() => {
+    _ = upload(feed_of(["A 김 10000"]))
+    _ = upload(feed_of(lookalike.map(row => row[..]) + ["C 김 30000"]))
+    expect changes_in(2) == ["add C 30000 김"]
+  })
+}
+
 test "a command that can't start exits with 2" with scenarios {
   with_machine(() => {
     expect run_command("once nowhere store")
