@@ -351,6 +351,35 @@ test "an export leads to the same changes, even if part of it arrives first" (se
   }
 }
 
+test "a product is only renumbered if the feed leaves no doubt which it became" (seed: u32) {
+  var rng = random.new(seed), before = List<Text>(), lists_read = 0
+  mart = Merchant {
+    name: "mart",
+    max_drop: 100,
+    space: Space { folder: "scratch", memory: 1 << 20 },
+  }
+
+  for export in 0..24 {
+    // The extra row may disagree with the first about anything but which product it is.
+    var lines = draw_catalog(edit rng)
+    lines.push(Line { ..lines[0], price: Price.all[rng.below(5)], has_link: rng.below(4) > 0 })
+    mart.upload(Transfer.intact.deliver(lines), time_of(export))
+
+    new_lines = lines.filter(line => before.all(row => not row.starts_with("{line.code.name}\t")))
+    lists = mart.lists()
+    for row in lists[lists_read..].join("").lines() {
+      cells = row.split('\t').list()
+      if cells is ["change", old_code, _, code, ..] and old_code != code {
+        details = cells[5..9].join("\t")
+        expect new_lines.all(line => (line.details.cells == details) == (line.code.name == code))
+      }
+    }
+
+    before = mart.saved().0
+    lists_read = lists.size
+  }
+}
+
 // The proofs stop at a list's changes. This follows odd text and large prices through its bytes.
 data Odd { code: OneLine, price: Won, name: OneLine, link: OneLine }
 type OneLine = Text where not it.contains("\n")
