@@ -4,7 +4,7 @@
 - **What does a feed look like?** SPEC.md gives no format, so README.md defines one, in UTF-8. A merchant who exports EUC-KR has to convert it first.
 - **What makes an upload a second one?** Its bytes can't tell, since an honest merchant sends the same catalog hour after hour. Nor can its file, since a retried transfer, a `touch` or a restored backup looks new. So a feed's opening line says when it was exported, and only a later export confirms anything.
 - **How large is an extreme drop?** More than 50% of the accepted price, unless the operator sets another figure. SPEC.md asks for confirmation only of drops, so any rise is accepted at once.
-- **Unique among which products?** Details have to be unique among the codes that vanished and among those that are new. A lookalike that kept its code doesn't stop a pair, and nor does a new code whose row is bad, since that adds no product.
+- **Unique among which products?** Details have to be unique among the codes that vanished and among those that are new. A lookalike that kept its code doesn't stop a pair. A new code whose row is bad does, unless its details can't be read or its rows disagree about them.
 - **Does a feed with no closing line count at all?** Yes. Its whole rows can add and change products. But it removes nothing, renumbers nothing and confirms nothing.
 - **Should a closing line need a line ending?** It doesn't, since many exporters leave off the last one. So no product should have the code `#end`, or a feed that's cut in that row could look whole.
 

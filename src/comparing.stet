@@ -51,8 +51,9 @@ pub spec fn Outcome.compared(self, rows: [Row], upload: Upload, max_drop: Percen
   Compared { sides, upload, max_drop, found: @found, entries: @entries.owed, list: @changes.owed }
 }
 
-// A product whose code is only in the catalog, or only in the upload.
-type Stray = vanished(Entry) | appeared(Product)
+// A product whose code is only in the catalog, or only in the upload. An `unusable` one is a new
+// code with no offer, which can't be added but still keeps its lookalikes from being paired.
+type Stray = vanished(Entry) | appeared(Product) | unusable(code: Text, details: Text)
 
 Stray is Bytes
 
@@ -61,6 +62,7 @@ Stray is Sortable {
     match self {
       :vanished(entry) => entry.product.offer.details
       :appeared(product) => product.offer.details
+      :unusable(_, details) => details
     }
   }
 
@@ -78,6 +80,7 @@ type Comparison {
   tally: Tally = Tally {},
   found: ProofOnly<List<Finding>> = proof_only([]),
 }
+  claim every method { @upload == old @upload and @max_drop == old @max_drop }
   claim every method except [record] {
     if succeeds and (old self).is_in_step() { @is_in_step() }
   }
@@ -210,7 +213,11 @@ fn Comparison.match_codes<E>(
         appears(all, left, catalog, @found, strays.added, row, rows.owed)
       }
 
-      if listed is some(product) { strays.add(:appeared(product)) }
+      if listed is some(product) {
+        strays.add(:appeared(product))
+      } else if row.bare_details is some(details) {
+        strays.add(:unusable(row.code, details))
+      }
     }
 
     spec left = rows.owed
@@ -236,23 +243,30 @@ fn Comparison.next_row(edit self, edit rows: Sorted<Row>) -> Row? {
   }
 
   row = try rows.next()
-  var is_conflicting = false
+  var is_conflicting = false, details_differ = false
   while rows.next_with_key(row.code) is some(repeat) {
     invariant if rows.is_faithful {
       old rows.is_faithful
         and sorting.skips_to(all, row.code, rows.owed)
         and all[0] == row
         and is_conflicting == all[..all.size - rows.owed.size].any(other => other != row)
+        and details_differ
+          == all[..all.size - rows.owed.size].any(other => other.details() != row.details())
     }
 
     is_conflicting |= repeat != row
+    details_differ |= repeat.details() != row.details()
   }
 
   proof if rows.is_faithful { rows_are_merged(all, rows.owed) }
   if not is_conflicting { return row }
 
   @tally.conflicting_codes += 1
-  Row { code: row.code, offer: none }
+  Row {
+    code: row.code,
+    offer: none,
+    bare_details: if details_differ { none } else { row.details() },
+  }
 }
 
 fn Comparison.pair(edit self, edit strays: Sorted<Stray>) {
@@ -346,7 +360,8 @@ fn Comparison.pair_next(edit self, edit strays: Sorted<Stray>) -> Bool {
 fn renumbering(lookalikes: [Stray]) -> (Entry, Product)? {
   claim (result is not none)
     == (lookalikes.count(stray => stray is :vanished(_)) == 1
-      and lookalikes.count(stray => stray is :appeared(_)) == 1)
+      and lookalikes.count(stray => stray is :appeared(_)) == 1
+      and lookalikes.count(stray => stray is :unusable(_, _)) == 0)
   claim if result is some((entry, product)) {
     lookalikes.has(:vanished(entry)) and lookalikes.has(:appeared(product))
   }
@@ -359,11 +374,12 @@ fn renumbering(lookalikes: [Stray]) -> (Entry, Product)? {
 }
 
 fn Comparison.leave_unpaired(edit self, take stray: Stray, any_vanished: Bool) {
-  claim @found == old @found + [unpaired(stray, any_vanished)]
+  claim @found == old @found + all_unpaired([stray], any_vanished)
 
   match take stray {
     :vanished(entry) => @review(entry, :absent)
     :appeared(product) => @admit(product, any_vanished)
+    :unusable(_, _) => {}
   }
 }
 

@@ -8,8 +8,13 @@ import ./sorting { Sortable }
 // share.
 pub const max_line_bytes = 1 << 20
 
-// A row with no offer says that its product is still listed, but can't be believed beyond that.
-pub data Row is Bytes { code: Text, offer: Offer? }
+// A row with no offer says that its product is still listed, but can't be believed beyond that. If
+// its details could be read, they're in `bare_details`, since it may still be another's lookalike.
+pub data Row is Bytes { code: Text, offer: Offer?, bare_details: Text? = none }
+
+pub fn Row.details(self) -> read Text? {
+  if @offer is some(offer) { offer.details } else { @bare_details }
+}
 
 pub Row is Sortable {
   fn sort_key(self) -> Str { @code }
@@ -158,7 +163,7 @@ fn Parser.read_row(edit self, line: [u8]) -> Row? {
 
   offer = @read_offer(cells) catch fault {
     @note(fault)
-    return Row { code, offer: none }
+    return Row { code, offer: none, bare_details: @read_details(cells) catch _ { none } }
   }
 
   Row { code, offer }
@@ -176,12 +181,16 @@ fn Parser.read_code(self, cells: [[u8]]) -> Text {
   code
 }
 
-fn Parser.read_offer(self, cells: [[u8]]) -> Offer {
+fn Parser.read_details(self, cells: [[u8]]) -> Text {
   name = @text(cells, :name)
   if name.is_blank() { fail Fault.no_name }
+  "{name}\t{@text(cells, :brand)}\t{@text(cells, :model)}\t{@text(cells, :option)}"
+}
+
+fn Parser.read_offer(self, cells: [[u8]]) -> Offer {
   Offer {
+    details: @read_details(cells),
     price: products.parse_won(@text(cells, :price)) else fail Fault.bad_price,
-    details: "{name}\t{@text(cells, :brand)}\t{@text(cells, :model)}\t{@text(cells, :option)}",
     link: @text(cells, :link),
   }
 }

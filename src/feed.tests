@@ -40,8 +40,10 @@ test "a last row with no line ending may be cut short, so it isn't used" {
 
 test "a bad row that has a code still lists its product" {
   var parser = parser_after([])
-  line = each("A\t김\t0", "A\t김\t문의", "A\t \t5", "A\t김\r\t5")
-  expect parser.add_line(line, true) == Row { code: "A", offer: none }
+  (line, is_readable) =
+    each(("A\t김\t0", true), ("A\t김\t문의", true), ("A\t \t5", false), ("A\t김\r\t5", false))
+  bare_details: Text? = if is_readable { "김\t\t\t" } else { none }
+  expect parser.add_line(line, true) == Row { code: "A", offer: none, bare_details }
 
   euc_kr: [u8; 2] = [0xb1, 0xe8]
   expect parser.add_line(concat(["B\t", euc_kr, "\t5"]), true) == Row { code: "B", offer: none }

@@ -45,7 +45,9 @@ pub spec fn changes_of(found: [Finding], upload: Upload, max_drop: Percent) -> [
 // What all the rows with this code come to, which is none if there aren't any.
 pub spec fn believed(rows: [Row], code: Text) -> Row? {
   first = try rows.first_where(row => row.code == code)
-  if rows.all(row => row.code != code or row == first) { first } else { Row { code, offer: none } }
+  if rows.all(row => row.code != code or row == first) { return first }
+  details_agree = rows.all(row => row.code != code or row.details() == first.details())
+  Row { code, offer: none, bare_details: if details_agree { first.details() } else { none } }
 }
 
 pub spec fn offers(rows: [Row], product: Product) -> Bool {
@@ -86,6 +88,12 @@ pub spec fn Sides.has_appeared(self, product: Product) -> Bool {
   offers(@rows, product) and not has_code(@accepted, product.code)
 }
 
+// This is a new code with these details, but no offer.
+pub spec fn Sides.has_unusable(self, code: Text, details: Text) -> Bool {
+  believed(@rows, code) == Row { code, offer: none, bare_details: details }
+    and not has_code(@accepted, code)
+}
+
 // The finding is about a product that kept its code, and has what its own rows say.
 pub spec fn Sides.is_matched(self, finding: Finding) -> Bool {
   finding is :seen(entry, sighting)
@@ -99,6 +107,7 @@ pub spec fn Sides.is_pair(self, entry: Entry, product: Product) -> Bool {
   @has_vanished(entry)
     and @has_appeared(product)
     and entry.product.offer.details == details
+    and (every code: Text { not @has_unusable(code, details) })
     and (every other: Entry {
       if @has_vanished(other) and other.product.offer.details == details { other == entry }
     })

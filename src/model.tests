@@ -72,13 +72,22 @@ fn Model.upload(edit self, lines: [Line], export: Int, is_whole: Bool) {
   vanished = before.values().filter(old_line => lines.all(line => line.code != old_line.code))
   var appeared = believed.filter(line => not before.has(line.code))
 
+  // A new code is a lookalike whatever its price, if its rows agree on its details.
+  new_details = Code.all.filter_map(code => {
+    own = lines.filter(line => line.code == code and not before.has(code))
+    first = try own.first()
+    if own.all(line => line.details == first.details) { first.details } else { none }
+  })
+
   for code, was in before {
     lookalikes = appeared.filter(line => line.details == was.details)
+    is_unique = new_details.count(details => details == was.details) == 1
+      and vanished.count(line => line.details == was.details) == 1
     if believed.first_where(line => line.code == code) is some(line) {
       @see(was, line, export, is_whole)
     } else if not vanished.has(was) {
       @forget_doubts(code)
-    } else if lookalikes.size == 1 and vanished.count(line => line.details == was.details) == 1 {
+    } else if lookalikes.size == 1 and is_unique {
       appeared.retain(line => line.details != was.details)
       if is_whole { @see(was, lookalikes[0], export, is_whole) }
     } else if is_whole {

@@ -7,6 +7,7 @@ spec fn is_stray(sides: Sides, stray: Stray) -> Bool {
   match stray {
     :vanished(entry) => sides.has_vanished(entry)
     :appeared(product) => sides.has_appeared(product)
+    :unusable(code, details) => sides.has_unusable(code, details)
   }
 }
 
@@ -40,7 +41,12 @@ spec fn is_matching(
   is_abreast(all, left, catalog)
     and (every finding: Finding { found.count_of(finding) == Int(done.is_matched(finding)) })
     and every stray: Stray {
-      is_to_come = stray is :appeared(product) and believed(left, product.code) is not none
+      is_to_come = match stray {
+        :vanished(_) => false
+        :appeared(product) => believed(left, product.code) is not none
+        :unusable(code, _) => believed(left, code) is not none
+      }
+
       strays.count_of(stray) == Int(is_stray(done, stray) and not is_to_come)
     }
 }
@@ -107,15 +113,17 @@ proof fn appears(
   require is_matching(all, left, catalog, found, strays), is_next_row(left, row, rest)
   require if catalog.current is some(entry) { entry.product.code > row.code }
 
-  claim match row.offer {
-    some(offer) => is_matching(
+  claim match (row.offer, row.bare_details) {
+    (some(offer), _) => is_matching(
       all,
       rest,
       catalog,
       found,
       strays + [:appeared(Product { code: row.code, offer })],
     )
-    none => is_matching(all, rest, catalog, found, strays)
+    (none, some(details)) =>
+      is_matching(all, rest, catalog, found, strays + [:unusable(row.code, details)])
+    (none, none) => is_matching(all, rest, catalog, found, strays)
   }
 }
 
@@ -125,7 +133,13 @@ proof fn rows_are_merged(rows: [Row], rest: [Row]) {
 
   spec own = rows[..rows.size - rest.size]
   spec row = if own.any(other => other != rows[0]) {
-    Row { ..rows[0], offer: none }
+    details = rows[0].details()
+    details_differ = own.any(other => other.details() != details)
+    Row {
+      code: rows[0].code,
+      offer: none,
+      bare_details: if details_differ { none } else { details },
+    }
   } else {
     rows[0]
   }

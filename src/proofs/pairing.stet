@@ -14,13 +14,14 @@ spec fn findings_among(lookalikes: [Stray]) -> [Finding] {
 spec fn has_vanished(strays: [Stray]) -> Bool { strays.any(stray => stray is :vanished(_)) }
 
 spec fn all_unpaired(strays: [Stray], any_vanished: Bool) -> [Finding] {
-  strays.map(stray => unpaired(stray, any_vanished))
+  strays.filter_map(stray => unpaired(stray, any_vanished))
 }
 
-spec fn unpaired(stray: Stray, any_vanished: Bool) -> Finding {
+spec fn unpaired(stray: Stray, any_vanished: Bool) -> Finding? {
   match stray {
     :vanished(entry) => :seen(entry, :absent)
     :appeared(product) => :new(product, any_vanished)
+    :unusable(_, _) => none
   }
 }
 
@@ -99,6 +100,10 @@ proof fn pair_is_whole_group(
 
     prove every other: Product {
       group.has(:appeared(other)) == (sides.has_appeared(other) and other.offer.details == details)
+    }
+
+    prove every code: Text {
+      group.has(:unusable(code, details)) == sides.has_unusable(code, details)
     }
   }
 }

@@ -49,6 +49,33 @@ proof fn still_vanished(first: Compared, second: Compared, kept: Entry, finding:
     and entry.product == kept.product
 }
 
+proof fn still_unusable(first: Compared, second: Compared) {
+  require is_rereading(first, second)
+
+  claim every code: Text {
+    every details: Text {
+      first.sides.has_unusable(code, details) == second.sides.has_unusable(code, details)
+    }
+  } by {
+    if findings.own_sighting(first.sides.rows, code) == :unusable {
+      is_neither_added_nor_removed(first, code)
+    }
+  }
+}
+
+proof fn is_neither_added_nor_removed(compared: Compared, code: Text) {
+  require compared.is_right(), findings.own_sighting(compared.sides.rows, code) == :unusable
+
+  claim findings.has_code(compared.entries, code)
+    == findings.has_code(compared.sides.accepted, code)
+
+  if compared.sides.accepted.first_where(each => each.product.code == code) is some(entry) {
+    due_is_kept(compared, :seen(entry, :unusable))
+  } else if compared.entries.first_where(each => each.product.code == code) is some(kept) {
+    prove compared.sides.is_due(source_of(compared, kept))
+  }
+}
+
 proof fn still_a_pair(first: Compared, second: Compared, entry: Entry, product: Product) {
   require is_rereading(first, second),
     second.sides.has_appeared(product),
@@ -59,6 +86,7 @@ proof fn still_a_pair(first: Compared, second: Compared, entry: Entry, product: 
 
   spec pair: Finding = :seen(entry, :listed(product))
   due_is_kept(first, pair)
+  still_unusable(first, second)
   prove first.after(pair) is some(kept)
     and second.sides.has_vanished(kept)
     and kept.product == entry.product
@@ -154,6 +182,7 @@ proof fn is_seen_again(first: Compared, second: Compared, source: Finding, kept:
     :seen(kept, if source is :seen(_, sighting) { sighting } else { :listed(kept.product) })
   )
 
+  still_unusable(first, second)
   if source is :seen(entry, :absent) and not first.upload.is_whole {
     still_lacks(first, second)
     prove every product: Product {
