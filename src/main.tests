@@ -1,8 +1,8 @@
 // These tests run the real main on a simulated machine.
 import time
 import server/scenarios {
-  CommandResult, check_all_or_nothing, check_concurrent, power_loss, read_file, read_file_bytes,
-  run_command, set_disk_fault, start_command, wait, write_file,
+  CommandResult, check_all_or_nothing, check_concurrent, main_host, power_loss, read_file,
+  read_file_bytes, run_command, set_disk_fault, start_command, wait, write_file,
 }
 
 fn with_machine(scene: fn()) {
@@ -183,6 +183,19 @@ test "an upload is tried again when the disk has room, but a refused one isn't" 
     set_disk_fault(:ok)
     wait(61s)
     expect has_list(1) and watching.stderr().count("refused") == 1
+  })
+}
+
+test "a file that can't be looked at doesn't stop other merchants' uploads" with scenarios {
+  (command, exit_code) = each(("once", some(1)), ("watch", none))
+  with_machine(() => {
+    write_file("inbox/bad.tsv", feed_of(["A 김 5000"]))
+    write_file("inbox/mart.tsv", feed_of(["A 김 5000"]))
+    main_host().edit_disk(disk => { disk.denied = ["inbox/bad.tsv"] })
+    running = start_command("{command} inbox store")
+    wait(11s)
+    expect has_list(1) and running.exit_code() == exit_code
+    expect running.stderr().starts_with("\"bad\": failed")
   })
 }
 
