@@ -199,6 +199,26 @@ test "a file that can't be looked at doesn't stop other merchants' uploads" with
   })
 }
 
+test "whichever call to the disk fails, the watcher goes on and catches up" with scenarios {
+  most_calls = 150
+  passing = each(0..=most_calls)
+  with_machine(() => {
+    watching = start_command("watch inbox store")
+    wait(1s)
+    write_file("inbox/mart.tsv", feed_of(["A 김 5000"]))
+    main_host().edit_disk(disk => { disk.failing_calls = [passing] })
+    wait(61s)  // This takes in the upload, and a scan.
+
+    // The last choice meets no fault, which shows that every call has had its turn.
+    unused = main_host().edit_disk(disk => replace(edit disk.failing_calls, []))
+    if passing == most_calls { expect not unused.is_empty() }
+
+    wait(2m)
+    expect watching.exit_code() is none and not watching.stderr().contains("refused")
+    expect changes_in(1) == ["add A 5000 김"] and not has_list(2)
+  })
+}
+
 test "only one program writes to a store" with scenarios {
   with_machine(() => {
     _ = start_command("watch inbox store")
