@@ -85,7 +85,11 @@ pub fn Watcher.run_forever(edit self) {
   var next_scan = Clock.monotonic()
   while not tasks.is_canceled() {
     if Clock.monotonic() >= next_scan {
-      @look_at_all()
+      @look_at_all() catch e {
+        if e.reason is :missing | :not_folder { fail e }
+        Log.line("pricewatch: couldn't scan the inbox: {e}")
+      }
+
       next_scan = Clock.monotonic() + scan_interval
     }
 
@@ -117,7 +121,11 @@ fn Watcher.look_at_file(edit self, name: Str) {
 }
 
 fn Watcher.look_at(edit self, merchant: Str) {
-  found = file_details.metadata_in(@inbox, arrivals.file_name(merchant))
+  found = file_details.metadata_in(@inbox, arrivals.file_name(merchant)) catch e {
+    @complain(merchant, "failed: {e}")
+    return  // The next scan looks again.
+  }
+
   @arrivals.see(merchant, found.map(Version.of), Clock.monotonic())
 }
 
