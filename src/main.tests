@@ -2,7 +2,7 @@
 import time
 import server/scenarios {
   CommandResult, check_all_or_nothing, check_concurrent, main_host, power_loss, read_file,
-  read_file_bytes, run_command, set_disk_fault, start_command, wait, write_file,
+  read_file_bytes, remove_file, run_command, set_disk_fault, start_command, wait, write_file,
 }
 
 fn with_machine(scene: fn()) {
@@ -216,6 +216,27 @@ test "whichever call to the disk fails, the watcher goes on and catches up" with
     wait(2m)
     expect watching.exit_code() is none and not watching.stderr().contains("refused")
     expect changes_in(1) == ["add A 5000 김"] and not has_list(2)
+  })
+}
+
+test "a list that can't be published at the start is tried again" with scenarios {
+  with_machine(() => {
+    _ = upload(feed_of(["A 김 5000"]))
+    remove_file("inbox/mart.tsv")
+
+    // This is what a kill leaves, just after the catalog is saved.
+    published = "store/lists/mart/00000001.tsv"
+    write_file("store/state/mart/00000001.tsv", read_file(published) else panic("it was accepted"))
+    remove_file(published)
+
+    main_host().edit_disk(disk => { disk.denied = ["store/lists/mart"] })
+    watching = start_command("watch inbox store")
+    wait(1s)
+    expect watching.stderr().contains("denied") and not has_list(1)
+
+    main_host().edit_disk(disk => disk.denied.clear())
+    wait(61s)
+    expect has_list(1)
   })
 }
 
