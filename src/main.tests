@@ -199,8 +199,10 @@ test "a file that can't be looked at doesn't stop other merchants' uploads" with
   })
 }
 
+// One upload and one scan make fewer calls to the disk than this.
+const most_calls = 150
+
 test "whichever call to the disk fails, the watcher goes on and catches up" with scenarios {
-  most_calls = 150
   passing = each(0..=most_calls)
   with_machine(() => {
     watching = start_command("watch inbox store")
@@ -237,6 +239,23 @@ test "a list that can't be published at the start is tried again" with scenarios
     main_host().edit_disk(disk => disk.denied.clear())
     wait(61s)
     expect has_list(1)
+  })
+}
+
+test "whichever fails, the portal gets what was accepted, even if its file is gone" with scenarios {
+  passing = each(0..most_calls)
+  with_machine(() => {
+    _ = upload(feed_of(["A 김 5000"]))
+    _ = start_command("watch inbox store")
+    wait(1s)
+    write_file("inbox/mart.tsv", feed_of(["A 김 5100"]))
+    main_host().edit_disk(disk => { disk.failing_calls = [passing] })
+    wait(11s)
+    main_host().edit_disk(disk => disk.failing_calls.clear())
+    remove_file("inbox/mart.tsv")
+
+    wait(61s)
+    expect run_command("replay store/lists/mart") == run_command("catalog store mart")
   })
 }
 
