@@ -35,6 +35,7 @@ pub type Watcher {
   settings: Settings,
   space: Space,
   arrivals: Arrivals,
+  unrecovered: Set<Text>,  // The merchants who may have a list that's accepted but not published.
   pub readonly had_trouble: Bool = false,
 }
 
@@ -60,13 +61,23 @@ pub fn Watcher.open(inbox: Path, store_folder: Path, settings: Settings) -> Watc
     settings,
     space: Space { folder: scratch, memory: settings.memory / comparing.sorts_at_once },
     arrivals: Arrivals.new(settings.settle),
+    unrecovered: Set.of(store.merchants(store_folder)),
   }
 
-  for merchant in store.merchants(store_folder) {
-    _ = Shelf.of(store_folder, merchant).recover() catch e { watcher.complain(merchant, "{e}") }
-  }
-
+  watcher.recover()
   watcher
+}
+
+// This doesn't wait for an upload, since a merchant's file may be gone for good.
+fn Watcher.recover(edit self) {
+  for merchant in @unrecovered.keys() {
+    _ = Shelf.of(@store, merchant).recover() catch e {
+      @complain(merchant, "{e}")
+      continue
+    }
+
+    @unrecovered.swap_remove(merchant)
+  }
 }
 
 // Takes the uploads that are there now, and that stay as they are until they've settled.
@@ -85,6 +96,7 @@ pub fn Watcher.run_forever(edit self) {
   var next_scan = Clock.monotonic()
   while not tasks.is_canceled() {
     if Clock.monotonic() >= next_scan {
+      @recover()
       @look_at_all() catch e {
         if e.reason is :missing | :not_folder { fail e }
         Log.line("pricewatch: couldn't scan the inbox: {e}")
@@ -142,6 +154,7 @@ fn Watcher.take_settled(edit self) {
         }
         else => {
           @complain(merchant, "failed: {e}")
+          @unrecovered.add(merchant)
           retry_delay
         }
       }
