@@ -75,6 +75,13 @@ test "a file that changed after it settled isn't used" {
   expect read(settled) == :unsettled and not io.exists("store")
 }
 
+test "a file that the next upload has just emptied isn't refused" {
+  io.save("mart.tsv", feed_at(Clock.now(), "A\t김\t5\n#end\t1\n"))
+  settled = version_now()
+  io.open_to_write("mart.tsv").resize(0)
+  expect read(settled) == :unsettled
+}
+
 test "a file that isn't a feed is refused" {
   expect upload("") fails Refusal.no_opening
   expect upload("#feed\t{time.format(Clock.now())}\n") fails Refusal.no_header
