@@ -53,6 +53,17 @@ pub fn take_upload(
       }
   }
 
+  // A file is only accepted or refused if, after its last line was read, it was still as it
+  // settled.
+  claim before next_line(_, _) { file_details.metadata_of never called }
+  claim before Shelf.commit(_, _, _, _) {
+    last file_details.metadata_of returned found and Version.of(found) == settled
+  }
+
+  claim if fails Refusal(_) {
+    last file_details.metadata_of returned found and Version.of(found) == settled
+  }
+
   // An upload is accepted at most once, and a refused one not at all.
   claim Shelf.commit.calls.size <= 1
   claim if fails Refusal { Shelf.commit never called }
