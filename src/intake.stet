@@ -75,20 +75,17 @@ pub fn take_upload(
   // confirming anything.
   if header?.source.file == settled { return :already_accepted }
 
-  var lines = streams.LineReader.new_fail_fast(feed.max_line_bytes)
-  if not next_line(file, edit lines) { fail Refusal.no_opening }
-  exported = feed.parse_opening(lines.line())
-  if untimely(exported, header?.source.exported, Clock.now()) is some(refusal) { fail refusal }
-
-  if not next_line(file, edit lines) { fail Refusal.no_header }
-  var parser = Parser.new(lines.line()), rows = Sorter.new<Row>(space)
-  while next_line(file, edit lines) {
-    has_ending = lines.line_with_ending().ends_with("\n")
-    if parser.add_line(lines.line(), has_ending) is some(row) { rows.add(row) }
+  // If a new upload has begun in place, what was read may be a mix of two.
+  Reading { exported, parser, rows } = read_feed(
+    file,
+    header?.source.exported,
+    space,
+  ) catch Refusal(refusal) {
+    if has_changed(file, settled) { return :unsettled }
+    fail refusal
   }
 
-  // If a new upload has begun in place, these rows may be a mix of two.
-  if Version.of(file_details.metadata_of(file)) != settled { return :unsettled }
+  if has_changed(file, settled) { return :unsettled }
 
   upload = Upload { exported, is_whole: parser.gap() is none }
   outcome = comparing.compare(rows.finish(), upload, max_drop, space, () => {
@@ -103,6 +100,28 @@ pub fn take_upload(
     bad_rows: parser.bad_rows,
     first_bad_row: parser.first_bad_row,
   })
+}
+
+fn has_changed(file: io.File, settled: Version) -> Bool {
+  Version.of(file_details.metadata_of(file)) != settled
+}
+
+type Reading { exported: Moment, parser: Parser, rows: Sorter<Row> }
+
+fn read_feed(file: io.File, last_accepted: Moment?, space: Space) -> Reading {
+  var lines = streams.LineReader.new_fail_fast(feed.max_line_bytes)
+  if not next_line(file, edit lines) { fail Refusal.no_opening }
+  exported = feed.parse_opening(lines.line())
+  if untimely(exported, last_accepted, Clock.now()) is some(refusal) { fail refusal }
+
+  if not next_line(file, edit lines) { fail Refusal.no_header }
+  var parser = Parser.new(lines.line()), rows = Sorter.new<Row>(space)
+  while next_line(file, edit lines) {
+    has_ending = lines.line_with_ending().ends_with("\n")
+    if parser.add_line(lines.line(), has_ending) is some(row) { rows.add(row) }
+  }
+
+  Reading { exported, parser, rows }
 }
 
 fn next_line(file: io.File, edit lines: streams.LineReader) -> Bool {
