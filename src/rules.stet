@@ -107,6 +107,8 @@ fn review_absent(entry: Entry, upload: Upload) -> Entry? {
 // Returns the entry for a new code that wasn't paired, or none if it has to wait. If it has the
 // details of a product that the upload lacks, only a whole feed can show that it isn't that one.
 pub fn admit(take product: Product, resembles_vanished: Bool, upload: Upload) -> Entry? {
+  claim if upload.is_whole or not resembles_vanished { result == Entry { product, doubt: none } }
+
   if resembles_vanished and not upload.is_whole { none } else { Entry { product } }
 }
 
