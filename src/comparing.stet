@@ -347,11 +347,7 @@ fn Comparison.pair_next(edit self, edit strays: Sorted<Stray>) -> Bool {
     }
   }
 
-  proof if strays.is_faithful {
-    sorting.first_group(all, details, strays.owed)
-    prove @found == old @found + findings_among(sorting.with_key(all, details))
-    group_is_counted(all, details, strays.owed, old @found)
-  }
+  proof if strays.is_faithful { group_is_counted(all, details, strays.owed, old @found) }
 
   true
 }

@@ -38,7 +38,6 @@ proof fn same_list(a: Compared, b: Compared) {
   // No two changes have the same code, so sorting leaves nothing to the order that they came in.
   list_has_no_ties(a)
   list_has_no_ties(b)  // The same goes for the other list.
-  permutation_has_same_items(a.found, b.found)
   same_members_sorted(a.list, b.list, (x, y) => x.sort_key() < y.sort_key())
 }
 
