@@ -127,7 +127,9 @@ fn comes_first<T: Sortable>(a: Head<T>, b: Head<T>) -> Bool {
 fn in_order<T: Sortable>(take items: List<T>) -> List<T> {
   claim is_permutation(result, items) and is_in_order(result)
 
-  items.sort_by(item => (item.sort_key(), item.sort_rank()))
+  // Two stable sorts are faster than one by a tuple, since text alone has a faster sort.
+  items.sort_by(item => item.sort_rank())
+  items.sort_by(item => item.sort_key())
   items
 }
 
