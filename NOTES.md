@@ -1,16 +1,9 @@
 # Notes
 
 ## Open questions about the spec
-- **What does a feed look like?** SPEC.md gives no format, so README.md defines one, in UTF-8. A merchant who exports EUC-KR has to convert it first.
-- **What makes an upload a second one?** Its bytes can't tell, since an honest merchant sends the same catalog hour after hour. Nor can its file, since a retried transfer, a `touch` or a restored backup looks new. So a feed's opening line says when it was exported, and only a later export confirms anything.
-- **How large is an extreme drop?** More than 50% of the accepted price, unless the operator sets another figure. SPEC.md asks for confirmation only of drops, so any rise is accepted at once.
-- **Unique among which products?** Details have to be unique among the codes that vanished and among those that are new. A lookalike that kept its code doesn't stop a pair. A new code whose row is bad does, unless its details can't be read or its rows disagree about them.
-- **Does a feed with no closing line count at all?** Yes. Its whole rows can add and change products. But it removes nothing, renumbers nothing and confirms nothing, and adds no lookalike of a product that it lacks.
 - **Should a closing line need a line ending?** It doesn't, since many exporters leave off the last one. So no row's first cell should be `#end`. A feed that's cut in that row's second cell could look whole, and confirm a removal, against rule 4. Requiring the ending would rule that out, but those exporters' removals would then never be confirmed.
 - **Should the closing line repeat the export's time?** It doesn't. If a transfer overwrites a file without truncating it and then breaks off, the old rows and closing line can pass for a later export's, and confirm themselves.
 - **Does a drop need the same price twice?** Yes. So a price that collapses, and then moves a little every hour, is never accepted. The alternative is to let any second extreme price confirm it.
-- **Can a product be renumbered to a code that's in use?** No. If two products swap codes, each code changes its details.
-- **Should uploads fail once a published list has been lost?** They go on, so that an operator can archive old lists. But a portal that hadn't read the lost one can't catch up.
 
 ## Rules that must always hold
 1. Replaying my change lists in order gives exactly my accepted catalog, down to the won.
@@ -21,11 +14,17 @@
 6. The portal gets every list once, whole and in order, and a list never changes, even after a crash.
 
 ## Other rules
+- A feed has the format that README.md defines, in UTF-8. A merchant who exports EUC-KR has to convert it first.
+- Only a later export confirms anything, by the time in its opening line. A retried transfer, a `touch` or a restored backup doesn't.
+- A drop is extreme if it's more than 50% of the accepted price, unless the operator sets another figure. Any rise is accepted at once.
 - While a drop is in doubt, another extreme price starts a new doubt, and a plausible one ends it.
 - While a drop is in doubt, the rest of its row waits too, including a new code.
 - A new product's price is never doubted, since there's nothing to compare it with.
+- A feed that isn't whole can add and change products by its whole rows. But it removes nothing, renumbers nothing and confirms nothing, and adds no lookalike of a product that it lacks.
 - A doubt lasts through a feed that isn't whole and doesn't list the product.
 - Details are compared byte for byte. A code that's in both catalogs is the same product, even if all its details changed.
+- For a pair, details have to be unique among the codes that vanished and among those that are new. A lookalike that kept its code doesn't stop a pair. A new code whose row is bad does, unless its details can't be read or its rows disagree about them.
+- A product can't be renumbered to a code that's in use. If two products swap codes, each code changes its details.
 - A row with a readable code but a bad price (0 included), no name, an ASCII control character or text that isn't UTF-8 keeps its accepted product as it is, and ends any doubt about it. It adds no product.
 - Identical rows count once. Rows of one code that disagree count as one bad row.
 - A feed isn't whole if its closing line has the wrong count, or if a row has no readable code or the wrong number of cells.
@@ -38,3 +37,4 @@
 - Only one `watch` or `once` may use a store at a time. `watch` exits if its inbox is removed or moved.
 - If a merchant's catalog is damaged, or its next list's number is already published, its uploads fail until someone repairs the store.
 - Lists are never deleted, and `replay` needs all of them.
+- Uploads go on after a published list is lost, so that an operator can archive old lists. A portal that hadn't read the lost one can't catch up.
