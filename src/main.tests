@@ -82,6 +82,20 @@ test "a transfer that breaks off is no way around the doubt of a drop" with scen
   })
 }
 
+test "a price cut reaches the portal even if the price keeps moving" with scenarios {
+  with_machine(() => {
+    _ = upload(feed_of(["A 김 50000"]))
+    _ = upload(feed_of(["A 김 19910"]))
+    expect not has_list(2)
+
+    expect upload(feed_of(["A 김 19911"])).stdout.ends_with(", 0 in doubt\n")
+    expect changes_in(2) == ["change A 50000 A 19911 김"]
+
+    _ = upload(feed_of(["A 김 19912"]))
+    expect changes_in(3) == ["change A 19911 A 19912 김"]
+  })
+}
+
 test "a lookalike stops a pair even if its price can't be used" with scenarios {
   lookalike: List<Text> = each(["B 김 품절"], ["B 김 0"], ["B 김 10000", "B 김 9900"])
   with_machine(() => {
