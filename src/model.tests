@@ -33,6 +33,8 @@ table Price | won: Int {
   half      | 500
   low       | 499
   tiny      | 10
+  tiny_up   | 11
+  tiny_down | 9
   unusable  | 0
 }
 
@@ -105,8 +107,12 @@ fn Model.upload(edit self, lines: [Line], export: Int, is_whole: Bool) {
 }
 
 fn Model.see(edit self, was: Line, line: Line, export: Int, is_whole: Bool) {
-  var first_said = export
-  if @dropped.get(was.code) is some((price, said)) and price == line.price { first_said = said }
+  var first_price = line.price, first_said = export
+  if @dropped.get(was.code) is some((price, said)) and @is_near(line.price, price) {
+    first_price = price
+    first_said = said
+  }
+
   @forget_doubts(was.code)
 
   fall = was.price.won - line.price.won
@@ -114,8 +120,13 @@ fn Model.see(edit self, was: Line, line: Line, export: Int, is_whole: Bool) {
     @accepted.swap_remove(was.code)
     @accepted[line.code] = line
   } else {
-    @dropped[was.code] = (line.price, first_said)
+    @dropped[was.code] = (first_price, first_said)
   }
+}
+
+fn Model.is_near(self, price: Price, doubted: Price) -> Bool {
+  percent = if price.won < doubted.won { min(10, @max_drop) } else { 10 }
+  (price.won - doubted.won).abs() * 100 <= doubted.won * percent
 }
 
 fn Model.forget_doubts(edit self, code: Code) {
@@ -289,7 +300,7 @@ test "so does a long series" (seed: u32) {
     line = Line {
       code: Code.all[rng.below(4)],
       details: details[rng.below(3)],
-      price: Price.all[rng.below(5)],
+      price: Price.all[rng.below(Price.all.size)],
       has_link: rng.below(4) > 0,
     }
 
@@ -321,12 +332,33 @@ test "so does a long series" (seed: u32) {
   check(steps, max_drops[rng.below(4)])
 }
 
+// Those seldom move a price while it's in doubt.
+test "so does a product whose price moves in every upload" (seed: u32) {
+  var rng = random.new(seed), steps = List<Step>()
+  uploads: List<Step> = [
+    :export(:intact),
+    :export(:intact),
+    :export(:with_garbled_row),
+    :resend(:intact),
+  ]
+  for _ in 0..20 {
+    code = Code.all[rng.below(2)]
+    price = Price.all[rng.below(Price.all.size)]
+    steps.push(:renumber(Code.all[1 - Int(code)], code))
+    steps.push(:set(Line { code, details: :kimchi, price, has_link: true }))
+    steps.push(uploads[rng.below(uploads.size)])
+  }
+
+  max_drops: [Percent; 3] = [50, 10, 9]
+  check(steps, max_drops[rng.below(3)])
+}
+
 // Some of the codes, once each and in any order. Many of them are lookalikes.
 fn draw_catalog(edit rng: random.Rng) -> List<Line> {
   var lines = Code.all.map(code => Line {
     code,
     details: Details.all[rng.below(2)],
-    price: Price.all[rng.below(5)],
+    price: Price.all[rng.below(Price.all.size)],
     has_link: true,
   })
 
@@ -371,7 +403,12 @@ test "a product is only renumbered if the feed leaves no doubt which it became" 
   for export in 0..24 {
     // The extra row may disagree with the first about anything but which product it is.
     var lines = draw_catalog(edit rng)
-    lines.push(Line { ..lines[0], price: Price.all[rng.below(5)], has_link: rng.below(4) > 0 })
+    lines.push(Line {
+      ..lines[0],
+      price: Price.all[rng.below(Price.all.size)],
+      has_link: rng.below(4) > 0,
+    })
+
     mart.upload(Transfer.intact.deliver(lines), time_of(export))
 
     new_lines = lines.filter(line => before.all(row => not row.starts_with("{line.code.name}\t")))

@@ -58,6 +58,18 @@ pub fn review(entry: Entry, sighting: Sighting, upload: Upload, max_drop: Percen
     }
   }
 
+  // A near price that can't confirm leaves the doubt with its first price and time. Any other
+  // extreme price starts a new one, unless its new code has to wait for a whole feed.
+  claim if sighting is :listed(product)
+      and (upload.is_whole or product.code == entry.product.code)
+      and not is_believable(entry, product, upload, max_drop) {
+    if entry.doubt is some(:drop(doubted, _)) and is_near(product.offer.price, doubted, max_drop) {
+      result == entry
+    } else {
+      result == Entry { ..entry, doubt: :drop(product.offer.price, upload.exported) }
+    }
+  }
+
   match sighting {
     :listed(product) => review_listed(entry, product, upload, max_drop)
     :unusable => Entry { ..entry, doubt: none }
@@ -65,16 +77,24 @@ pub fn review(entry: Entry, sighting: Sighting, upload: Upload, max_drop: Percen
   }
 }
 
+pub spec fn is_plausible(price: Int, from: Int, max_drop: Int) -> Bool {
+  (from - price) * 100 <= from * max_drop
+}
+
+// It's from 90% to 110% of the doubted price, and isn't itself an extreme drop from it.
+pub spec fn is_near(price: Int, doubted: Int, max_drop: Int) -> Bool {
+  doubted * 90 <= price * 100 <= doubted * 110 and is_plausible(price, doubted, max_drop)
+}
+
 spec fn is_believable(entry: Entry, listed: Product, upload: Upload, max_drop: Int) -> Bool {
-  accepted = entry.product.offer.price
-  is_plausible = (accepted - listed.offer.price) * 100 <= accepted * max_drop
+  needs_no_doubt = is_plausible(listed.offer.price, entry.product.offer.price, max_drop)
   was_said_before = entry.doubt is some(:drop(price, since))
-    and price == listed.offer.price
+    and is_near(listed.offer.price, price, max_drop)
     and since < upload.exported
   if upload.is_whole {
-    is_plausible or was_said_before
+    needs_no_doubt or was_said_before
   } else {
-    is_plausible and listed.code == entry.product.code
+    needs_no_doubt and listed.code == entry.product.code
   }
 }
 
@@ -155,4 +175,18 @@ pub proof fn two_exports_are_believed(
       :absent => twice is none
     }
   }
+}
+
+// A price cut waits for only one more export, even if the price has moved a little by then.
+pub proof fn moving_price_is_believed(
+  accepted: Product,
+  first: (Product, Upload),
+  second: (Product, Upload),
+  max_drop: Percent,
+) {
+  require first.1.is_whole and second.1.is_whole and first.1.exported < second.1.exported
+  require is_near(second.0.offer.price, first.0.offer.price, max_drop)
+
+  claim review(Entry { product: accepted }, :listed(first.0), first.1, max_drop) is some(once)
+    and review(once, :listed(second.0), second.1, max_drop) == Entry { product: second.0 }
 }
