@@ -3,7 +3,6 @@
 ## Open questions about the spec
 - **Should a closing line need a line ending?** It doesn't, since many exporters leave off the last one. So no row's first cell should be `#end`. A feed that's cut in that row's second cell could look whole, and confirm a removal, against rule 4. Requiring the ending would rule that out, but those exporters' removals would then never be confirmed.
 - **Should the closing line repeat the export's time?** It doesn't. If a transfer overwrites a file without truncating it and then breaks off, the old rows and closing line can pass for a later export's, and confirm themselves.
-- **Does a drop need the same price twice?** Yes. So a price that collapses, and then moves a little every hour, is never accepted. The alternative is to let any second extreme price confirm it.
 
 ## Rules that must always hold
 1. Replaying my change lists in order gives exactly my accepted catalog, down to the won.
@@ -12,12 +11,14 @@
 4. A feed that's missing its closing line removes nothing.
 5. A product takes over another's code only if nothing else that vanished or appeared has the same details, and that's no way around rule 3.
 6. The portal gets every list once, whole and in order, and a list never changes, even after a crash.
+7. No price of mine collapses unless an earlier export gave that price or one that it's near.
 
 ## Other rules
 - A feed has the format that README.md defines, in UTF-8. A merchant who exports EUC-KR has to convert it first.
 - Only a later export confirms anything, by the time in its opening line. A retried transfer, a `touch` or a restored backup doesn't.
 - A drop is extreme if it's more than 50% of the accepted price, unless the operator sets another figure. Any rise is accepted at once.
-- While a drop is in doubt, another extreme price starts a new doubt, and a plausible one ends it.
+- A price is *near* a doubted price if it differs from it, up or down, by at most 10% of the doubted price, with no rounding, and isn't itself an extreme drop from it. A later whole export with a near price confirms the drop, and its own row and price are accepted, under a new code too.
+- While a drop is in doubt, a near price in a feed that can't confirm leaves the doubt with its first price and time. Any other extreme price starts a new doubt, and a plausible one ends it.
 - While a drop is in doubt, the rest of its row waits too, including a new code.
 - A new product's price is never doubted, since there's nothing to compare it with.
 - A feed that isn't whole can add and change products by its whole rows. But it removes nothing, renumbers nothing and confirms nothing, and adds no lookalike of a product that it lacks.

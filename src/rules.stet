@@ -25,6 +25,11 @@ fn is_extreme_drop(from: Won, to: Won, max_drop: Percent) -> Bool {
   i128(to) * 100 < i128(from) * (100 - max_drop)
 }
 
+// A repricer moves a price a little every hour, so a near price counts as the same one.
+fn says_again(price: Won, doubted: Won, max_drop: Percent) -> Bool {
+  i128((price - doubted).abs()) * 10 <= doubted and not is_extreme_drop(doubted, price, max_drop)
+}
+
 fn confirms(upload: Upload, since: Moment) -> Bool { upload.is_whole and upload.exported > since }
 
 // Returns what becomes of the entry, which is none if it's removed.
@@ -108,7 +113,8 @@ fn review_listed(entry: Entry, listed: Product, upload: Upload, max_drop: Percen
   }
 
   // The rest of the row waits with its price, so that the portal never shows a mix of two rows.
-  if entry.doubt is some(:drop(doubted, since)) and doubted == price {
+  if entry.doubt is some(:drop(doubted, since)) and says_again(price, doubted, max_drop) {
+    // The doubt keeps its first price, or feeds that can't confirm could walk it down.
     return if confirms(upload, since) { Entry { product: listed } } else { entry }
   }
 
