@@ -1,6 +1,6 @@
 // SPEC.md's promises about whole catalogs. Each is proved of any comparison that `is_right`, as
 // `comparing.compare` claims that its own are.
-part proofs/members, proofs/order, proofs/replay, proofs/rereading
+part proofs/doubts, proofs/members, proofs/order, proofs/replay, proofs/rereading
 
 import ./changes { Change }
 import ./feed { Row }
@@ -161,4 +161,38 @@ pub proof fn one_export_does_no_harm(compared: Compared, entry: Entry) {
     prove compared.sides.is_due(finding)
     prove compared.after(finding) is some(kept) and compared.entries.has(kept)
   }
+}
+
+// An upload of the export with this time had a row that gave the accepted product this price, under
+// its own code or a new one.
+spec fn was_priced(history: [Compared], exported: Moment, product: Product, price: Int) -> Bool {
+  any compared in history {
+    compared.upload.exported == exported and any finding in compared.found {
+      finding is :seen(entry, :listed(row))
+        and entry.product == product
+        and findings.offers(compared.sides.rows, row)
+        and row.offer.price == price
+    }
+  }
+}
+
+// Whatever uploads came before, no list makes a price collapse unless an earlier export gave that
+// product that price, or one that it's near.
+pub proof fn collapse_was_said_before(history: [Compared], next: Compared, change: Change) {
+  require is_history(history), next.is_right(), next.sides.accepted == catalog_after(history)
+  require next.list.has(change)
+
+  claim if change is :change(prior, product)
+      and not rules.is_plausible(product.offer.price, prior.price, next.max_drop) {
+    any entry in next.sides.accepted {
+      entry.product.code == prior.code
+        and entry.doubt is some(:drop(said, exported))
+        and was_priced(history, exported, entry.product, said)
+        and exported < next.upload.exported
+        and rules.is_near(product.offer.price, said, next.max_drop)
+    }
+  }
+
+  members(next)
+  doubts_were_said(history)
 }
