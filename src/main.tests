@@ -105,6 +105,18 @@ test "a lookalike stops a pair even if its price can't be used" with scenarios {
   })
 }
 
+test "a row that begins with #end is refused at once, and isn't published" with scenarios {
+  with_machine(() => {
+    opening = "#feed\t{time.format(Clock.now())}\ncode\tprice\tname\n"
+    expect upload("{opening}A\t5000\t김\n#end\t1500\tx\nB\t700\t감\n#end\t3\n") == CommandResult {
+      exit_code: 1,
+      stderr: "\"mart\": refused, because it goes on after its closing line\n",
+    }
+
+    expect not has_list(1)
+  })
+}
+
 test "a command that can't start exits with 2" with scenarios {
   with_machine(() => {
     expect run_command("once nowhere store")
