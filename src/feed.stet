@@ -79,12 +79,15 @@ pub type Parser {
 
 pub spec data Line { text: List<u8>, has_ending: Bool, names_product: Bool = false }
 
-// The number on a closing line, or none if this isn't one.
+// Its first cell is exactly #end.
+pub spec fn is_closing(line: [u8]) -> Bool { line.cut('\t').0 == "#end" }
+
+// The number on a closing line, or none if this isn't a well-formed one.
 pub spec fn closing_count(line: [u8]) -> Int? {
   if line.starts_with("#end\t") { line[5..].parse_digits(10) } else { none }
 }
 
-spec fn is_row(line: Line) -> Bool { line.has_ending and closing_count(line.text) is none }
+spec fn is_row(line: Line) -> Bool { line.has_ending and not is_closing(line.text) }
 
 // Returns the time at which the feed says it was exported.
 pub fn parse_opening(line: [u8]) -> Moment {
@@ -119,6 +122,11 @@ pub fn Parser.add_line(edit self, line: [u8], has_ending: Bool) -> Row? {
 
   // A row that may have been cut short is never used.
   claim if succeeds and result is not none { has_ending }
+
+  // Whatever its other cells hold, the closing line is no product's row, and nothing may follow it.
+  claim if succeeds and is_closing(line) { result is none }
+  claim (fails Refusal.text_after_closing)
+    == (not line.is_empty() and (old @lines).any(earlier => is_closing(earlier.text)))
 
   @line_number += 1
   if line.is_empty() { return none }

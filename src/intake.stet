@@ -109,6 +109,13 @@ fn has_changed(file: io.File, settled: Version) -> Bool {
 type Reading { exported: Moment, parser: Parser, rows: Sorter<Row> }
 
 fn read_feed(file: io.File, last_accepted: Moment?, space: Space) -> Reading {
+  // Each row that's compared comes from a line whose first cell isn't #end.
+  claim before Sorter<Row>.add(_, added) {
+    last Parser.add_line(_, line, _) returned some(parsed)
+      and added == parsed
+      and not feed.is_closing(line)
+  }
+
   var lines = streams.LineReader.new_fail_fast(feed.max_line_bytes)
   if not next_line(file, edit lines) { fail Refusal.no_opening }
   exported = feed.parse_opening(lines.line())
