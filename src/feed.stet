@@ -46,6 +46,7 @@ pub table Fault | message: LogLine {
 // Why a feed can't be taken for the merchant's whole catalog.
 pub table Gap | message: LogLine {
   no_closing  | "it has no closing line"
+  bad_closing | "its closing line is cut short or malformed"
   wrong_count | "its closing line gives another number of rows"
   unknown_row | "a row names no product"
 }
@@ -66,6 +67,7 @@ table Column | is_required: Bool {
 pub type Parser {
   columns: List<Column>,
   line_number: Int = 2,
+  is_closed: Bool = false,
   stated_rows: Int? = none,
   has_unknown_row: Bool = false,
   pub readonly rows: Int = 0,
@@ -74,6 +76,7 @@ pub type Parser {
   pub readonly lines: ProofOnly<List<Line>> = proof_only([]),  // Those that weren't empty.
 }
   claim @rows == @lines.count(is_row)
+  claim @is_closed == @lines.any(line => is_closing(line.text))
   claim @stated_rows == if @lines.last() is some(line) { closing_count(line.text) } else { none }
   claim @has_unknown_row == @lines.any(line => is_row(line) and not line.names_product)
 
@@ -130,12 +133,16 @@ pub fn Parser.add_line(edit self, line: [u8], has_ending: Bool) -> Row? {
 
   @line_number += 1
   if line.is_empty() { return none }
-  if @stated_rows is not none { fail Refusal.text_after_closing }
+  if @is_closed { fail Refusal.text_after_closing }
+
+  // No row may begin with #end, since a cut in its second cell would leave a valid closing line.
+  if line == "#end" or line.starts_with("#end\t") {
+    @stated_rows = line.strip_prefix("#end\t")?.parse_digits(10)
+    @is_closed = true
+  }
 
   // Without an ending, the transfer stopped in this row, perhaps after the 129 of 12900.
-  stated_rows = line.strip_prefix("#end\t")?.parse_digits(10)
-  if stated_rows is not none or not has_ending {
-    @stated_rows = stated_rows
+  if @is_closed or not has_ending {
     @lines = proof_only(@lines + [Line { text: line, has_ending }])
     return none
   }
@@ -157,7 +164,8 @@ pub fn Parser.gap(self) -> Gap? {
       and count == @lines.count(is_row)
       and @lines.all(line => line.names_product or not is_row(line)))
 
-  stated = @stated_rows else return :no_closing
+  if not @is_closed { return :no_closing }
+  stated = @stated_rows else return :bad_closing
   if stated != @rows { :wrong_count } else if @has_unknown_row { :unknown_row } else { none }
 }
 

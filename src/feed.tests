@@ -32,6 +32,20 @@ test "a feed is whole only if its closing line counts its rows" {
   expect parser_after(["#end\t0", "A\t김\t5"]) fails Refusal.text_after_closing
 }
 
+test "any line whose first cell is #end closes the feed, whichever column is first" {
+  var parser = Parser.new(each("code\tprice\tname", "name\tprice\tcode", "price\tcode\tname"))
+  line = each("#end", "#end\t", "#end\tx", "#end\t0\t", "#end\t1500\tx")
+  expect parser.add_line(line, each(true, false)) is none
+  expect parser.gap() == :bad_closing and parser.rows == 0 and parser.bad_rows == 0
+  expect parser.add_line(each("5\t5\t5", "#end\t0"), true) fails Refusal.text_after_closing
+}
+
+test "#end is only reserved as the whole of a first cell" {
+  var parser = Parser.new("name\tprice\tcode")
+  name = each("김", "#ends", "#end ", " #end", "#END")
+  expect parser.add_line("{name}\t1500\t#end", true)?.code == "#end"
+}
+
 test "a last row with no line ending may be cut short, so it isn't used" {
   var parser = parser_after([])
   expect parser.add_line("A\t김\t129", false) is none

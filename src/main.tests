@@ -117,6 +117,17 @@ test "a row that begins with #end is refused at once, and isn't published" with 
   })
 }
 
+test "a store that has the code #end opens, and that product can be removed" with scenarios {
+  with_machine(() => {
+    _ = upload("#feed\t{time.format(Clock.now())}\nname\tcode\tprice\nx\t#end\t1500\n#end\t1\n")
+    expect run_command("catalog store mart").stdout == "{products.columns}\n#end\t1500\tx\t\t\t\t\n"
+    expect run_command("replay store/lists/mart") == run_command("catalog store mart")
+
+    for _ in 0..2 { _ = upload(feed_of([])) }
+    expect changes_in(2) == ["remove #end 1500"]
+  })
+}
+
 test "a command that can't start exits with 2" with scenarios {
   with_machine(() => {
     expect run_command("once nowhere store")

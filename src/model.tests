@@ -436,8 +436,13 @@ test "whatever a row holds, the portal gets what was accepted" (first: List<Odd>
   for export, rows in [first, next, next] {
     text = rows.map(row => "{row.code}\t{row.price}\t{row.name}\t\t\t\t{row.link}\n").join("")
     rest = "{text}#end\t{rows.size}\n"
-    mart.upload(Arrival { lines: [], rest: rest.bytes }, time_of(export))
+    arrival = Arrival { lines: [], rest: rest.bytes }
+    if rows.any(row => row.code.cut('\t').0 == "#end") {
+      expect mart.upload(arrival, time_of(export)) fails Refusal.text_after_closing
+      continue
+    }
 
+    mart.upload(arrival, time_of(export))
     (catalog, _) = mart.saved()
     expect replayed(mart.space) == catalog and portal_after(mart.lists()) == catalog
   }
