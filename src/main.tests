@@ -128,6 +128,24 @@ test "a store that has the code #end opens, and that product can be removed" wit
   })
 }
 
+test "old rows under a new opening line don't confirm themselves" with scenarios {
+  with_machine(() => {
+    _ = upload(feed_of(["A 김 5000", "B 감 700"]))
+    stamp = time.format(Clock.now())
+    bad_export = "code\tname\tprice\nA\t김\t50\n#end\t1\t{stamp}\n"
+    _ = upload("#feed\t{stamp}\n{bad_export}")
+    saved = read_file_bytes("store/state/mart/catalog")
+
+    // The next transfer overwrites the file in place, and breaks off after its opening line.
+    expect upload("#feed\t{time.format(Clock.now())}\n{bad_export}") == CommandResult {
+      exit_code: 1,
+      stderr: "\"mart\": refused, because it mixes two exports: its opening and closing lines give different times\n",
+    }
+
+    expect read_file_bytes("store/state/mart/catalog") == saved and not has_list(2)
+  })
+}
+
 test "a command that can't start exits with 2" with scenarios {
   with_machine(() => {
     expect run_command("once nowhere store")
