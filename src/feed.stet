@@ -85,9 +85,19 @@ pub spec data Line { text: List<u8>, has_ending: Bool, names_product: Bool = fal
 // Its first cell is exactly #end.
 pub spec fn is_closing(line: [u8]) -> Bool { line.cut('\t').0 == "#end" }
 
-// The number on a closing line, or none if this isn't a well-formed one.
+// The number on a closing line, or none if the line has neither the short form nor the long one.
 pub spec fn closing_count(line: [u8]) -> Int? {
-  if line.starts_with("#end\t") { line[5..].parse_digits(10) } else { none }
+  cells = line.parts('\t')
+  has_form = cells.size == 2 or (cells.size == 3 and closing_micros(line) is not none)
+  if is_closing(line) and has_form { cells[1].parse_digits(10) } else { none }
+}
+
+// The moment in a closing line's third cell, whatever its other cells hold.
+pub spec fn closing_micros(line: [u8]) -> Int? {
+  stamp = try line.parts('\t').get(2)
+  if not is_closing(line) or not time.is_valid_timestamp(stamp) { return none }
+  (seconds, nanos, _) = try time.parsed_timestamp(stamp)
+  seconds * 1_000_000 + nanos / 1000
 }
 
 spec fn is_row(line: Line) -> Bool { line.has_ending and not is_closing(line.text) }

@@ -53,6 +53,13 @@ pub fn take_upload(
       }
   }
 
+  // Nothing is saved from a file whose opening and closing lines give different moments.
+  claim before Shelf.commit(_, _, source, _) {
+    every Parser.add_line(_, line, _) returned _ {
+      if feed.closing_micros(line) is some(closed) { closed == source.exported.micros() }
+    }
+  }
+
   // A file is only accepted or refused if, after its last line was read, it was still as it
   // settled.
   claim before next_line(_, _) { file_details.metadata_of never called }

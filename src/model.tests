@@ -50,10 +50,12 @@ type Step =
   | delist(Code)
   | renumber(Code, Code)
   | reverse
+  | switch_closing_form
   | export(Transfer)
   | resend(Transfer)
   | send_older(Transfer)
   | send_from_future(Transfer)
+  | send_mixed(count: u8, is_tail_older: Bool)
 
 data Model {
   max_drop: Percent,
@@ -153,22 +155,25 @@ fn time_of(export: Int) -> Moment { Moment.epoch() + 1us * export }
 // What arrives: some whole rows, and then the rest.
 data Arrival { lines: List<Line>, rest: List<u8>, is_whole: Bool = false }
 
-fn Transfer.deliver(self, lines: [Line]) -> Arrival {
-  closing = "#end\t{lines.size}\n"
+// The closing line has the long form if it's given a time to repeat.
+fn Transfer.deliver(self, lines: [Line], repeated: Moment? = none) -> Arrival {
+  ending = if repeated is some(exported) { "\t{time.format(exported)}\n" } else { "\n" }
+  closing = "#end\t{lines.size}{ending}"
   match self {
     :intact => Arrival { lines, rest: closing.bytes, is_whole: true }
     :miscounted(count) => Arrival {
       lines,
-      rest: "#end\t{count}\n".bytes,
+      rest: "#end\t{count}{ending}".bytes,
       is_whole: count == lines.size,
     }
-    :with_garbled_row => Arrival { lines, rest: "a 1000 쌀\n#end\t{lines.size + 1}\n".bytes }
+    :with_garbled_row => Arrival { lines, rest: "a 1000 쌀\n#end\t{lines.size + 1}{ending}".bytes }
     :cut(lost_bytes) => {
       sent = lines.map(line => "{line.cells()}\n").join("") + closing
       kept = sent.bytes[..sent.size - 1 - lost_bytes % sent.size]
       whole_rows = kept.count(byte => byte == '\n')
       rest = kept.cut_last('\n').1 else kept
-      Arrival { lines: lines[..whole_rows], rest, is_whole: kept.size == sent.size - 1 }
+      is_whole = kept.size == sent.size - 1 or rest == "#end\t{lines.size}".bytes
+      Arrival { lines: lines[..whole_rows], rest, is_whole }
     }
   }
 }
@@ -244,7 +249,7 @@ fn check(steps: [Step], max_drop: Percent) {
   on_disk = Space { folder: "scratch", memory: 300 }
   mart = Merchant { name: "mart", max_drop, space: in_memory }
   twin = Merchant { name: "twin", max_drop, space: on_disk }
-  var model = Model { max_drop }, lines = List<Line>(), export = 0
+  var model = Model { max_drop }, lines = List<Line>(), export = 0, is_long_form = false
   for step in steps {
     match step {
       :list(line) => lines.push(line)
@@ -254,9 +259,10 @@ fn check(steps: [Step], max_drop: Percent) {
         if line.code == from { line.code = to }
       }
       :reverse => lines.reverse()
+      :switch_closing_form => is_long_form = not is_long_form
       :export(transfer) | :resend(transfer) => {
         if step is :export(_) or export == 0 { export += 1 }
-        arrival = transfer.deliver(lines)
+        arrival = transfer.deliver(lines, if is_long_form { time_of(export) } else { none })
         codes_before = model.accepted.keys()
         model.upload(arrival.lines, export, arrival.is_whole)
         mart.upload(arrival, time_of(export))
@@ -275,6 +281,12 @@ fn check(steps: [Step], max_drop: Percent) {
       }
       :send_older(transfer) => if export > 0 {
         expect mart.upload(transfer.deliver(lines), time_of(export - 1)) fails Refusal.stale
+        expect mart.saved() == twin.saved() and mart.lists() == twin.lists()
+      }
+      :send_mixed(count, is_tail_older) => if export > 0 {
+        closed = time_of(if is_tail_older { export } else { export + 2 })
+        arrival = Transfer.miscounted(count).deliver(lines, closed)
+        expect mart.upload(arrival, time_of(export + 1)) fails Refusal(_)
         expect mart.saved() == twin.saved() and mart.lists() == twin.lists()
       }
       :send_from_future(transfer) => if export > 0 {
@@ -296,7 +308,7 @@ test "so does a long series" (seed: u32) {
   // A series keeps to three sets of details, or it would seldom have lookalikes.
   var details = copy Details.all
   rng.shuffle(edit details)
-  steps = List.filled_by(72, _ => {
+  steps = List.filled_by(84, _ => {
     line = Line {
       code: Code.all[rng.below(4)],
       details: details[rng.below(3)],
@@ -318,11 +330,13 @@ test "so does a long series" (seed: u32) {
       :delist(line.code),
       :renumber(line.code, Code.all[rng.below(4)]),
       :reverse,
+      :switch_closing_form,
       :export(:intact),
       :export(:intact),
       :export(transfer),
       :resend(:intact),
       :resend(transfer),
+      :send_mixed(u8(rng.below(5)), rng.below(2) == 0),
       if rng.below(2) == 0 { :send_older(transfer) } else { :send_from_future(transfer) },
     ]
     choices[rng.below(choices.size)]
