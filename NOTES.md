@@ -1,7 +1,7 @@
 # Notes
 
 ## Open questions about the spec
-- **Should the closing line repeat the export's time?** It doesn't. If a transfer overwrites a file without truncating it and then breaks off, the old rows and closing line can pass for a later export's, and confirm themselves.
+None.
 
 ## Rules that must always hold
 1. Replaying my change lists in order gives exactly my accepted catalog, down to the won.
@@ -11,7 +11,8 @@
 5. A product takes over another's code only if nothing else that vanished or appeared has the same details, and that's no way around rule 3.
 6. The portal gets every list once, whole and in order, and a list never changes, even after a crash.
 7. No price of mine collapses unless an earlier export gave that price or one that it's near.
-8. A line whose first cell is `#end` never adds or changes a product.
+8. A file whose opening and closing lines give different moments changes nothing: no product, no doubt and no list.
+9. A line whose first cell is `#end` never adds or changes a product.
 
 ## Other rules
 - A feed has the format that README.md defines, in UTF-8. A merchant who exports EUC-KR has to convert it first.
@@ -29,7 +30,8 @@
 - A row with a readable code but a bad price (0 included), no name, an ASCII control character or text that isn't UTF-8 keeps its accepted product as it is, and ends any doubt about it. It adds no product.
 - Identical rows count once. Rows of one code that disagree count as one bad row.
 - Any line after the header whose first cell is exactly `#end` is the closing line, whichever column comes first. In any other cell, `#end` is ordinary text, even as a code, and a store that has that code treats it like any other.
-- A feed isn't whole if its closing line is malformed or has the wrong count, or if a row has no readable code or the wrong number of cells.
+- A file is refused as a mix of two exports if its closing line's third cell gives another moment than its opening line, to the microsecond. By rule 8, that goes even if the count is unreadable or more cells follow, and if a cut left a valid time in another zone, as `+05` of `+05:30`.
+- Otherwise, a feed isn't whole if its closing line has neither form, as when it's cut in its time, or has the wrong count, or if a row has no readable code or the wrong number of cells.
 - A last row with no line ending isn't used, since it may have been cut in its price. Empty lines, CR LF and a byte-order mark are allowed.
 - An upload is refused if it lacks its opening line or header, has an unknown, repeated or missing column, goes on after its closing line, has a line over 1 MiB, or isn't a regular file.
 - It's also refused if it was exported before the last accepted one, or claims to be from more than an hour ahead of our clock. The same export may be sent again.

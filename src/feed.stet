@@ -28,6 +28,7 @@ pub table Refusal    | message: LogLine {
   repeated_column    | "it has the same column twice"
   missing_column     | "it lacks the column code, price or name"
   text_after_closing | "it goes on after its closing line"
+  mixed_exports      | "it mixes two exports: its opening and closing lines give different times"
   long_line          | "it has a line of more than 1 MiB"
   stale              | "it was exported before the last one that was accepted"
   from_future        | "it says that it was exported more than an hour from now"
@@ -65,6 +66,7 @@ table Column | is_required: Bool {
 
 // Reads what follows a feed's opening line and its header.
 pub type Parser {
+  pub readonly exported: Moment,
   columns: List<Column>,
   line_number: Int = 2,
   is_closed: Bool = false,
@@ -109,7 +111,20 @@ pub fn parse_opening(line: [u8]) -> Moment {
   time.parse(stamp) else fail Refusal.no_opening
 }
 
-pub fn Parser.new(header: [u8]) -> Parser {
+// Returns the number of rows that a closing line states, or none if it has neither form.
+fn parse_closing(line: [u8], exported: Moment) -> Int? {
+  cells = line.split('\t').list()
+  if cells.size > 2 {
+    // A transfer that overwrote the file and broke off leaves the old closing line. Its time shows
+    // that, even if the rest of the line is malformed.
+    closed = try time.parse(cells[2])
+    if closed != exported { fail Refusal.mixed_exports }
+  }
+
+  if cells.size is 2 | 3 { cells[1].parse_digits(10) } else { none }
+}
+
+pub fn Parser.new(exported: Moment, header: [u8]) -> Parser {
   var columns = List<Column>()
   for cell in header.split('\t') {
     // If a misspelled column were skipped, every product would seem to have lost that detail.
@@ -122,7 +137,7 @@ pub fn Parser.new(header: [u8]) -> Parser {
     fail Refusal.missing_column
   }
 
-  Parser { columns }
+  Parser { exported, columns }
 }
 
 // Takes the next line without its ending, and returns the row that's on it, if any.
@@ -138,8 +153,13 @@ pub fn Parser.add_line(edit self, line: [u8], has_ending: Bool) -> Row? {
 
   // Whatever its other cells hold, the closing line is no product's row, and nothing may follow it.
   claim if succeeds and is_closing(line) { result is none }
-  claim (fails Refusal.text_after_closing)
-    == (not line.is_empty() and (old @lines).any(earlier => is_closing(earlier.text)))
+  spec was_closed = (old @lines).any(earlier => is_closing(earlier.text))
+  claim (fails Refusal.text_after_closing) == (was_closed and not line.is_empty())
+
+  // A feed is refused as a mix exactly when its closing line gives another moment.
+  claim @exported == old @exported
+  claim (fails Refusal.mixed_exports)
+    == (not was_closed and closing_micros(line) is some(closed) and closed != @exported.micros())
 
   @line_number += 1
   if line.is_empty() { return none }
@@ -147,7 +167,7 @@ pub fn Parser.add_line(edit self, line: [u8], has_ending: Bool) -> Row? {
 
   // No row may begin with #end, since a cut in its second cell would leave a valid closing line.
   if line == "#end" or line.starts_with("#end\t") {
-    @stated_rows = line.strip_prefix("#end\t")?.parse_digits(10)
+    @stated_rows = parse_closing(line, @exported)
     @is_closed = true
   }
 

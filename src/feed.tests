@@ -1,5 +1,9 @@
+fn parser_for(header: Str) -> Parser {
+  Parser.new(parse_opening("#feed\t2026-12-01T10:00:00+09:00"), header)
+}
+
 fn parser_after(lines: [Str]) -> Parser {
-  var parser = Parser.new("code\tname\tprice")
+  var parser = parser_for("code\tname\tprice")
   for line in lines { _ = parser.add_line(line, true) }
   parser
 }
@@ -13,15 +17,15 @@ test "the opening line gives the export's time, in any zone" {
 }
 
 test "columns come in any order, and some may be left out" {
-  var parser = Parser.new("link\tprice\toption\tcode\tname")
+  var parser = parser_for("link\tprice\toption\tcode\tname")
   offer = Offer { price: 12900, details: "신라면\t\t\t20개", link: "/p/1" }
   expect parser.add_line("/p/1\t12900\t20개\tA1\t신라면", true) == Row { code: "A1", offer }
 }
 
 test "a header is checked" {
-  expect Parser.new("code\tname\tprice\tbrnad") fails Refusal.unknown_column
-  expect Parser.new("code\tname\tprice\tname") fails Refusal.repeated_column
-  expect Parser.new("code\tname\tbrand") fails Refusal.missing_column
+  expect parser_for("code\tname\tprice\tbrnad") fails Refusal.unknown_column
+  expect parser_for("code\tname\tprice\tname") fails Refusal.repeated_column
+  expect parser_for("code\tname\tbrand") fails Refusal.missing_column
 }
 
 test "a feed is whole only if its closing line counts its rows" {
@@ -32,8 +36,29 @@ test "a feed is whole only if its closing line counts its rows" {
   expect parser_after(["#end\t0", "A\t김\t5"]) fails Refusal.text_after_closing
 }
 
+test "a closing line may repeat the export's time, in any zone" {
+  stamp = each("2026-12-01T10:00:00+09:00", "2026-12-01T01:00:00.000Z", "2026-11-30T20:00:00-05:00")
+  var parser = parser_after(["A\t김\t5"])
+  expect parser.add_line("#end\t1\t{stamp}", each(true, false)) is none and parser.gap() is none
+  expect parser_after(["#end\t1\t{stamp}"]).gap() == :wrong_count
+  expect parser_after([each("#end\t\t{stamp}", "#end\t0\t{stamp}\t", "#end\t0\t{stamp[..19]}")])
+      .gap()
+    == :bad_closing
+}
+
+test "a closing line with another moment is refused, whatever else it holds" {
+  stamp = each("2026-12-01T09:00:00+09:00", "2026-12-01T10:00:00Z", "2026-12-01T01:00:00.000001Z")
+  count = each("0", "1", "", "x")
+  extra = each("", "\t", "\tx")
+  var parser = parser_after([])
+  expect parser.add_line(
+    "#end\t{count}\t{stamp}{extra}",
+    each(true, false),
+  ) fails Refusal.mixed_exports
+}
+
 test "any line whose first cell is #end closes the feed, whichever column is first" {
-  var parser = Parser.new(each("code\tprice\tname", "name\tprice\tcode", "price\tcode\tname"))
+  var parser = parser_for(each("code\tprice\tname", "name\tprice\tcode", "price\tcode\tname"))
   line = each("#end", "#end\t", "#end\tx", "#end\t0\t", "#end\t1500\tx")
   expect parser.add_line(line, each(true, false)) is none
   expect parser.gap() == :bad_closing and parser.rows == 0 and parser.bad_rows == 0
@@ -41,7 +66,7 @@ test "any line whose first cell is #end closes the feed, whichever column is fir
 }
 
 test "#end is only reserved as the whole of a first cell" {
-  var parser = Parser.new("name\tprice\tcode")
+  var parser = parser_for("name\tprice\tcode")
   name = each("김", "#ends", "#end ", " #end", "#END")
   expect parser.add_line("{name}\t1500\t#end", true)?.code == "#end"
 }

@@ -129,8 +129,13 @@ fn read_feed(file: io.File, last_accepted: Moment?, space: Space) -> Reading {
   if untimely(exported, last_accepted, Clock.now()) is some(refusal) { fail refusal }
 
   if not next_line(file, edit lines) { fail Refusal.no_header }
-  var parser = Parser.new(lines.line()), rows = Sorter.new<Row>(space)
+  var parser = Parser.new(exported, lines.line()), rows = Sorter.new<Row>(space)
   while next_line(file, edit lines) {
+    invariant parser.exported == exported
+    invariant every Parser.add_line(_, line, _) returned _ {
+      if feed.closing_micros(line) is some(closed) { closed == exported.micros() }
+    }
+
     has_ending = lines.line_with_ending().ends_with("\n")
     if parser.add_line(lines.line(), has_ending) is some(row) { rows.add(row) }
   }

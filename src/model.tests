@@ -286,7 +286,7 @@ fn check(steps: [Step], max_drop: Percent) {
       :send_mixed(count, is_tail_older) => if export > 0 {
         closed = time_of(if is_tail_older { export } else { export + 2 })
         arrival = Transfer.miscounted(count).deliver(lines, closed)
-        expect mart.upload(arrival, time_of(export + 1)) fails Refusal(_)
+        expect mart.upload(arrival, time_of(export + 1)) fails Refusal.mixed_exports
         expect mart.saved() == twin.saved() and mart.lists() == twin.lists()
       }
       :send_from_future(transfer) => if export > 0 {
