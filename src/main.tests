@@ -105,14 +105,17 @@ test "a lookalike stops a pair even if its price can't be used" with scenarios {
   })
 }
 
+fn refused_because(reason: Str) -> CommandResult {
+  CommandResult { exit_code: 1, stderr: "\"mart\": refused, because {reason}\n" }
+}
+
+const mixes_exports = "it mixes two exports: its opening and closing lines give different times"
+
 test "a row that begins with #end is refused at once, and isn't published" with scenarios {
   with_machine(() => {
     opening = "#feed\t{time.format(Clock.now())}\ncode\tprice\tname\n"
-    expect upload("{opening}A\t5000\t김\n#end\t1500\tx\nB\t700\t감\n#end\t3\n") == CommandResult {
-      exit_code: 1,
-      stderr: "\"mart\": refused, because it goes on after its closing line\n",
-    }
-
+    expect upload("{opening}A\t5000\t김\n#end\t1500\tx\nB\t700\t감\n#end\t3\n")
+      == refused_because("it goes on after its closing line")
     expect not has_list(1)
   })
 }
@@ -137,12 +140,50 @@ test "old rows under a new opening line don't confirm themselves" with scenarios
     saved = read_file_bytes("store/state/mart/catalog")
 
     // The next transfer overwrites the file in place, and breaks off after its opening line.
-    expect upload("#feed\t{time.format(Clock.now())}\n{bad_export}") == CommandResult {
-      exit_code: 1,
-      stderr: "\"mart\": refused, because it mixes two exports: its opening and closing lines give different times\n",
+    expect upload("#feed\t{time.format(Clock.now())}\n{bad_export}")
+      == refused_because(mixes_exports)
+    expect read_file_bytes("store/state/mart/catalog") == saved and not has_list(2)
+  })
+}
+
+// Returns a feed from that hour of one morning. Each row is a code, a price and a name.
+fn feed_from(hour: Str, rows: Str, closing: Str) -> Text {
+  "#feed 2026-12-01T{hour}:00:00+09:00\ncode price name\n{rows}{closing}".replace(" ", "\t")
+}
+
+test "near prices wait through a mixed feed and a cut one, until a whole one comes" with scenarios {
+  with_machine(() => {
+    full = "A 5000 김\nB 700 감\nC 50000 쌀\nD 50000 배\nE 50000 귤\n"
+    expect upload(feed_from("09", full, "#end 5 2026-12-01T00:00:00Z\n")) == CommandResult {
+      stdout: "\"mart\": list 1 (5 added, 0 changed, 0 renumbered, 0 removed), 5 accepted, 0 in doubt\n",
     }
 
-    expect read_file_bytes("store/state/mart/catalog") == saved and not has_list(2)
+    low = "A 50 김\nC 20000 쌀\nD 20000 배\nE 20000 귤\n"
+    closing = "#end 4 2026-12-01T10:00:00+09:00"
+    waiting = "\"mart\": no changes, 5 accepted, 5 in doubt\n"
+    expect upload(feed_from("10", low, closing)) == CommandResult { stdout: waiting }
+    expect upload(feed_from("11", low, closing)) == refused_because(mixes_exports)
+
+    moved = "A 50 김\nC 22000 쌀\nD 18000 배\nE 17999 귤\n"
+    expect upload(feed_from("11", moved, "#end 4 2026-12-01T1")) == CommandResult {
+      stdout: waiting,
+      stderr: "\"mart\": this upload removes and confirms nothing, because its closing line is cut short or malformed\n",
+    }
+
+    expect upload(feed_from("11", moved, "#end 4 2026-12-01T11:00:00+09:00\n")) == CommandResult {
+      stdout: "\"mart\": list 2 (0 added, 3 changed, 0 renumbered, 1 removed), 4 accepted, 1 in doubt\n",
+    }
+
+    expect run_command("doubts store mart") == CommandResult {
+      stdout: "doubt\tsince\tnew_price\t{products.columns}\ndrop\t2026-12-01T02:00:00.000Z\t17999\tE\t50000\t귤\t\t\t\t\n",
+    }
+
+    reserved = "A 60 김\n#end 1500 x\nC 22000 쌀\nD 18000 배\nE 17999 귤\n"
+    expect upload(feed_from("12", reserved, "#end 5\n"))
+      == refused_because("it goes on after its closing line")
+    expect run_command("replay store/lists/mart") == CommandResult {
+      stdout: "{products.columns}\nA\t50\t김\t\t\t\t\nC\t22000\t쌀\t\t\t\t\nD\t18000\t배\t\t\t\t\nE\t50000\t귤\t\t\t\t\n",
+    }
   })
 }
 
