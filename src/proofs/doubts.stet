@@ -17,7 +17,6 @@ proof fn doubts_were_said(history: [Compared]) {
   if history.last() is some(last) {
     earlier = history[..history.size - 1]
     doubts_were_said(earlier)
-    prove history == earlier + [last]
     prove every entry in last.entries { is_founded(history, entry) } by {
       stays_founded(earlier, last, entry)
     }
