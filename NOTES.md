@@ -13,6 +13,9 @@ None.
 7. No price of mine collapses unless an earlier export gave that price or one that it's near.
 8. A file whose opening and closing lines give different moments changes nothing: no product, no doubt and no list.
 9. A line whose first cell is `#end` never adds or changes a product.
+10. No upload removes a guarded product or collapses its price.
+11. Approval changes only products in the hold that I named.
+12. An approval happens wholly or not at all, even if it's killed or meets an upload.
 
 ## Other rules
 - A feed has the format that README.md defines, in UTF-8. A merchant who exports EUC-KR has to convert it first.
@@ -21,6 +24,15 @@ None.
 - A price is *near* a doubted price if it differs from it, up or down, by at most 10% of the doubted price, with no rounding, and isn't itself an extreme drop from it. A later whole export with a near price confirms the drop, and its own row and price are accepted, under a new code too.
 - While a drop is in doubt, a near price in a feed that can't confirm leaves the doubt with its first price and time. Any other extreme price starts a new doubt, and a plausible one ends it.
 - While a drop is in doubt, the rest of its row waits too, including a new code.
+- An upload's *losses* are the removals and extreme drops that it confirms, apart from those of guarded products. If they're at least `--hold-from`, and more than `--max-loss` percent of the products accepted before it, held ones included, all of them are *held* under its export's time. Those products stay as they are, and in doubt, and the rest of the upload goes through.
+- A held product is *guarded* until one of its rows is accepted or its loss is approved. A plausible price is still accepted, by the `--max-drop` that the upload is read with.
+- An upload that confirms a held product's doubt, or leaves it as it was, keeps the product in its hold. One that ends or replaces the doubt takes it out, still guarded. Its next confirmed loss is then held under the confirming export's time, whatever the options.
+- A hold is logged whenever an upload puts products into it. An export that's sent again with other rows may add to its own hold, and its losses are counted afresh.
+- Approval removes a hold's missing products, and gives each drop its row from the last whole feed. A drop whose new code is in the catalog by then stays held. If that leaves nothing to carry out, `approve` exits with 2.
+- An approval's list bears the last accepted export's time. It changes no other doubt, nor which exports count as older or later.
+- A merchant's uploads and approvals take turns. While an upload waits for an approval, other merchants' uploads go on, and `once` doesn't exit.
+- If `approve` is killed after it has saved the catalog, its list is published by a running `watch` at its next scan, a minute later at most, or else by the next `watch`, `once` or `approve` of that merchant, even one with nothing to carry out.
+- `holds` exits with 2 if the store doesn't exist. It shows no row of a catalog that's damaged anywhere.
 - A new product's price is never doubted, since there's nothing to compare it with.
 - A feed that isn't whole can add and change products by its whole rows. But it removes nothing, renumbers nothing and confirms nothing, and adds no lookalike of a product that it lacks.
 - A doubt lasts through a feed that isn't whole and doesn't list the product.
