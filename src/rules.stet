@@ -1,4 +1,4 @@
-// Decides what an upload does to one product.
+// Decides what an upload does to one product, unless holding.stet keeps that back.
 import bytes { Bytes }
 import ./products { Product, Won }
 import ./sorting { Sortable }
@@ -9,11 +9,24 @@ pub type Percent = Int where 0 <= it <= 100
 // export that first said it.
 pub type Doubt = missing(since: Moment) | drop(price: Won, since: Moment)
 
+// Keeps uploads from removing a product or collapsing its price. A hold is named by the time of the
+// export that made it, and `row` is what approval would publish, or none if it would remove the
+// product. It's in a box so that the many entries with no guard stay small.
+pub type Guard = held(hold: Moment, row: Box<Product>?) | out_of_hold
+
 // A product of the accepted catalog.
-pub data Entry is Bytes { product: Product, doubt: Doubt? = none }
+pub data Entry is Bytes { product: Product, doubt: Doubt? = none, guard: Guard? = none }
 
 pub Entry is Sortable {
   fn sort_key(self) -> Str { @product.code }
+}
+
+pub fn Entry.hold(self) -> Moment? {
+  if @guard is some(:held(hold, _)) { hold } else { none }
+}
+
+pub fn Entry.held_row(self) -> read Product? {
+  if @guard is some(:held(_, some(row))) { row.value } else { none }
 }
 
 pub data Upload { exported: Moment, is_whole: Bool }
@@ -21,7 +34,7 @@ pub data Upload { exported: Moment, is_whole: Bool }
 // What an upload says of an accepted product. If it was renumbered, it's listed under another code.
 pub type Sighting = listed(Product) | unusable | absent
 
-fn is_extreme_drop(from: Won, to: Won, max_drop: Percent) -> Bool {
+pub fn is_extreme_drop(from: Won, to: Won, max_drop: Percent) -> Bool {
   i128(to) * 100 < i128(from) * (100 - max_drop)
 }
 
@@ -177,7 +190,7 @@ pub proof fn two_exports_are_believed(
     twice = review(once, sighting, second, max_drop)
     match sighting {
       :listed(product) => twice == Entry { product }
-      :unusable => twice == Entry { product: entry.product }
+      :unusable => twice == Entry { ..entry, doubt: none }
       :absent => twice is none
     }
   }

@@ -1,0 +1,109 @@
+// Keeps back the losses that rules.stet confirms, when they need a person's approval.
+import ./products { Product }
+import ./rules { Entry, Percent, Sighting, Upload }
+
+pub type Count = Int where it >= 1
+
+// What the operator lets uploads do by themselves.
+pub data Limits { max_drop: Percent, hold_from: Count, max_loss: Percent }
+
+// `accepted` is the size of the catalog before the upload.
+pub fn Limits.is_mass_loss(self, losses: Int, accepted: Int) -> Bool {
+  claim result == @are_exceeded_by(losses, accepted)
+
+  losses >= @hold_from and i128(losses) * 100 > i128(accepted) * @max_loss
+}
+
+pub spec fn Limits.are_exceeded_by(self, losses: Int, accepted: Int) -> Bool {
+  not (losses < @hold_from or losses * 100 <= accepted * @max_loss)
+}
+
+// The product is removed, or its price collapses.
+pub fn is_loss(before: Entry, after: Entry?, max_drop: Percent) -> Bool {
+  claim result
+    != (after is some(kept)
+      and rules.is_plausible(kept.product.offer.price, before.product.offer.price, max_drop))
+
+  left = after else return true
+  rules.is_extreme_drop(before.product.offer.price, left.product.offer.price, max_drop)
+}
+
+// Returns what becomes of the entry, which is none if it's removed.
+pub fn review(
+  entry: Entry,
+  sighting: Sighting,
+  upload: Upload,
+  max_drop: Percent,
+  is_mass_loss: Bool,
+) -> Entry? {
+  spec unheld = rules.review(entry, sighting, upload, max_drop)
+  spec is_protected = entry.guard is not none or is_mass_loss
+
+  // Whatever the upload says, such a product stays, and its price doesn't collapse.
+  claim if is_protected {
+    result is some(kept)
+      and kept.product.offer.price * 100 >= entry.product.offer.price * (100 - max_drop)
+  }
+
+  // A guard ends exactly when a row is accepted, and until then the product stays as it is.
+  claim if entry.guard is not none and result is some(kept) {
+    if sighting is :listed(row)
+        and (upload.is_whole or row.code == entry.product.code)
+        and rules.is_plausible(row.offer.price, entry.product.offer.price, max_drop) {
+      kept == Entry { product: row, doubt: none, guard: none }
+    } else {
+      kept.guard is not none and kept.product == entry.product
+    }
+  }
+
+  // A confirmed loss is held with this upload's row, in the product's hold or else a new one.
+  claim if is_protected and is_loss(entry, unheld, max_drop) {
+    result is some(kept)
+      and kept.product == entry.product
+      and kept.doubt == entry.doubt
+      and kept.hold() == (entry.hold() else upload.exported)
+      and kept.held_row() == unheld?.product
+  }
+
+  // Otherwise a product stays in its hold just as long as its doubt stays as it was.
+  claim if unheld is some(due) and not is_loss(entry, unheld, max_drop) {
+    result is some(kept)
+      and kept.product == due.product
+      and kept.doubt == due.doubt
+      and if due.doubt is not none and due.doubt == entry.doubt {
+        kept == entry
+      } else {
+        kept.hold() is none
+      }
+  }
+
+  // Nothing else is held or guarded.
+  claim if not is_protected { result == unheld and result?.guard is none }
+
+  var after = rules.review(entry, sighting, upload, max_drop)
+  if entry.guard is none and not is_mass_loss { return after }
+
+  if is_loss(entry, after, max_drop) {
+    hold = entry.hold() else upload.exported
+    return Entry { ..entry, guard: :held(hold, after.map(lost => Box.of(lost.product))) }
+  }
+
+  if edit after is some(left) and left.guard is not none {
+    if left.doubt is none or left.doubt != entry.doubt { left.guard = :out_of_hold }
+  }
+
+  after
+}
+
+// It makes no difference whether the second reading would count as a mass loss.
+pub proof fn rereading_changes_nothing(
+  entry: Entry,
+  sighting: Sighting,
+  upload: Upload,
+  max_drop: Percent,
+  is_mass_loss: (Bool, Bool),
+) {
+  claim if review(entry, sighting, upload, max_drop, is_mass_loss.0) is some(once) {
+    review(once, sighting, upload, max_drop, is_mass_loss.1) == once
+  }
+}

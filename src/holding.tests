@@ -1,0 +1,58 @@
+import ./products { Offer, Won }
+
+fn kimchi(price: Won, code: Str = "A") -> Product {
+  Product { code, offer: Offer { price, details: "김치\t\t\t", link: "" } }
+}
+
+fn at(hour: u8) -> Moment { Moment.epoch() + 1h * hour }
+fn whole(hour: u8) -> Upload { Upload { exported: at(hour), is_whole: true } }
+fn partial(hour: u8) -> Upload { Upload { ..whole(hour), is_whole: false } }
+
+// A product of 10,000 won suffers `loss` in hours 1 and 2, along with many others. Returns what's
+// left of it after some more uploads, which lose little else.
+fn after(loss: Sighting, uploads: [(Sighting, Upload)]) -> Entry {
+  var entry = Entry { product: kimchi(10_000) }
+  for upload in [whole(1), whole(2)] {
+    entry = review(entry, loss, upload, 50, true) else panic("a mass loss is held")
+  }
+
+  for (sighting, upload) in uploads {
+    entry = review(entry, sighting, upload, 50, false) else panic("it's guarded")
+  }
+
+  entry
+}
+
+test "a mass loss reaches the count, and is over the percentage with no rounding" {
+  limits = Limits { max_drop: 50, hold_from: 20, max_loss: 20 }
+  expect limits.is_mass_loss(20, 99) and limits.is_mass_loss(21, 104)
+  expect not limits.is_mass_loss(20, 100) and not limits.is_mass_loss(19, 19)
+  expect not Limits { ..limits, max_loss: 100 }.is_mass_loss(Int.max_value(), Int.max_value())
+}
+
+test "a held drop keeps its hold and its first price, and has the last whole feed's row" {
+  entry = after(:listed(kimchi(100)), [
+    (:listed(kimchi(110, "B")), whole(3)),
+    (
+      each(Sighting.listed(kimchi(90)), Sighting.listed(kimchi(9000, "B")), Sighting.absent),
+      partial(4),
+    ),
+  ])
+
+  expect entry.product == kimchi(10_000) and entry.doubt == :drop(100, at(1))
+  expect entry.hold() == at(2) and entry.held_row() == kimchi(110, "B")
+}
+
+test "a plausible price ends a hold and its guard" {
+  loss = each(Sighting.absent, Sighting.listed(kimchi(100)))
+  expect after(loss, [(:listed(kimchi(5000)), each(whole(3), partial(3)))])
+    == Entry { product: kimchi(5000) }
+}
+
+test "a product that leaves its hold is held again when its new doubt is confirmed" {
+  loss = each(Sighting.absent, Sighting.listed(kimchi(100)))
+  between = (each(Sighting.unusable, Sighting.listed(kimchi(89))), each(whole(3), partial(3)))
+  expect after(loss, [between]).guard == :out_of_hold
+  expect after(loss, [between, (loss, whole(4))]).guard == :out_of_hold
+  expect after(loss, [between, (loss, whole(4)), (loss, whole(5))]).hold() == at(5)
+}
