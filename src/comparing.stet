@@ -8,6 +8,7 @@ import bytes { Bytes }
 import ./changes { Change }
 import ./feed { Row }
 import ./findings { Compared, Finding, Sides }
+import ./outcomes { Draft, Outcome }
 import ./products { Product }
 import ./promises { Portal }
 import ./rules { Entry, Percent, Sighting, Upload }
@@ -15,41 +16,6 @@ import ./sorting { Sortable, Sorted, Sorter, Space }
 
 // The sorts that hold memory at the same time: rows, strays, entries and changes.
 pub const sorts_at_once = 4
-
-pub data Tally {
-  products: Int = 0,
-  doubted: Int = 0,
-  added: Int = 0,
-  changed: Int = 0,
-  renumbered: Int = 0,
-  removed: Int = 0,
-  conflicting_codes: Int = 0,
-}
-
-pub fn Tally.changes(self) -> Int { @added + @changed + @renumbered + @removed }
-
-// The next catalog, and the changes that lead to it, both in order of code.
-pub type Outcome {
-  pub entries: Sorted<Entry>,
-  pub changes: Sorted<Change>,
-  pub tally: Tally,
-  pub accepted: ProofOnly<List<Entry>>,  // The catalog that was read.
-  pub found: ProofOnly<List<Finding>>,
-  pub were_passes_faithful: ProofOnly<Bool>,
-}
-
-// What the claims ask of the disk: each sort gave what it owed, and the saved catalog was one.
-pub spec fn Outcome.was_read_faithfully(self) -> Bool {
-  @were_passes_faithful
-    and @entries.is_faithful
-    and @changes.is_faithful
-    and findings.is_catalog(@accepted)
-}
-
-pub spec fn Outcome.compared(self, rows: [Row], upload: Upload, max_drop: Percent) -> Compared {
-  sides = Sides { accepted: @accepted, rows }
-  Compared { sides, upload, max_drop, found: @found, entries: @entries.owed, list: @changes.owed }
-}
 
 // A product whose code is only in the catalog, or only in the upload. An `unusable` one is a new
 // code with no offer, which can't be added but still keeps its lookalikes from being paired.
@@ -75,24 +41,18 @@ Stray is Sortable {
 type Comparison {
   upload: Upload,
   max_drop: Percent,
-  entries: Sorter<Entry>,
-  changes: Sorter<Change>,
-  tally: Tally = Tally {},
+  draft: Draft,
   found: ProofOnly<List<Finding>> = proof_only([]),
 }
   claim every method { @upload == old @upload and @max_drop == old @max_drop }
-  claim every method except [record] {
+  claim every method {
     if succeeds and (old self).is_in_step() { @is_in_step() }
   }
 
 spec fn Comparison.is_in_step(self) -> Bool {
-  @entries.added == findings.entries_of(@found, @upload, @max_drop)
-    and @changes.added == findings.changes_of(@found, @upload, @max_drop)
-    and @tally.counts(@entries.added, @changes.added)
-}
-
-spec fn Tally.counts(self, entries: [Entry], list: [Change]) -> Bool {
-  @products == entries.size and @added + @changed + @renumbered + @removed == list.size
+  @draft.entries.added == findings.entries_of(@found, @upload, @max_drop)
+    and @draft.changes.added == findings.changes_of(@found, @upload, @max_drop)
+    and @draft.tally.counts(@draft.entries.added, @draft.changes.added)
 }
 
 // A place in the accepted catalog.
@@ -138,13 +98,7 @@ pub fn compare<E>(
     result.tally.counts(result.entries.owed, result.changes.owed)
   }
 
-  var comparison = Comparison {
-    upload,
-    max_drop,
-    entries: Sorter.new<Entry>(space),
-    changes: Sorter.new<Change>(space),
-  }
-
+  var comparison = Comparison { upload, max_drop, draft: Draft.new(space) }
   var catalog = Cursor { current: next_accepted() }, strays = Sorter.new<Stray>(space)
   comparison.match_codes(edit rows, edit catalog, edit strays, next_accepted)
   spec matched = comparison.found
@@ -162,7 +116,8 @@ pub fn compare<E>(
     )
   }
 
-  Comparison { entries, changes: list, tally, found, .. } = take comparison
+  Comparison { draft, found, .. } = take comparison
+  Draft { entries, changes: list, tally } = take draft
   Outcome {
     entries: entries.finish(),
     changes: list.finish(),
@@ -261,7 +216,7 @@ fn Comparison.next_row(edit self, edit rows: Sorted<Row>) -> Row? {
   proof if rows.is_faithful { rows_are_merged(all, rows.owed) }
   if not is_conflicting { return row }
 
-  @tally.conflicting_codes += 1
+  @draft.tally.conflicting_codes += 1
   Row {
     code: row.code,
     offer: none,
@@ -383,40 +338,10 @@ fn Comparison.review(edit self, entry: Entry, sighting: Sighting) {
   claim @found == old @found + [:seen(entry, sighting)]
 
   @found = proof_only(@found + [:seen(entry, sighting)])
-  @record(entry.product, rules.review(entry, sighting, @upload, @max_drop))
+  @draft.record(entry.product, rules.review(entry, sighting, @upload, @max_drop))
 }
 
 fn Comparison.admit(edit self, take product: Product, resembles_vanished: Bool) {
   @found = proof_only(@found + [:new(product, resembles_vanished)])
-  @record(none, rules.admit(product, resembles_vanished, @upload))
-}
-
-// Every entry and every change goes through here, which keeps the catalog and the list in step.
-fn Comparison.record(edit self, before: Product?, take after: Entry?) {
-  claim if succeeds {
-    @entries.added == old @entries.added + (if after is some(kept) { [kept] } else { [] })
-      and @changes.added
-        == old @changes.added
-          + (if changes.between(before, after?.product) is some(made) { [made] } else { [] })
-  }
-
-  claim if succeeds and (old @tally).counts(old @entries.added, old @changes.added) {
-    @tally.counts(@entries.added, @changes.added)
-  }
-
-  if changes.between(before, after?.product) is some(change) {
-    match change {
-      :add(_) => @tally.added += 1
-      :change(prior, product) if prior.code != product.code => @tally.renumbered += 1
-      :change(_, _) => @tally.changed += 1
-      :remove(_) => @tally.removed += 1
-    }
-
-    @changes.add(change)
-  }
-
-  entry = after else return
-  @tally.products += 1
-  if entry.doubt is not none { @tally.doubted += 1 }
-  @entries.add(entry)
+  @draft.record(none, rules.admit(product, resembles_vanished, @upload))
 }

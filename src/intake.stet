@@ -3,8 +3,9 @@ import file_details
 import io
 import streams
 import ./arrivals { Version }
-import ./comparing { Tally }
+import ./comparing
 import ./feed { BadRow, Gap, Parser, Refusal, Row }
+import ./outcomes { Tally }
 import ./rules { Percent, Upload }
 import ./sorting { Sorter, Space }
 import ./store { Shelf, Source }

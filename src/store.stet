@@ -9,8 +9,8 @@ import bytes { Bytes }
 import file_changes
 import io
 import ./arrivals { Version }
-import ./comparing { Outcome }
 import ./lists
+import ./outcomes { Outcome }
 import ./records { Damaged }
 import ./rules { Entry }
 import ./sorting { Sorted }

@@ -1,4 +1,5 @@
 import system { FakeDisk, FileTime }
+import ./comparing
 import ./feed { Row }
 import ./products { Offer, Won }
 import ./rules { Upload }

@@ -1,0 +1,83 @@
+// Collects a merchant's next catalog, and the changes that lead to it.
+import ./changes { Change }
+import ./feed { Row }
+import ./findings { Compared, Finding, Sides }
+import ./products { Product }
+import ./rules { Entry, Percent, Upload }
+import ./sorting { Sorted, Sorter, Space }
+
+pub data Tally {
+  products: Int = 0,
+  doubted: Int = 0,
+  added: Int = 0,
+  changed: Int = 0,
+  renumbered: Int = 0,
+  removed: Int = 0,
+  conflicting_codes: Int = 0,
+}
+
+pub fn Tally.changes(self) -> Int { @added + @changed + @renumbered + @removed }
+
+pub spec fn Tally.counts(self, entries: [Entry], list: [Change]) -> Bool {
+  @products == entries.size and @added + @changed + @renumbered + @removed == list.size
+}
+
+// The next catalog, and the changes that lead to it, both in order of code.
+pub type Outcome {
+  pub entries: Sorted<Entry>,
+  pub changes: Sorted<Change>,
+  pub tally: Tally,
+  pub accepted: ProofOnly<List<Entry>>,  // The catalog that was read.
+  pub found: ProofOnly<List<Finding>>,
+  pub were_passes_faithful: ProofOnly<Bool>,
+}
+
+// What the claims ask of the disk: each sort gave what it owed, and the saved catalog was one.
+pub spec fn Outcome.was_read_faithfully(self) -> Bool {
+  @were_passes_faithful
+    and @entries.is_faithful
+    and @changes.is_faithful
+    and findings.is_catalog(@accepted)
+}
+
+pub spec fn Outcome.compared(self, rows: [Row], upload: Upload, max_drop: Percent) -> Compared {
+  sides = Sides { accepted: @accepted, rows }
+  Compared { sides, upload, max_drop, found: @found, entries: @entries.owed, list: @changes.owed }
+}
+
+// An outcome that's still being collected.
+pub data Draft { entries: Sorter<Entry>, changes: Sorter<Change>, tally: Tally = Tally {} }
+
+pub fn Draft.new(space: Space) -> Draft {
+  Draft { entries: Sorter.new<Entry>(space), changes: Sorter.new<Change>(space) }
+}
+
+// Every entry and every change goes through here, which keeps the catalog and the list in step.
+pub fn Draft.record(edit self, before: Product?, take after: Entry?) {
+  claim if succeeds {
+    @entries.added == old @entries.added + (if after is some(kept) { [kept] } else { [] })
+      and @changes.added
+        == old @changes.added
+          + (if changes.between(before, after?.product) is some(made) { [made] } else { [] })
+  }
+
+  claim if succeeds and (old @tally).counts(old @entries.added, old @changes.added) {
+    @tally.counts(@entries.added, @changes.added)
+  }
+
+  if changes.between(before, after?.product) is some(change) {
+    match change {
+      :add(_) => @tally.added += 1
+      :change(prior, product) if prior.code != product.code => @tally.renumbered += 1
+      :change(_, _) => @tally.changed += 1
+      :remove(_) => @tally.removed += 1
+    }
+
+    @changes.add(change)
+  }
+
+  entry = after else return
+  @tally.products += 1
+  if entry.doubt is not none { @tally.doubted += 1 }
+  @entries.add(entry)
+}
