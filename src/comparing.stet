@@ -2,20 +2,22 @@
 //
 // The first pass goes through both in order of code. What's in only one of them is sorted by its
 // details, so that a second pass finds the two halves of a renumbered product side by side.
+// Losses are put aside until the end, since it's their number that decides whether they're held.
 part proofs/matching, proofs/pairing
 
 import bytes { Bytes }
 import ./changes { Change }
 import ./feed { Row }
-import ./findings { Compared, Finding, Sides }
+import ./findings { Finding, Sides, Terms }
+import ./holding { Limits }
 import ./outcomes { Draft, Outcome }
 import ./products { Product }
 import ./promises { Portal }
 import ./rules { Entry, Percent, Sighting, Upload }
 import ./sorting { Sortable, Sorted, Sorter, Space }
 
-// The sorts that hold memory at the same time: rows, strays, entries and changes.
-pub const sorts_at_once = 4
+// The sorts that hold memory at the same time: rows, strays, losses, entries and changes.
+pub const sorts_at_once = 5
 
 // A product whose code is only in the catalog, or only in the upload. An `unusable` one is a new
 // code with no offer, which can't be added but still keeps its lookalikes from being paired.
@@ -38,10 +40,19 @@ Stray is Sortable {
   }
 }
 
+// A removal or an extreme drop that the upload confirms, of a product that isn't guarded.
+data Loss is Bytes { entry: Entry, sighting: Sighting }
+
+Loss is Sortable {
+  fn sort_key(self) -> Str { @entry.product.code }
+}
+
 type Comparison {
   upload: Upload,
   max_drop: Percent,
   draft: Draft,
+  losses: Sorter<Loss>,
+  loss_count: Int = 0,
   found: ProofOnly<List<Finding>> = proof_only([]),
 }
   claim every method { @upload == old @upload and @max_drop == old @max_drop }
@@ -49,10 +60,20 @@ type Comparison {
     if succeeds and (old self).is_in_step() { @is_in_step() }
   }
 
+// What's in the draft so far is right whether or not the losses turn out to be too many.
 spec fn Comparison.is_in_step(self) -> Bool {
-  @draft.entries.added == findings.entries_of(@found, @upload, @max_drop)
-    and @draft.changes.added == findings.changes_of(@found, @upload, @max_drop)
-    and @draft.tally.counts(@draft.entries.added, @draft.changes.added)
+  decided = @found.filter(finding => not finding.is_loss(@upload, @max_drop))
+  has_decided(@draft, decided, @terms(false)) and has_decided(@draft, decided, @terms(true))
+}
+
+spec fn Comparison.terms(self, is_mass_loss: Bool) -> Terms {
+  Terms { upload: @upload, max_drop: @max_drop, is_mass_loss }
+}
+
+spec fn has_decided(draft: Draft, found: [Finding], terms: Terms) -> Bool {
+  draft.entries.added == findings.entries_of(found, terms)
+    and draft.changes.added == findings.changes_of(found, terms)
+    and draft.tally.counts(draft.entries.added, draft.changes.added)
 }
 
 // A place in the accepted catalog.
@@ -73,14 +94,14 @@ fn Cursor.advance(edit self, take next: Entry?) {
 pub fn compare<E>(
   take rows: Sorted<Row>,
   upload: Upload,
-  max_drop: Percent,
+  limits: Limits,
   space: Space,
   next_accepted: fn() -> Entry? fails E,
 ) -> Outcome {
   // Each accepted product is decided about once, with its own rows or else its only lookalike's,
   // and the outcome has just what was decided.
   claim if succeeds and result.was_read_faithfully() {
-    result.compared(rows.owed, upload, max_drop).is_right()
+    result.compared(rows.owed, upload, limits).is_right()
   }
 
   // So the changes lead from the old catalog to the new one.
@@ -90,7 +111,7 @@ pub fn compare<E>(
         and promises.shows(after, result.entries.owed)
     }
   } by {
-    promises.list_leads_to_catalog(result.compared(rows.owed, upload, max_drop), portal)
+    promises.list_leads_to_catalog(result.compared(rows.owed, upload, limits), portal)
   }
 
   // The store relies on the tally, to know whether there's a list and where the catalog ends.
@@ -98,9 +119,15 @@ pub fn compare<E>(
     result.tally.counts(result.entries.owed, result.changes.owed)
   }
 
-  var comparison = Comparison { upload, max_drop, draft: Draft.new(space) }
+  var comparison = Comparison {
+    upload,
+    max_drop: limits.max_drop,
+    draft: Draft.new(space),
+    losses: Sorter.new<Loss>(space),
+  }
+
   var catalog = Cursor { current: next_accepted() }, strays = Sorter.new<Stray>(space)
-  comparison.match_codes(edit rows, edit catalog, edit strays, next_accepted)
+  accepted = comparison.match_codes(edit rows, edit catalog, edit strays, next_accepted)
   spec matched = comparison.found
   spec unsorted = strays.added
   var by_details = strays.finish()
@@ -116,26 +143,35 @@ pub fn compare<E>(
     )
   }
 
-  Comparison { draft, found, .. } = take comparison
+  is_mass_loss = limits.is_mass_loss(comparison.loss_count, accepted)
+  var draft = take comparison.draft, losses = (take comparison.losses).finish()
+  while losses.next() is some(loss) {
+    draft.record(
+      loss.entry,
+      holding.review(loss.entry, loss.sighting, upload, limits.max_drop, is_mass_loss),
+    )
+  }
+
   Draft { entries, changes: list, tally } = take draft
   Outcome {
     entries: entries.finish(),
     changes: list.finish(),
     tally,
     accepted: proof_only(catalog.read()),
-    found,
+    found: comparison.found,
     were_passes_faithful: proof_only(rows.is_faithful and by_details.is_faithful),
   }
 }
 
 // Decides about each product whose code is on both sides, and leaves the others in `strays`.
+// Returns the size of the catalog.
 fn Comparison.match_codes<E>(
   edit self,
   edit rows: Sorted<Row>,
   edit catalog: Cursor,
   edit strays: Sorter<Stray>,
   next_accepted: fn() -> Entry? fails E,
-) {
+) -> Int {
   proved require @found.is_empty() and catalog.passed.is_empty() and strays.added.is_empty()
 
   spec all = old rows.owed
@@ -143,6 +179,7 @@ fn Comparison.match_codes<E>(
     is_matched_all(Sides { accepted: catalog.read(), rows: all }, @found, strays.added)
   }
 
+  var accepted = 0
   spec var left = rows.owed
   while @next_row(edit rows) is some(row) {
     invariant left == rows.owed
@@ -152,6 +189,7 @@ fn Comparison.match_codes<E>(
       proof if rows.is_faithful { vanishes(all, left, catalog, @found, strays.added, entry) }
       strays.add(:vanished(entry))
       catalog.advance(next_accepted())
+      accepted += 1
     }
 
     listed = row.offer.map(offer => Product { code: row.code, offer })
@@ -163,6 +201,7 @@ fn Comparison.match_codes<E>(
 
       @review(entry, sighting)
       catalog.advance(next_accepted())
+      accepted += 1
     } else {
       proof if rows.is_faithful {
         appears(all, left, catalog, @found, strays.added, row, rows.owed)
@@ -182,7 +221,10 @@ fn Comparison.match_codes<E>(
     proof if rows.is_faithful { vanishes(all, [], catalog, @found, strays.added, entry) }
     strays.add(:vanished(entry))
     catalog.advance(next_accepted())
+    accepted += 1
   }
+
+  accepted
 }
 
 // Returns one row for each code. If a code's rows disagree none is believed, since to take the
@@ -338,7 +380,13 @@ fn Comparison.review(edit self, entry: Entry, sighting: Sighting) {
   claim @found == old @found + [:seen(entry, sighting)]
 
   @found = proof_only(@found + [:seen(entry, sighting)])
-  @draft.record(entry.product, rules.review(entry, sighting, @upload, @max_drop))
+  after = holding.review(entry, sighting, @upload, @max_drop, false)
+  if holding.is_loss(entry, after, @max_drop) {
+    @losses.add(Loss { entry, sighting })
+    @loss_count += 1
+  } else {
+    @draft.record(entry, after)
+  }
 }
 
 fn Comparison.admit(edit self, take product: Product, resembles_vanished: Bool) {

@@ -1,6 +1,7 @@
 // Says what a comparison has to find in a whole upload. Only proofs use this, so it needs no sorts.
 import ./changes { Change }
 import ./feed { Row }
+import ./holding { Limits }
 import ./products { Product }
 import ./rules { Entry, Percent, Sighting, Upload }
 import ./sorting
@@ -23,23 +24,34 @@ pub spec fn Finding.before(self) -> Product? {
   }
 }
 
-pub spec fn Finding.after(self, upload: Upload, max_drop: Percent) -> Entry? {
+// It's one of the losses that count toward the operator's limits.
+pub spec fn Finding.is_loss(self, upload: Upload, max_drop: Percent) -> Bool {
+  self is :seen(entry, sighting)
+    and entry.guard is none
+    and holding.is_loss(entry, rules.review(entry, sighting, upload, max_drop), max_drop)
+}
+
+// All that a finding is decided by.
+pub spec data Terms { upload: Upload, max_drop: Percent, is_mass_loss: Bool }
+
+pub spec fn Finding.after(self, terms: Terms) -> Entry? {
   match self {
-    :seen(entry, sighting) => rules.review(entry, sighting, upload, max_drop)
-    :new(product, resembles_vanished) => rules.admit(product, resembles_vanished, upload)
+    :seen(entry, sighting) =>
+      holding.review(entry, sighting, terms.upload, terms.max_drop, terms.is_mass_loss)
+    :new(product, resembles_vanished) => rules.admit(product, resembles_vanished, terms.upload)
   }
 }
 
-pub spec fn Finding.change(self, upload: Upload, max_drop: Percent) -> Change? {
-  changes.between(@before(), @after(upload, max_drop)?.product)
+pub spec fn Finding.change(self, terms: Terms) -> Change? {
+  changes.between(@before(), @after(terms)?.product)
 }
 
-pub spec fn entries_of(found: [Finding], upload: Upload, max_drop: Percent) -> [Entry] {
-  found.filter_map(finding => finding.after(upload, max_drop))
+pub spec fn entries_of(found: [Finding], terms: Terms) -> [Entry] {
+  found.filter_map(finding => finding.after(terms))
 }
 
-pub spec fn changes_of(found: [Finding], upload: Upload, max_drop: Percent) -> [Change] {
-  found.filter_map(finding => finding.change(upload, max_drop))
+pub spec fn changes_of(found: [Finding], terms: Terms) -> [Change] {
+  found.filter_map(finding => finding.change(terms))
 }
 
 // What all the rows with this code come to, which is none if there aren't any.
@@ -142,24 +154,28 @@ pub spec fn Sides.is_compared_in(self, found: [Finding]) -> Bool {
 pub spec data Compared {
   sides: Sides,
   upload: Upload,
-  max_drop: Percent,
+  limits: Limits,
   found: List<Finding>,
   entries: List<Entry>,
   list: List<Change>,
 }
 
-pub spec fn Compared.after(self, finding: Finding) -> Entry? { finding.after(@upload, @max_drop) }
-
-pub spec fn Compared.change(self, finding: Finding) -> Change? {
-  finding.change(@upload, @max_drop)
+pub spec fn Compared.terms(self) -> Terms {
+  losses = @found.count(finding => finding.is_loss(@upload, @limits.max_drop))
+  is_mass_loss = @limits.are_exceeded_by(losses, @sides.accepted.size)
+  Terms { upload: @upload, max_drop: @limits.max_drop, is_mass_loss }
 }
+
+pub spec fn Compared.after(self, finding: Finding) -> Entry? { finding.after(@terms()) }
+
+pub spec fn Compared.change(self, finding: Finding) -> Change? { finding.change(@terms()) }
 
 // Each finding gave the catalog its entry and the list its change, and they have nothing else.
 pub spec fn Compared.is_right(self) -> Bool {
   is_catalog(@sides.accepted)
     and @sides.is_compared_in(@found)
-    and is_permutation(@entries, entries_of(@found, @upload, @max_drop))
-    and is_permutation(@list, changes_of(@found, @upload, @max_drop))
+    and is_permutation(@entries, entries_of(@found, @terms()))
+    and is_permutation(@list, changes_of(@found, @terms()))
     and sorting.is_in_order(@entries)
     and sorting.is_in_order(@list)
 }

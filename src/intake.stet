@@ -5,15 +5,23 @@ import streams
 import ./arrivals { Version }
 import ./comparing
 import ./feed { BadRow, Gap, Parser, Refusal, Row }
+import ./holding { Limits }
 import ./outcomes { Tally }
-import ./rules { Percent, Upload }
+import ./rules { Upload }
 import ./sorting { Sorter, Space }
 import ./store { Shelf, Source }
 
 // How far a merchant's clock may be ahead of ours.
 const clock_tolerance = 1h
 
-pub data Report { list: Int?, tally: Tally, gap: Gap?, bad_rows: Int, first_bad_row: BadRow? }
+pub data Report {
+  exported: Moment,
+  list: Int?,
+  tally: Tally,
+  gap: Gap?,
+  bad_rows: Int,
+  first_bad_row: BadRow?,
+}
 
 // `unsettled` means that the file is no longer the version that had settled, and wasn't used.
 pub type Taken = accepted(Report) | already_accepted | unsettled
@@ -23,13 +31,13 @@ pub fn take_upload(
   file: io.File,
   settled: Version,
   shelf: Shelf,
-  max_drop: Percent,
+  limits: Limits,
   space: Space,
 ) -> Taken {
-  // A feed is compared under its own time and the operator's limit, and as whole only if the parser
-  // found it so.
-  claim before comparing.compare(_, upload, limit, _, _) {
-    limit == max_drop
+  // A feed is compared under its own time and the operator's limits, and as whole only if the
+  // parser found it so.
+  claim before comparing.compare(_, upload, used, _, _) {
+    used == limits
       and (last feed.parse_opening returned stated and upload.exported == stated)
       and (last Parser.gap returned gap and upload.is_whole == (gap is none))
   }
@@ -96,12 +104,13 @@ pub fn take_upload(
   if has_changed(file, settled) { return :unsettled }
 
   upload = Upload { exported, is_whole: parser.gap() is none }
-  outcome = comparing.compare(rows.finish(), upload, max_drop, space, () => {
+  outcome = comparing.compare(rows.finish(), upload, limits, space, () => {
     if edit catalog is some(accepted) { accepted.next() } else { none }
   })
 
   tally = copy outcome.tally
   :accepted(Report {
+    exported,
     list: shelf.commit(header?.last_list else 0, Source { exported, file: settled }, outcome),
     tally,
     gap: parser.gap(),

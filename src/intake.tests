@@ -11,7 +11,8 @@ fn version_now() -> Version { Version.of(file_details.metadata_of(io.open("mart.
 
 fn read(settled: Version) -> Taken {
   space = Space { folder: "scratch", memory: 1 << 20 }
-  take_upload(io.open("mart.tsv"), settled, Shelf.of("store", "mart"), 50, space)
+  limits = Limits { max_drop: 50, hold_from: 20, max_loss: 20 }
+  take_upload(io.open("mart.tsv"), settled, Shelf.of("store", "mart"), limits, space)
 }
 
 fn upload(text: Str) -> Report {
@@ -21,8 +22,10 @@ fn upload(text: Str) -> Report {
 }
 
 test "an upload is read with either line ending, and only once" {
-  text = feed_at(Clock.now(), "A\t김\t5\nB\t쌀\t0\n#end\t2").replace("\n", each("\n", "\r\n"))
+  now = Clock.now()
+  text = feed_at(now, "A\t김\t5\nB\t쌀\t0\n#end\t2").replace("\n", each("\n", "\r\n"))
   expect upload(text) == Report {
+    exported: now,
     list: 1,
     tally: Tally { products: 1, added: 1 },
     gap: none,

@@ -2,6 +2,7 @@
 import cli
 import io
 import time
+import ./holding { Count, Limits }
 import ./intake
 import ./products
 import ./replaying
@@ -20,12 +21,14 @@ type Command =
   | watch(inbox: cli.File, store: cli.File, Options)  // take each upload when it has settled
   | once(inbox: cli.File, store: cli.File, Options)  // take the uploads that are there, and exit
   | catalog(store: cli.File, merchant: Text)  // print a merchant's accepted catalog
-  | doubts(store: cli.File, merchant: Text)  // print what is waiting for a second upload
+  | doubts(store: cli.File, merchant: Text)  // print what is waiting to be confirmed or approved
   | replay(lists: cli.File, ReplayOptions)  // print the catalog that a folder of lists adds up to
 
 data Options {
   settle: Settle = 10s,     // how long a file has to stay the same before it's read
   max_drop: Percent = 50,   // a price that falls by more than this has to be confirmed
+  hold_from: Count = 20,    // an upload's losses are held if there are at least this many
+  max_loss: Percent = 20,   // and if they're more than this much of the catalog
   memory: Megabytes = 256,  // how much to sort in memory before using the disk
 }
 
@@ -39,6 +42,8 @@ ReplayOptions is cli.Cli { memory as "--memory MB" }
 Options is cli.Cli {
   settle as "--settle DURATION"
   max_drop as "--max-drop PERCENT"
+  hold_from as "--hold-from COUNT"
+  max_loss as "--max-loss PERCENT"
   memory as "--memory MB"
 }
 
@@ -53,7 +58,8 @@ UnknownMerchant is Shown {
 }
 
 fn Options.settings(self) -> Settings {
-  Settings { settle: @settle, max_drop: @max_drop, memory: @memory << 20 }
+  limits = Limits { max_drop: @max_drop, hold_from: @hold_from, max_loss: @max_loss }
+  Settings { settle: @settle, limits, memory: @memory << 20 }
 }
 
 fn open_catalog(store_folder: Path, merchant: Str) -> Catalog {
@@ -72,9 +78,11 @@ fn print_doubts(take catalog: Catalog) {
     add("doubt\tsince\tnew_price\t{products.columns}\n")
     while catalog.next() is some(entry) {
       doubt = entry.doubt else continue
-      cells = match doubt {
-        :missing(since) => "missing\t{time.format(since)}\t"
-        :drop(price, since) => "drop\t{time.format(since)}\t{price}"
+      cells = match (entry.guard, doubt) {
+        (some(:held(hold, none)), _) => "held-missing\t{time.format(hold)}\t"
+        (some(:held(hold, some(row))), _) => "held-drop\t{time.format(hold)}\t{row.offer.price}"
+        (_, :missing(since)) => "missing\t{time.format(since)}\t"
+        (_, :drop(price, since)) => "drop\t{time.format(since)}\t{price}"
       }
 
       add("{cells}\t{entry.product.cells()}\n")

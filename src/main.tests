@@ -16,9 +16,9 @@ fn feed_of(rows: [Str]) -> Text {
   text + "#end\t{rows.size}\n"
 }
 
-fn upload(text: Str) -> CommandResult {
+fn upload(text: Str, options: Str = "") -> CommandResult {
   write_file("inbox/mart.tsv", text)
-  run_command("once inbox store")
+  run_command("once inbox store {options}".trim())
 }
 
 fn changes_in(number: Int) -> List<Text> {
@@ -197,6 +197,8 @@ test "a command that can't start exits with 2" with scenarios {
     }
 
     expect run_command("once inbox store --max-drop 101").exit_code == 2
+    expect run_command("once inbox store --hold-from 0").exit_code == 2
+    expect run_command("once inbox store --max-loss 101").exit_code == 2
     expect run_command("once inbox store --settle 0s").exit_code == 2
   })
 }
@@ -454,5 +456,37 @@ test "two commands at once act as if one ran after the other" with scenarios {
   with_machine(() => {
     prepare_busy_upload()
     check_concurrent("once inbox store", second, reads: reads, busy: ["another pricewatch"])
+  })
+}
+
+test "losses are held from --hold-from on, if they're more than --max-loss" with scenarios {
+  command = each("once", "watch")
+  (options, accepted, lost, is_held) = each(
+    ("", 99, 20, true),
+    ("", 100, 20, false),
+    ("", 19, 19, false),
+    (" --hold-from 1", 4, 1, true),
+    (" --max-loss 0", 100, 20, true),
+    (" --max-loss 100", 20, 20, false),
+  )
+  with_machine(() => {
+    rows = List.filled_by(accepted, n => "P{n} 김{n} 5000")
+    kept = rows[lost..].map(row => row[..])
+    _ = upload(feed_of(rows.map(row => row[..])))
+    _ = upload(feed_of(kept + ["P0 김0 50"]))
+
+    // A product that this upload adds doesn't count as accepted before it.
+    hold = time.format(Clock.now())
+    write_file("inbox/mart.tsv", feed_of(kept + ["P0 김0 50", "N 쌀 100"]))
+    running = start_command("{command} inbox store{options}")
+    wait(11s)
+    if is_held {
+      expect running.stdout().ends_with(" {accepted + 1} accepted, {lost} in doubt, {lost} held\n")
+      expect running.stderr() == "\"mart\": new hold {hold}: {lost} held until approved\n"
+      expect changes_in(2) == ["add N 100 쌀"]
+    } else {
+      expect running.stdout().ends_with(" accepted, 0 in doubt\n") and running.stderr() == ""
+      expect changes_in(2).size == lost + 1
+    }
   })
 }

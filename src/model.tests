@@ -7,6 +7,7 @@ import system { FakeDisk }
 import time
 import ./arrivals { Version }
 import ./feed { Refusal }
+import ./holding { Limits }
 import ./intake
 import ./products { Won }
 import ./replaying { Replay }
@@ -57,16 +58,26 @@ type Step =
   | send_from_future(Transfer)
   | send_mixed(count: u8, is_tail_older: Bool)
 
+// There are too few codes for these ever to hold a loss.
+const usual = Limits { max_drop: 50, hold_from: 20, max_loss: 20 }
+
 data Model {
-  max_drop: Percent,
+  limits: Limits,
   accepted: Map<Code, Line> = Map(),
   // The number of the export that first lacked a product, or first gave its low price.
   missed: Map<Code, Int> = Map(),
   dropped: Map<Code, (Price, Int)> = Map(),
+  // The number of the export that made a product's hold.
+  held: Map<Code, Int> = Map(),
+  guarded: Set<Code> = Set(),
+  // What the last whole feed confirmed: a drop's row, or none for a removal.
+  confirmed: Map<Code, Line?> = Map(),
 }
 
 fn Model.upload(edit self, lines: [Line], export: Int, is_whole: Bool) {
   before = copy @accepted
+  (missed, dropped) = (copy @missed, copy @dropped)
+  if is_whole { @confirmed.clear() }
   believed = Code.all.filter_map(code => {
     own = lines.filter(line => line.code == code)
     first = try own.first()
@@ -96,16 +107,42 @@ fn Model.upload(edit self, lines: [Line], export: Int, is_whole: Bool) {
       if is_whole { @see(was, lookalikes[0], export, is_whole) }
     } else if is_whole {
       @dropped.swap_remove(code)
-      if @missed.get_or_insert(code, export) < export {
-        @accepted.swap_remove(code)
-        @forget_doubts(code)
-      }
+      if @missed.get_or_insert(code, export) < export { @confirmed[code] = none }
     }
   }
 
   for line in appeared {
     if is_whole or vanished.all(was => was.details != line.details) { @accepted[line.code] = line }
   }
+
+  for code in Code.all {
+    if @missed.get(code) != missed.get(code) or @dropped.get(code) != dropped.get(code) {
+      @held.swap_remove(code)
+    }
+  }
+
+  if is_whole { @hold_or_carry_out(export, before.size) }
+}
+
+fn Model.hold_or_carry_out(edit self, export: Int, accepted: Int) {
+  losses = @confirmed.count((code, _) => not @guarded.has(code))
+  are_too_many = losses >= @limits.hold_from and losses * 100 > accepted * @limits.max_loss
+  for code, line in copy @confirmed {
+    if are_too_many or @guarded.has(code) {
+      @guarded.add(code)
+      if not @held.has(code) { @held[code] = export }
+    } else {
+      @replace(code, line)
+    }
+  }
+}
+
+fn Model.replace(edit self, code: Code, line: Line?) {
+  @accepted.swap_remove(code)
+  @forget_doubts(code)
+  @held.swap_remove(code)
+  @guarded.swap_remove(code)
+  if line is some(row) { @accepted[row.code] = row }
 }
 
 fn Model.see(edit self, was: Line, line: Line, export: Int, is_whole: Bool) {
@@ -118,16 +155,16 @@ fn Model.see(edit self, was: Line, line: Line, export: Int, is_whole: Bool) {
   @forget_doubts(was.code)
 
   fall = was.price.won - line.price.won
-  if fall * 100 <= was.price.won * @max_drop or (is_whole and first_said < export) {
-    @accepted.swap_remove(was.code)
-    @accepted[line.code] = line
+  if fall * 100 <= was.price.won * @limits.max_drop {
+    @replace(was.code, line)
   } else {
     @dropped[was.code] = (first_price, first_said)
+    if is_whole and first_said < export { @confirmed[was.code] = line }
   }
 }
 
 fn Model.is_near(self, price: Price, doubted: Price) -> Bool {
-  percent = if price.won < doubted.won { min(10, @max_drop) } else { 10 }
+  percent = if price.won < doubted.won { min(10, @limits.max_drop) } else { 10 }
   (price.won - doubted.won).abs() * 100 <= doubted.won * percent
 }
 
@@ -146,7 +183,13 @@ fn Model.catalog(self) -> List<Text> { @accepted.values().map(line => line.cells
 fn Model.doubts(self) -> List<Text> {
   missing = @missed.map((code, export) => "{code.name} missing {time_of(export)}")
   drops = @dropped.map((code, drop) => "{code.name} {drop.0.won} {time_of(drop.1)}")
-  (missing + drops).sorted()
+  guards = @guarded.keys().map(code => "{code.name} guarded")
+  holds = @held.map((code, export) => {
+    row = @confirmed.get(code) else panic("a whole feed confirms a held loss, or ends its doubt")
+    "{code.name} held {time_of(export)} {row?.cells() else ""}"
+  })
+
+  (missing + drops + guards + holds).sorted()
 }
 
 // Exports are as close together as times can be, so that rounding one would show.
@@ -178,7 +221,7 @@ fn Transfer.deliver(self, lines: [Line], repeated: Moment? = none) -> Arrival {
   }
 }
 
-data Merchant { name: Text, max_drop: Percent, space: Space }
+data Merchant { name: Text, limits: Limits, space: Space }
 
 fn Merchant.upload(self, arrival: Arrival, exported: Moment) {
   var text = "#feed\t{time.format(exported)}\n"
@@ -188,7 +231,7 @@ fn Merchant.upload(self, arrival: Arrival, exported: Moment) {
 
   file = io.open("upload")
   version = Version.of(file_details.metadata_of(file))
-  taken = intake.take_upload(file, version, Shelf.of("store", @name), @max_drop, @space)
+  taken = intake.take_upload(file, version, Shelf.of("store", @name), @limits, @space)
   expect taken is :accepted(_)
 }
 
@@ -203,9 +246,14 @@ fn Merchant.saved(self) -> (List<Text>, List<Text>) {
       some(:drop(price, since)) => doubts.push("{entry.product.code} {price} {since}")
       none => {}
     }
+
+    if entry.guard is not none { doubts.push("{entry.product.code} guarded") }
+    if entry.hold() is some(hold) {
+      doubts.push("{entry.product.code} held {hold} {entry.held_row()?.cells() else ""}")
+    }
   }
 
-  (found, doubts)
+  (found, doubts.sorted())
 }
 
 fn replayed(space: Space) -> List<Text> {
@@ -243,13 +291,13 @@ fn portal_after(lists: [Text]) -> List<Text> {
   by_code.values().sorted()
 }
 
-fn check(steps: [Step], max_drop: Percent) {
+fn check(steps: [Step], limits: Limits) {
   io.make_folders("scratch")
   in_memory = Space { folder: "scratch", memory: 1 << 20 }
   on_disk = Space { folder: "scratch", memory: 300 }
-  mart = Merchant { name: "mart", max_drop, space: in_memory }
-  twin = Merchant { name: "twin", max_drop, space: on_disk }
-  var model = Model { max_drop }, lines = List<Line>(), export = 0, is_long_form = false
+  mart = Merchant { name: "mart", limits, space: in_memory }
+  twin = Merchant { name: "twin", limits, space: on_disk }
+  var model = Model { limits }, lines = List<Line>(), export = 0, is_long_form = false
   for step in steps {
     match step {
       :list(line) => lines.push(line)
@@ -298,7 +346,13 @@ fn check(steps: [Step], max_drop: Percent) {
 }
 
 test "any series of uploads gives the model's catalog" (steps: List<Step>, max_drop: Percent) {
-  check(steps, max_drop)
+  check(steps, Limits { ..usual, max_drop, hold_from: each(20, 1) })
+}
+
+// Each series is run both without holds and with them.
+fn draw_limits(max_drop: Percent, edit rng: random.Rng) -> Limits {
+  max_losses: [Percent; 5] = [0, 25, 33, 34, 50]
+  Limits { max_drop, hold_from: each(20, 1) + rng.below(2), max_loss: max_losses[rng.below(5)] }
 }
 
 // Generated lists of steps are mostly short, and doubts take several uploads to play out.
@@ -343,7 +397,7 @@ test "so does a long series" (seed: u32) {
   })
 
   max_drops: [Percent; 4] = [50, 50, 0, 98]
-  check(steps, max_drops[rng.below(4)])
+  check(steps, draw_limits(max_drops[rng.below(4)], edit rng))
 }
 
 // Those seldom move a price while it's in doubt.
@@ -364,7 +418,7 @@ test "so does a product whose price moves in every upload" (seed: u32) {
   }
 
   max_drops: [Percent; 3] = [50, 10, 9]
-  check(steps, max_drops[rng.below(3)])
+  check(steps, Limits { ..usual, max_drop: max_drops[rng.below(3)], hold_from: each(20, 1) })
 }
 
 // Some of the codes, once each and in any order. Many of them are lookalikes.
@@ -393,7 +447,7 @@ fn Merchant.changes(self) -> List<Text> {
 test "an export leads to the same changes, even if part of it arrives first" (seed: u32) {
   var rng = random.new(seed)
   space = Space { folder: "scratch", memory: 1 << 20 }
-  mart = Merchant { name: "mart", max_drop: 50, space }
+  mart = Merchant { name: "mart", limits: usual, space }
   twin = Merchant { ..mart, name: "twin" }
   for export in 0..24 {
     lines = draw_catalog(edit rng)
@@ -410,7 +464,7 @@ test "a product is only renumbered if the feed leaves no doubt which it became" 
   var rng = random.new(seed), before = List<Text>(), lists_read = 0
   mart = Merchant {
     name: "mart",
-    max_drop: 100,
+    limits: Limits { ..usual, max_drop: 100 },
     space: Space { folder: "scratch", memory: 1 << 20 },
   }
 
@@ -446,7 +500,7 @@ type OneLine = Text where not it.contains("\n")
 
 test "whatever a row holds, the portal gets what was accepted" (first: List<Odd>, next: List<Odd>) {
   io.make_folders("scratch")
-  mart = Merchant { name: "mart", max_drop: 50, space: Space { folder: "scratch", memory: 300 } }
+  mart = Merchant { name: "mart", limits: usual, space: Space { folder: "scratch", memory: 300 } }
   for export, rows in [first, next, next] {
     text = rows.map(row => "{row.code}\t{row.price}\t{row.name}\t\t\t\t{row.link}\n").join("")
     rest = "{text}#end\t{rows.size}\n"

@@ -2,13 +2,15 @@
 import ./changes { Change }
 import ./feed { Row }
 import ./findings { Compared, Finding, Sides }
-import ./products { Product }
-import ./rules { Entry, Percent, Upload }
+import ./holding { Limits }
+import ./rules { Entry, Upload }
 import ./sorting { Sorted, Sorter, Space }
 
 pub data Tally {
   products: Int = 0,
   doubted: Int = 0,
+  held: Int = 0,
+  newly_held: Int = 0,
   added: Int = 0,
   changed: Int = 0,
   renumbered: Int = 0,
@@ -40,9 +42,9 @@ pub spec fn Outcome.was_read_faithfully(self) -> Bool {
     and findings.is_catalog(@accepted)
 }
 
-pub spec fn Outcome.compared(self, rows: [Row], upload: Upload, max_drop: Percent) -> Compared {
+pub spec fn Outcome.compared(self, rows: [Row], upload: Upload, limits: Limits) -> Compared {
   sides = Sides { accepted: @accepted, rows }
-  Compared { sides, upload, max_drop, found: @found, entries: @entries.owed, list: @changes.owed }
+  Compared { sides, upload, limits, found: @found, entries: @entries.owed, list: @changes.owed }
 }
 
 // An outcome that's still being collected.
@@ -53,19 +55,23 @@ pub fn Draft.new(space: Space) -> Draft {
 }
 
 // Every entry and every change goes through here, which keeps the catalog and the list in step.
-pub fn Draft.record(edit self, before: Product?, take after: Entry?) {
+pub fn Draft.record(edit self, before: read Entry?, take after: Entry?) {
   claim if succeeds {
     @entries.added == old @entries.added + (if after is some(kept) { [kept] } else { [] })
       and @changes.added
         == old @changes.added
-          + (if changes.between(before, after?.product) is some(made) { [made] } else { [] })
+          + (if changes.between(before?.product, after?.product) is some(made) {
+            [made]
+          } else {
+            []
+          })
   }
 
   claim if succeeds and (old @tally).counts(old @entries.added, old @changes.added) {
     @tally.counts(@entries.added, @changes.added)
   }
 
-  if changes.between(before, after?.product) is some(change) {
+  if changes.between(before?.product, after?.product) is some(change) {
     match change {
       :add(_) => @tally.added += 1
       :change(prior, product) if prior.code != product.code => @tally.renumbered += 1
@@ -79,5 +85,10 @@ pub fn Draft.record(edit self, before: Product?, take after: Entry?) {
   entry = after else return
   @tally.products += 1
   if entry.doubt is not none { @tally.doubted += 1 }
+  if entry.hold() is not none {
+    @tally.held += 1
+    if before?.hold() is none { @tally.newly_held += 1 }
+  }
+
   @entries.add(entry)
 }

@@ -85,7 +85,7 @@ spec fn are_same_rows(a: [Row], b: [Row]) -> Bool {
 // They give the same catalog with the same doubts, and the same list in the same order.
 pub proof fn order_of_rows_is_ignored(a: Compared, b: Compared) {
   require a.is_right(), b.is_right(), are_same_rows(a.sides.rows, b.sides.rows)
-  require a.sides.accepted == b.sides.accepted, a.upload == b.upload, a.max_drop == b.max_drop
+  require a.sides.accepted == b.sides.accepted, a.upload == b.upload, a.limits == b.limits
 
   claim a.entries == b.entries and a.list == b.list
 
@@ -102,7 +102,7 @@ pub proof fn order_of_rows_is_ignored(a: Compared, b: Compared) {
 pub proof fn second_reading_changes_nothing(first: Compared, second: Compared) {
   require first.is_right(), second.is_right(), second.sides.accepted == first.entries
   require are_same_rows(first.sides.rows, second.sides.rows)
-  require first.upload == second.upload, first.max_drop == second.max_drop
+  require first.upload == second.upload, first.limits.max_drop == second.limits.max_drop
 
   claim second.list.is_empty() and second.entries == first.entries
 
@@ -153,7 +153,7 @@ pub proof fn one_export_does_no_harm(compared: Compared, entry: Entry) {
   spec was = entry.product
   claim any kept in compared.entries {
     (kept.product.code == was.code or compared.sides.is_pair(entry, kept.product))
-      and kept.product.offer.price * 100 >= was.offer.price * (100 - compared.max_drop)
+      and kept.product.offer.price * 100 >= was.offer.price * (100 - compared.limits.max_drop)
   }
 
   entry_is_seen(compared, entry)
@@ -183,13 +183,13 @@ pub proof fn collapse_was_said_before(history: [Compared], next: Compared, chang
   require next.list.has(change)
 
   claim if change is :change(prior, product)
-      and not rules.is_plausible(product.offer.price, prior.price, next.max_drop) {
+      and not rules.is_plausible(product.offer.price, prior.price, next.limits.max_drop) {
     any entry in next.sides.accepted {
       entry.product.code == prior.code
         and entry.doubt is some(:drop(said, exported))
         and was_priced(history, exported, entry.product, said)
         and exported < next.upload.exported
-        and rules.is_near(product.offer.price, said, next.max_drop)
+        and rules.is_near(product.offer.price, said, next.limits.max_drop)
     }
   }
 

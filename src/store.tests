@@ -1,6 +1,7 @@
 import system { FakeDisk, FileTime }
 import ./comparing
 import ./feed { Row }
+import ./holding { Limits }
 import ./products { Offer, Won }
 import ./rules { Upload }
 import ./sorting { Sorter, Space }
@@ -16,9 +17,16 @@ fn upload(price: Won) -> Int? {
   rows.add(Row { code: "A", offer: Offer { price, details: "김\t\t\t", link: "" } })
   last_list = catalog?.header.last_list else 0
   exported = Moment.epoch()
-  outcome = comparing.compare(rows.finish(), Upload { exported, is_whole: true }, 50, space, () => {
-    if edit catalog is some(accepted) { accepted.next() } else { none }
-  })
+  limits = Limits { max_drop: 50, hold_from: 20, max_loss: 20 }
+  outcome = comparing.compare(
+    rows.finish(),
+    Upload { exported, is_whole: true },
+    limits,
+    space,
+    () => {
+      if edit catalog is some(accepted) { accepted.next() } else { none }
+    },
+  )
 
   written = FileTime.of(exported)
   file = Version { inode: 1, size: 1, modified: written, changed: written }

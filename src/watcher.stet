@@ -5,11 +5,12 @@ import file_watch
 import io
 import system
 import tasks
+import time
 import ./arrivals { Arrivals, Version }
 import ./comparing
 import ./feed { Refusal }
+import ./holding { Limits }
 import ./intake { Report }
-import ./rules { Percent }
 import ./sorting { Space }
 import ./store { Shelf }
 
@@ -19,7 +20,7 @@ const retry_delay = 1m
 // How often to look at the whole inbox, since inotify misses what's written over a network mount.
 const scan_interval = 1m
 
-pub data Settings { settle: Duration, max_drop: Percent, memory: Size }
+pub data Settings { settle: Duration, limits: Limits, memory: Size }
 
 pub data StoreInUse {}
 
@@ -174,7 +175,7 @@ fn Watcher.attempt(self, merchant: Str, version: Version) -> Duration? {
   if @inbox.is_open_for_writing(name) == true { return @settings.settle }
 
   shelf = Shelf.of(@store, merchant)
-  match intake.take_upload(@inbox.open(name), version, shelf, @settings.max_drop, @space) {
+  match intake.take_upload(@inbox.open(name), version, shelf, @settings.limits, @space) {
     :accepted(report) => print_report(merchant, report)
     :already_accepted => {}
     :unsettled => return @settings.settle
@@ -196,7 +197,13 @@ fn print_report(merchant: Str, report: Report) {
     "no changes"
   }
 
-  Console.line("{merchant}: {list}, {tally.products} accepted, {tally.doubted} in doubt")
+  held: LogLine = if tally.held > 0 { ", {tally.held} held" } else { "" }
+  Console.line("{merchant}: {list}, {tally.products} accepted, {tally.doubted} in doubt{held}")
+
+  if tally.newly_held > 0 {
+    hold = system.unquoted_line(time.format(report.exported))
+    Log.line("{merchant}: new hold {hold}: {tally.newly_held} held until approved")
+  }
 
   if report.first_bad_row is some(bad) {
     Log.line("{merchant}: bad rows: {report.bad_rows}. Line {bad.line_number} {bad.fault.message}")

@@ -1,7 +1,7 @@
 // What's in the catalog and the list that a comparison makes, and why neither has a code twice.
 part of promises
 
-import /src/rules { Percent, Upload }
+import /src/findings { Terms }
 
 spec fn is_about(finding: Finding, code: Text) -> Bool {
   finding.product().code == code or (finding is :seen(_, :listed(product)) and product.code == code)
@@ -41,9 +41,9 @@ proof fn findings_are_apart(compared: Compared) {
   }
 }
 
-proof fn keeps_to_its_codes(finding: Finding, upload: Upload, max_drop: Percent) {
-  claim if finding.after(upload, max_drop) is some(entry) { is_about(finding, entry.product.code) }
-  claim if finding.change(upload, max_drop) is some(change) {
+proof fn keeps_to_its_codes(finding: Finding, terms: Terms) {
+  claim if finding.after(terms) is some(entry) { is_about(finding, entry.product.code) }
+  claim if finding.change(terms) is some(change) {
     every code: Text {
       if is_change_to(change, code) { is_about(finding, code) }
     }
@@ -54,15 +54,15 @@ spec fn is_change_to(change: Change, code: Text) -> Bool {
   change.prior()?.code == code or change.product()?.code == code
 }
 
-proof fn entries_are_distinct(found: [Finding], upload: Upload, max_drop: Percent) {
+proof fn entries_are_distinct(found: [Finding], terms: Terms) {
   require are_all_apart(found)
 
-  claim findings.entries_of(found, upload, max_drop).all_distinct(entry => entry.product.code)
+  claim findings.entries_of(found, terms).all_distinct(entry => entry.product.code)
 
   if found.size > 0 {
-    entries_are_distinct(found[..found.size - 1], upload, max_drop)
+    entries_are_distinct(found[..found.size - 1], terms)
     prove every finding in found {
-      if finding.after(upload, max_drop) is some(entry) { is_about(finding, entry.product.code) }
+      if finding.after(terms) is some(entry) { is_about(finding, entry.product.code) }
     }
   }
 }
@@ -74,7 +74,7 @@ pub proof fn outcome_is_a_catalog(compared: Compared) {
   claim findings.is_catalog(compared.entries)
 
   findings_are_apart(compared)
-  entries_are_distinct(compared.found, compared.upload, compared.max_drop)
+  entries_are_distinct(compared.found, compared.terms())
 }
 
 spec fn share_no_code(a: Change, b: Change) -> Bool {
@@ -87,21 +87,21 @@ spec fn has_no_code_twice(list: [Change]) -> Bool {
   }
 }
 
-proof fn changes_are_distinct(found: [Finding], upload: Upload, max_drop: Percent) {
+proof fn changes_are_distinct(found: [Finding], terms: Terms) {
   require are_all_apart(found)
 
-  claim has_no_code_twice(findings.changes_of(found, upload, max_drop))
+  claim has_no_code_twice(findings.changes_of(found, terms))
 
   if found.size > 0 {
-    changes_are_distinct(found[..found.size - 1], upload, max_drop)
+    changes_are_distinct(found[..found.size - 1], terms)
     prove every finding in found {
-      if finding.change(upload, max_drop) is some(change) {
+      if finding.change(terms) is some(change) {
         every code: Text {
           if is_change_to(change, code) { is_about(finding, code) }
         }
       }
     } by {
-      keeps_to_its_codes(finding, upload, max_drop)
+      keeps_to_its_codes(finding, terms)
     }
   }
 }
@@ -112,7 +112,7 @@ proof fn changes_are_apart(compared: Compared) {
   claim has_no_code_twice(compared.list)
 
   findings_are_apart(compared)
-  changes_are_distinct(compared.found, compared.upload, compared.max_drop)
+  changes_are_distinct(compared.found, compared.terms())
 }
 
 proof fn members(compared: Compared) {

@@ -92,7 +92,7 @@ proof fn portal_gets_product(
   prove every other in compared.found {
     if compared.change(other) is some(change) and is_change_to(change, code) { other == finding }
   } by {
-    keeps_to_its_codes(other, compared.upload, compared.max_drop)
+    keeps_to_its_codes(other, compared.terms())
     one_finding_for_a_code(compared.sides, other, finding, code)
   }
 }

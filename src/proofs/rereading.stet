@@ -6,7 +6,7 @@ spec fn is_rereading(first: Compared, second: Compared) -> Bool {
     and second.sides.accepted == first.entries
     and are_believed_alike(first.sides.rows, second.sides.rows)
     and first.upload == second.upload
-    and first.max_drop == second.max_drop
+    and first.limits.max_drop == second.limits.max_drop
 }
 
 spec fn is_left_alone(compared: Compared, finding: Finding) -> Bool {
