@@ -32,7 +32,7 @@ None.
 - An approval's list bears the last accepted export's time. It changes no other doubt, nor which exports count as older or later.
 - A merchant's uploads and approvals take turns. While an upload waits for an approval, other merchants' uploads go on, and `once` doesn't exit.
 - If `approve` is killed after it has saved the catalog, its list is published by a running `watch` at its next scan, a minute later at most, or else by the next `watch`, `once` or `approve` of that merchant, even one with nothing to carry out.
-- `holds` exits with 2 if the store doesn't exist. It shows no row of a catalog that's damaged anywhere.
+- `holds` exits with 2 if the store doesn't exist. It shows no row of a catalog that's damaged anywhere, and shows a control character in a merchant's name as U+FFFD.
 - A new product's price is never doubted, since there's nothing to compare it with.
 - A feed that isn't whole can add and change products by its whole rows. But it removes nothing, renumbers nothing and confirms nothing, and adds no lookalike of a product that it lacks.
 - A doubt lasts through a feed that isn't whole and doesn't list the product.

@@ -3,6 +3,7 @@ import cli
 import io
 import time
 import ./holding { Count, Limits }
+import ./holds
 import ./intake
 import ./products
 import ./replaying
@@ -22,6 +23,7 @@ type Command =
   | once(inbox: cli.File, store: cli.File, Options)  // take the uploads that are there, and exit
   | catalog(store: cli.File, merchant: Text)  // print a merchant's accepted catalog
   | doubts(store: cli.File, merchant: Text)  // print what is waiting to be confirmed or approved
+  | holds(store: cli.File)  // print every merchant's holds
   | replay(lists: cli.File, ReplayOptions)  // print the catalog that a folder of lists adds up to
 
 data Options {
@@ -90,6 +92,29 @@ fn print_doubts(take catalog: Catalog) {
   })
 }
 
+// Returns false if a merchant's catalog couldn't be read.
+fn print_holds(store_folder: Path) -> Bool {
+  // A misspelled store mustn't look like one with no holds.
+  if not io.exists(store_folder) { fail io.error(store_folder, :missing) }
+
+  merchants = store.merchants(store_folder)
+  var is_complete = true
+  io.with_stdout(add => {
+    add("{holds.columns}\n")
+    for merchant in merchants {
+      lines = holds.lines(store_folder, merchant) catch e {
+        Log.line("{merchant}: {e}")
+        is_complete = false
+        continue
+      }
+
+      add(lines)
+    }
+  })
+
+  is_complete
+}
+
 fn print_replay(lists: Path, options: ReplayOptions) {
   space = Space { folder: io.temp_folder(), memory: options.memory << 20 }
   var replay = replaying.Replay.of(lists, space)
@@ -112,6 +137,7 @@ fn run(command: Command) -> u8 {
     }
     :catalog(store_folder, merchant) => print_catalog(open_catalog(store_folder.path(), merchant))
     :doubts(store_folder, merchant) => print_doubts(open_catalog(store_folder.path(), merchant))
+    :holds(store_folder) => if not print_holds(store_folder.path()) { return 2 }
     :replay(lists, options) => print_replay(lists.path(), options)
   }
 

@@ -490,3 +490,48 @@ test "losses are held from --hold-from on, if they're more than --max-loss" with
     }
   })
 }
+
+const holds_header = "merchant\thold\tmissing\tdrops\taccepted\n"
+
+test "holds shows every merchant whose catalog can be read, until its feed is mended"
+    with scenarios {
+  with_machine(() => {
+    expect run_command("holds store")
+      == CommandResult { exit_code: 2, stderr: "pricewatch: \"store\": no such file or folder\n" }
+    _ = run_command("once inbox store")
+    expect run_command("holds store") == CommandResult { stdout: holds_header }
+
+    // B is held before A is, so the catalog has the later hold first.
+    full = "A 5000 김\nB 700 감\n"
+    for (hour, rows) in [
+      ("09", full[..]),
+      ("10", "A 5000 김\n"),
+      ("11", "A 50 김\n"),
+      ("12", "A 50 김\n"),
+    ] {
+      text = feed_from(hour, rows, "#end {rows.lines().size}")
+      for merchant in ["한빛", "Z\tZ"] { write_file("inbox/{merchant}.tsv", text) }
+      _ = upload(text, "--hold-from 1")
+    }
+
+    [first, mart, last] = ["Z\u{fffd}Z", "mart", "한빛"].map(name => {
+      "{name}\t2026-12-01T02:00:00.000Z\t1\t0\t2\n{name}\t2026-12-01T03:00:00.000Z\t0\t1\t2\n"
+    }) else panic("there are three")
+
+    expect run_command("holds store")
+      == CommandResult { stdout: "{holds_header}{first}{mart}{last}" }
+
+    saved = read_file_bytes("store/state/mart/catalog") else panic("it was accepted")
+    write_file("store/state/mart/catalog", saved[..each(0, saved.size - 1)])
+    expect run_command("holds store") == CommandResult {
+      exit_code: 2,
+      stdout: "{holds_header}{first}{last}",
+      stderr: "\"mart\": \"store/state/mart/catalog\" is damaged\n",
+    }
+
+    write_file("store/state/mart/catalog", saved)
+    expect upload(feed_from("13", full, "#end 2"))
+      == CommandResult { stdout: "\"mart\": no changes, 2 accepted, 0 in doubt\n" }
+    expect run_command("holds store") == CommandResult { stdout: "{holds_header}{first}{last}" }
+  })
+}
