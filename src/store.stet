@@ -16,7 +16,7 @@ import ./rules { Entry }
 import ./sorting { Sorted }
 
 // One merchant's part of the store.
-pub type Shelf { state: Path, published: Path }
+pub type Shelf { state: Path, published: Path, locks: Path, lock_file: Path }
 
 // The latest upload that was accepted.
 pub data Source { exported: Moment, file: Version }
@@ -36,11 +36,27 @@ ListExists is Shown {
 }
 
 pub fn Shelf.of(store: Path, merchant: Str) -> Shelf {
-  Shelf { state: "{store}/state/{merchant}", published: "{store}/lists/{merchant}" }
+  Shelf {
+    state: "{store}/state/{merchant}",
+    published: "{store}/lists/{merchant}",
+    locks: "{store}/locks",
+    lock_file: "{store}/locks/{merchant}",
+  }
 }
 
 pub fn merchants(store: Path) -> List<Text> {
   io.list_names("{store}/state") catch io.Error { reason: :missing, .. } { [] }
+}
+
+// A merchant's uploads and approvals take turns. Each has this from `recover` to the end of
+// `commit`.
+pub fn Shelf.lock(self, wait: Duration) -> io.Lock {
+  io.make_folders(@locks, durable: false)
+  io.lock(@lock_file, wait)
+}
+
+pub fn Shelf.try_lock(self) -> io.Lock? {
+  @lock(0s) catch io.Error { reason: :busy, .. } { none }
 }
 
 pub type Catalog { pub readonly header: Header, input: io.Reader, entries_read: Int = 0 }

@@ -17,6 +17,9 @@ import ./store { Shelf }
 // How long to wait after a failure of our own, such as a full disk.
 const retry_delay = 1m
 
+// How often an upload that waits for an approval tries again. To block would stop other merchants.
+const turn_delay = 100ms
+
 // How often to look at the whole inbox, since inotify misses what's written over a network mount.
 const scan_interval = 1m
 
@@ -27,6 +30,8 @@ pub data StoreInUse {}
 StoreInUse is Shown {
   fn text(self) -> LogLine { "another pricewatch is using this store" }
 }
+
+data ApprovalUnderWay {}
 
 pub type Watcher {
   inbox_path: Path,
@@ -72,7 +77,11 @@ pub fn Watcher.open(inbox: Path, store_folder: Path, settings: Settings) -> Watc
 // This doesn't wait for an upload, since a merchant's file may be gone for good.
 fn Watcher.recover(edit self) {
   for merchant in @unrecovered.keys() {
-    _ = Shelf.of(@store, merchant).recover() catch e {
+    shelf = Shelf.of(@store, merchant)
+    {
+      _turn = shelf.try_lock() else continue
+      _ = shelf.recover()
+    } catch e {
       @complain(merchant, "{e}")
       continue
     }
@@ -86,7 +95,10 @@ pub fn Watcher.run_once(edit self) {
   @look_at_all()
   if @arrivals.waiting().is_empty() { return }
   if tasks.sleep(@settings.settle) is not :woke { fail NoAnswer {} }
-  @take_settled()
+  while @take_settled() {
+    if tasks.sleep(turn_delay) is not :woke { fail NoAnswer {} }
+  }
+
   for (_, merchant) in @arrivals.waiting() { Log.line("{merchant}: left for the next run") }
 }
 
@@ -106,7 +118,7 @@ pub fn Watcher.run_forever(edit self) {
       next_scan = Clock.monotonic() + scan_interval
     }
 
-    @take_settled()
+    _ = @take_settled()
 
     wake = min(next_scan, @arrivals.waiting().first()?.0 else next_scan)
     events = tasks.limit_waits(wake - Clock.monotonic(), () => watch.next_skipping(is_subfolder))
@@ -142,7 +154,9 @@ fn Watcher.look_at(edit self, merchant: Str) {
   @arrivals.see(merchant, found.map(Version.of), Clock.monotonic())
 }
 
-fn Watcher.take_settled(edit self) {
+// Returns true if an upload is waiting for an approval.
+fn Watcher.take_settled(edit self) -> Bool {
+  var met_approval = false
   for (due, merchant) in @arrivals.waiting() {
     if due > Clock.monotonic() { break }
     @look_at(merchant)
@@ -152,6 +166,10 @@ fn Watcher.take_settled(edit self) {
         Refusal(refusal) => {
           @complain(merchant, "refused, because {refusal.message}")
           none
+        }
+        ApprovalUnderWay(_) => {
+          met_approval = true
+          turn_delay
         }
         else => {
           @complain(merchant, "failed: {e}")
@@ -163,6 +181,8 @@ fn Watcher.take_settled(edit self) {
 
     @arrivals.set_due(merchant, delay.map(wait => Clock.monotonic() + wait))
   }
+
+  met_approval
 }
 
 // Returns how long to wait before trying again, or none if this version is done with.
@@ -175,6 +195,7 @@ fn Watcher.attempt(self, merchant: Str, version: Version) -> Duration? {
   if @inbox.is_open_for_writing(name) == true { return @settings.settle }
 
   shelf = Shelf.of(@store, merchant)
+  _turn = shelf.try_lock() else fail ApprovalUnderWay {}
   match intake.take_upload(@inbox.open(name), version, shelf, @settings.limits, @space) {
     :accepted(report) => print_report(merchant, report)
     :already_accepted => {}

@@ -69,8 +69,15 @@ mkfifo inbox/pipe.tsv
 wait_for grep -q '"link": refused' log
 wait_for grep -q '"pipe": refused' log
 
+# While one merchant's lock is taken, as in an approval, its upload waits and the others go on.
+exec 3< store/locks/mart
+flock 3
+feed 12 'A 김 5200' 'Z 배 9000' > inbox/mart.tsv
 feed 09 'A 김 5000' > inbox/한빛마트.tsv
 wait_for test -e store/lists/한빛마트/00000001.tsv
+has_reports 5
+exec 3<&-
+wait_for has_reports 6
 
 "$PROGRAM" catalog store mart > accepted
 "$PROGRAM" replay store/lists/mart | cmp - accepted
