@@ -107,3 +107,41 @@ pub proof fn rereading_changes_nothing(
     review(once, sighting, upload, max_drop, is_mass_loss.1) == once
   }
 }
+
+pub type Kind = missing | drops
+
+// What the operator has approved: one hold, or just one kind of loss in it.
+pub data Approval { hold: Moment, only: Kind? }
+
+fn Approval.covers(self, entry: Entry) -> Bool {
+  kind: Kind = if entry.held_row() is none { :missing } else { :drops }
+  entry.hold() == @hold and (@only else kind) == kind
+}
+
+// Returns the code that approval would give the product, if that isn't the one it has.
+pub fn Approval.new_code(self, entry: Entry) -> Text? {
+  row = try entry.held_row()
+  if @covers(entry) and row.code != entry.product.code { row.code } else { none }
+}
+
+pub spec fn Approval.names(self, entry: Entry) -> Bool {
+  match entry.guard {
+    some(:held(hold, none)) => hold == @hold and @only != :drops
+    some(:held(hold, some(_))) => hold == @hold and @only != :missing
+    some(:out_of_hold) | none => false
+  }
+}
+
+// Returns what becomes of the entry, which is none if it's removed.
+pub fn Approval.apply(self, entry: Entry, is_new_code_taken: Bool) -> Entry? {
+  // Any other product keeps its row, its doubt and its guard.
+  claim if is_new_code_taken or not @names(entry) { result == entry }
+
+  // An approved loss is carried out, and leaves no doubt and no guard.
+  claim if @names(entry) and not is_new_code_taken {
+    result?.product == entry.held_row() and result?.doubt is none and result?.guard is none
+  }
+
+  if is_new_code_taken or not @covers(entry) { return entry }
+  Entry { product: try entry.held_row() }
+}

@@ -2,7 +2,8 @@
 import cli
 import io
 import time
-import ./holding { Count, Limits }
+import ./approving
+import ./holding { Approval, Count, Kind, Limits }
 import ./holds
 import ./intake
 import ./products
@@ -13,7 +14,7 @@ import ./store { Catalog, Shelf }
 import ./watcher { Settings, Watcher }
 
 // The claims on these functions cover every catalog and list, even those of a later command.
-claim never uses Shelf.commit except [intake.take_upload]
+claim never uses Shelf.commit except [intake.take_upload, approving.approve]
 claim never uses Shelf.save_catalog except [Shelf.commit]
 claim never uses Shelf.publish except [Shelf.commit, Shelf.recover]
 
@@ -24,6 +25,8 @@ type Command =
   | catalog(store: cli.File, merchant: Text)  // print a merchant's accepted catalog
   | doubts(store: cli.File, merchant: Text)  // print what is waiting to be confirmed or approved
   | holds(store: cli.File)  // print every merchant's holds
+  // carry out a hold
+  | approve(store: cli.File, merchant: Text, time: time.Timestamp, ApproveOptions)
   | replay(lists: cli.File, ReplayOptions)  // print the catalog that a folder of lists adds up to
 
 data Options {
@@ -34,11 +37,17 @@ data Options {
   memory: Megabytes = 256,  // how much to sort in memory before using the disk
 }
 
+data ApproveOptions {
+  only: Kind?,              // leave the other kind of loss held
+  memory: Megabytes = 256,  // how much to sort in memory before using the disk
+}
+
 data ReplayOptions {
   memory: Megabytes = 256,  // how much to sort in memory before using the disk
 }
 
 Command is cli.Cli
+ApproveOptions is cli.Cli { only as "--only", memory as "--memory MB" }
 ReplayOptions is cli.Cli { memory as "--memory MB" }
 
 Options is cli.Cli {
@@ -115,6 +124,21 @@ fn print_holds(store_folder: Path) -> Bool {
   is_complete
 }
 
+fn approve(store_folder: Path, merchant: Str, hold: Moment, options: ApproveOptions) {
+  // This comes first, so that a misspelled store or merchant leaves nothing behind.
+  _ = open_catalog(store_folder, merchant)
+
+  space = Space {
+    folder: store.scratch(store_folder),
+    memory: (options.memory << 20) / approving.sorts_at_once,
+  }
+
+  io.make_folders(space.folder, durable: false)
+  approval = Approval { hold, only: options.only }
+  (list, tally) = approving.approve(Shelf.of(store_folder, merchant), approval, space)
+  Console.line("{merchant}: {tally.summary(list)}")
+}
+
 fn print_replay(lists: Path, options: ReplayOptions) {
   space = Space { folder: io.temp_folder(), memory: options.memory << 20 }
   var replay = replaying.Replay.of(lists, space)
@@ -138,6 +162,8 @@ fn run(command: Command) -> u8 {
     :catalog(store_folder, merchant) => print_catalog(open_catalog(store_folder.path(), merchant))
     :doubts(store_folder, merchant) => print_doubts(open_catalog(store_folder.path(), merchant))
     :holds(store_folder) => if not print_holds(store_folder.path()) { return 2 }
+    :approve(store_folder, merchant, hold, options) =>
+      approve(store_folder.path(), merchant, hold.moment(), options)
     :replay(lists, options) => print_replay(lists.path(), options)
   }
 

@@ -535,3 +535,119 @@ test "holds shows every merchant whose catalog can be read, until its feed is me
     expect run_command("holds store") == CommandResult { stdout: "{holds_header}{first}{last}" }
   })
 }
+
+// Returns a whole feed with the long closing line.
+fn whole_feed_from(hour: Str, rows: Str) -> Text {
+  feed_from(hour, rows, "#end {rows.lines().size} 2026-12-01T{hour}:00:00+09:00\n")
+}
+
+test "a broken export's losses wait in their holds until one is approved" with scenarios {
+  with_machine(() => {
+    steady = "H 10000 무\nI 10000 파\nJ 10000 꿀\n"
+    full =
+      "A 10000 김\nB 10000 감\nC 10000 쌀\nD 10000 배\nE 10000 귤\nF 10000 밤\nG 10000 콩\n{steady}"
+    expect upload(whole_feed_from("09", full), "--hold-from 3") == CommandResult {
+      stdout: "\"mart\": list 1 (10 added, 0 changed, 0 renumbered, 0 removed), 10 accepted, 0 in doubt\n",
+    }
+
+    broken = "C 100 쌀\nZ 100 배\nE 100 귤\nF 10000 밤\nG 10000 콩\n{steady}"
+    expect upload(whole_feed_from("10", broken), "--hold-from 3")
+      == CommandResult { stdout: "\"mart\": no changes, 10 accepted, 5 in doubt\n" }
+
+    rest = "F 9000 밤\n{steady}K 10000 잣\n"
+    repeated = "C 105 쌀\nZ 100 배\nE 100 귤\n{rest}"
+    expect upload(whole_feed_from("11", repeated), "--hold-from 3") == CommandResult {
+      stdout: "\"mart\": list 2 (1 added, 1 changed, 0 renumbered, 0 removed), 11 accepted, 6 in doubt, 5 held\n",
+      stderr: "\"mart\": new hold 2026-12-01T02:00:00.000Z: 5 held until approved\n",
+    }
+
+    moved = "A 10000 김\nC 110 쌀\nZ 100 배\n"
+    expect upload(whole_feed_from("12", "{moved}E 10 귤\n{rest}"), "--hold-from 3")
+      == CommandResult {
+        stdout: "\"mart\": list 3 (0 added, 0 changed, 0 renumbered, 1 removed), 10 accepted, 4 in doubt, 3 held\n",
+      }
+
+    last = whole_feed_from("13", "{moved}E 11 귤\n{rest}")
+    expect upload(last, "--hold-from 3 --max-loss 100") == CommandResult {
+      stdout: "\"mart\": no changes, 10 accepted, 4 in doubt, 4 held\n",
+      stderr: "\"mart\": new hold 2026-12-01T04:00:00.000Z: 1 held until approved\n",
+    }
+
+    expect run_command("holds store") == CommandResult {
+      stdout: "{holds_header}mart\t2026-12-01T02:00:00.000Z\t1\t2\t10\nmart\t2026-12-01T04:00:00.000Z\t0\t1\t10\n",
+    }
+
+    expect run_command("doubts store mart").stdout.lines()[1..4] == [
+      "held-missing\t2026-12-01T02:00:00.000Z\t\tB\t10000\t감\t\t\t\t",
+      "held-drop\t2026-12-01T02:00:00.000Z\t110\tC\t10000\t쌀\t\t\t\t",
+      "held-drop\t2026-12-01T02:00:00.000Z\t100\tD\t10000\t배\t\t\t\t",
+    ]
+
+    expect run_command("approve store mart 2026-12-01T11:00:00+09:00") == CommandResult {
+      stdout: "\"mart\": list 4 (0 added, 1 changed, 1 renumbered, 1 removed), 9 accepted, 1 in doubt, 1 held\n",
+    }
+
+    expect changes_in(4) == ["remove B 10000", "change C 10000 C 110 쌀", "change D 10000 Z 100 배"]
+    expect run_command("doubts store mart") == CommandResult {
+      stdout: "doubt\tsince\tnew_price\t{products.columns}\nheld-drop\t2026-12-01T04:00:00.000Z\t11\tE\t10000\t귤\t\t\t\t\n",
+    }
+
+    // The last upload is still the last.
+    expect read_file("store/lists/mart/00000004.tsv")
+        ?.starts_with("#changes\t4\t2026-12-01T04:00:00.000Z\n")
+      == true
+    expect run_command("once inbox store") == CommandResult {}
+    expect upload(last).stdout == "\"mart\": no changes, 9 accepted, 1 in doubt, 1 held\n"
+    expect upload(whole_feed_from("12", full))
+      == refused_because("it was exported before the last one that was accepted")
+  })
+}
+
+const broken_rows = "B 300 쌀\nZ 90 배\nD 700 감\n"
+const approve_hold = "approve store mart 2026-12-01T02:00:00Z"
+
+// Leaves a hold with a removal, a drop and a drop under a new code.
+fn prepare_hold() {
+  _ = upload(whole_feed_from("09", "A 5000 김\nB 30000 쌀\nC 9000 배\nD 700 감\n"))
+  for hour in ["10", "11"] {
+    _ = upload(whole_feed_from(hour, broken_rows), "--hold-from 3")
+  }
+}
+
+test "an approval that has nothing to carry out says so, and changes nothing" with scenarios {
+  with_machine(() => {
+    prepare_hold()
+    expect run_command("{approve_hold} --only missing --memory 1").stdout.ends_with(", 2 held\n")
+    expect changes_in(2) == ["remove A 5000"]
+
+    saved = read_file_bytes("store/state/mart/catalog")
+    expect run_command("{approve_hold} --only missing") == CommandResult {
+      exit_code: 2,
+      stderr: "pricewatch: there's nothing to carry out in the hold of 2026-12-01T02:00:00Z\n",
+    }
+
+    for command in [
+      approve_hold.replace("00Z", "00.000001Z"),
+      approve_hold.replace("Z", ""),
+      approve_hold.replace("mart", "nobody"),
+      "{approve_hold} --only both",
+    ] {
+      expect run_command(command) is CommandResult { exit_code: 2, stdout: "", .. }
+    }
+
+    expect read_file_bytes("store/state/mart/catalog") == saved and not has_list(3)
+    expect read_file("store/locks/nobody") is none
+  })
+}
+
+test "a drop whose new code has been taken stays held, and the others go ahead" with scenarios {
+  with_machine(() => {
+    prepare_hold()
+    _ = upload(feed_from("12", "Z 800 밤\nB 310 쌀\n", ""))
+    expect run_command("{approve_hold} --only drops").stdout.ends_with(", 2 held\n")
+    expect changes_in(3) == ["change B 30000 B 300 쌀"]
+    expect run_command("{approve_hold} --only drops").exit_code == 2
+    expect run_command("holds store").stdout
+      == "{holds_header}mart\t2026-12-01T02:00:00.000Z\t1\t1\t5\n"
+  })
+}

@@ -20,6 +20,18 @@ pub data Tally {
 
 pub fn Tally.changes(self) -> Int { @added + @changed + @renumbered + @removed }
 
+// The report line, after the merchant's name.
+pub fn Tally.summary(self, list: Int?) -> LogLine {
+  made: LogLine = if list is some(number) {
+    "list {number} ({@added} added, {@changed} changed, {@renumbered} renumbered, {@removed} removed)"
+  } else {
+    "no changes"
+  }
+
+  held: LogLine = if @held > 0 { ", {@held} held" } else { "" }
+  "{made}, {@products} accepted, {@doubted} in doubt{held}"
+}
+
 pub spec fn Tally.counts(self, entries: [Entry], list: [Change]) -> Bool {
   @products == entries.size and @added + @changed + @renumbered + @removed == list.size
 }

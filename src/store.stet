@@ -44,6 +44,9 @@ pub fn Shelf.of(store: Path, merchant: Str) -> Shelf {
   }
 }
 
+// The sorts use the store's disk, since /tmp is often in memory.
+pub fn scratch(store: Path) -> Path { "{store}/scratch" }
+
 pub fn merchants(store: Path) -> List<Text> {
   io.list_names("{store}/state") catch io.Error { reason: :missing, .. } { [] }
 }

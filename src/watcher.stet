@@ -48,9 +48,7 @@ pub type Watcher {
 // Locks the store, and publishes any list that a crash held up.
 pub fn Watcher.open(inbox: Path, store_folder: Path, settings: Settings) -> Watcher {
   folder = io.Folder.open_to_read(inbox)
-
-  // The sorts use the store's disk, since /tmp is often in memory.
-  scratch: Path = "{store_folder}/scratch"
+  scratch = store.scratch(store_folder)
   io.make_folders(store_folder)
   lock = io.lock("{store_folder}/lock", 0s) catch io.Error { reason: :busy, .. } {
     fail StoreInUse {}
@@ -212,14 +210,7 @@ fn Watcher.complain(edit self, merchant: Str, problem: LogLine) {
 
 fn print_report(merchant: Str, report: Report) {
   tally = report.tally
-  list: LogLine = if report.list is some(number) {
-    "list {number} ({tally.added} added, {tally.changed} changed, {tally.renumbered} renumbered, {tally.removed} removed)"
-  } else {
-    "no changes"
-  }
-
-  held: LogLine = if tally.held > 0 { ", {tally.held} held" } else { "" }
-  Console.line("{merchant}: {list}, {tally.products} accepted, {tally.doubted} in doubt{held}")
+  Console.line("{merchant}: {tally.summary(report.list)}")
 
   if tally.newly_held > 0 {
     hold = system.unquoted_line(time.format(report.exported))
