@@ -5,9 +5,10 @@ import io
 import random
 import system { FakeDisk }
 import time
+import ./approving { NothingToApprove }
 import ./arrivals { Version }
 import ./feed { Refusal }
-import ./holding { Limits }
+import ./holding { Approval, Kind, Limits }
 import ./intake
 import ./products { Won }
 import ./replaying { Replay }
@@ -44,7 +45,7 @@ data Line { code: Code, details: Details, price: Price, has_link: Bool }
 // What happens to a feed on its way.
 type Transfer = intact | cut(lost_bytes: u8) | miscounted(count: u8) | with_garbled_row
 
-// Each step edits the merchant's catalog, or uploads it.
+// Each step edits the merchant's catalog, uploads it, or approves the hold that a product is in.
 type Step =
   | list(Line)
   | set(Line)
@@ -57,6 +58,7 @@ type Step =
   | send_older(Transfer)
   | send_from_future(Transfer)
   | send_mixed(count: u8, is_tail_older: Bool)
+  | approve(Code, only: Kind?)
 
 // There are too few codes for these ever to hold a loss.
 const usual = Limits { max_drop: 50, hold_from: 20, max_loss: 20 }
@@ -135,6 +137,18 @@ fn Model.hold_or_carry_out(edit self, export: Int, accepted: Int) {
       @replace(code, line)
     }
   }
+}
+
+// Returns false if there's nothing to carry out.
+fn Model.approve(edit self, hold: Int, only: Kind?) -> Bool {
+  before = copy @accepted
+  for code, line in copy @confirmed {
+    is_wanted = if line is none { only != :drops } else { only != :missing }
+    is_taken = line is some(row) and row.code != code and @accepted.has(row.code)
+    if @held.get(code) == hold and is_wanted and not is_taken { @replace(code, line) }
+  }
+
+  @accepted != before
 }
 
 fn Model.replace(edit self, code: Code, line: Line?) {
@@ -235,7 +249,16 @@ fn Merchant.upload(self, arrival: Arrival, exported: Moment) {
   expect taken is :accepted(_)
 }
 
-// Returns the accepted catalog, and its doubts.
+fn Merchant.approve(self, hold: Moment, only: Kind?) -> Bool {
+  shelf = Shelf.of("store", @name)
+  _ = approving.approve(shelf, Approval { hold, only }, @space) catch NothingToApprove(_) {
+    return false
+  }
+
+  true
+}
+
+// Returns the accepted catalog, and its doubts, guards and holds.
 fn Merchant.saved(self) -> (List<Text>, List<Text>) {
   var catalog = Shelf.of("store", @name).open_catalog() else panic("it has uploaded")
   var found = List<Text>(), doubts = List<Text>()
@@ -327,6 +350,18 @@ fn check(steps: [Step], limits: Limits) {
           expect codes_before.all(code => portal.any(row => row.starts_with("{code.name}\t")))
         }
       }
+      :approve(code, only) => if export > 0 {
+        hold = model.held.get(code) else export
+        is_carried_out = model.approve(hold, only)
+        for merchant in [mart, twin] {
+          expect merchant.approve(time_of(hold), only) == is_carried_out
+        }
+
+        expect mart.saved() == (model.catalog(), model.doubts())
+        expect replayed(on_disk) == model.catalog()
+          and portal_after(mart.lists()) == model.catalog()
+        expect mart.saved() == twin.saved() and mart.lists() == twin.lists()
+      }
       :send_older(transfer) => if export > 0 {
         expect mart.upload(transfer.deliver(lines), time_of(export - 1)) fails Refusal.stale
         expect mart.saved() == twin.saved() and mart.lists() == twin.lists()
@@ -362,7 +397,7 @@ test "so does a long series" (seed: u32) {
   // A series keeps to three sets of details, or it would seldom have lookalikes.
   var details = copy Details.all
   rng.shuffle(edit details)
-  steps = List.filled_by(84, _ => {
+  steps = List.filled_by(90, _ => {
     line = Line {
       code: Code.all[rng.below(4)],
       details: details[rng.below(3)],
@@ -390,6 +425,7 @@ test "so does a long series" (seed: u32) {
       :export(transfer),
       :resend(:intact),
       :resend(transfer),
+      :approve(line.code, Kind.all.get(rng.below(4))),
       :send_mixed(u8(rng.below(5)), rng.below(2) == 0),
       if rng.below(2) == 0 { :send_older(transfer) } else { :send_from_future(transfer) },
     ]
@@ -419,6 +455,46 @@ test "so does a product whose price moves in every upload" (seed: u32) {
 
   max_drops: [Percent; 3] = [50, 10, 9]
   check(steps, Limits { ..usual, max_drop: max_drops[rng.below(3)], hold_from: each(20, 1) })
+}
+
+// In those, few holds last long enough to meet other uploads.
+test "so does an export that keeps breaking, while holds are approved" (seed: u32) {
+  var rng = random.new(seed), steps = List<Step>()
+  for _ in 0..3 {
+    sound = Code.all[..3].map(code => Line {
+      code,
+      details: Details.all[Int(code)],
+      price: :full,
+      has_link: true,
+    })
+
+    steps += sound.map(line => Step.set(line)) + [:delist(:d), :export(:intact), :export(:intact)]
+    for line in sound {
+      steps.push(
+        if rng.below(3) == 0 { :delist(line.code) } else { :set(Line { ..line, price: :tiny }) }
+      )
+    }
+
+    steps += [:renumber(Code.all[rng.below(4)], :d), :export(:intact), :export(:intact)]
+    for _ in 0..5 {
+      code = Code.all[rng.below(4)]
+      price = Price.all[rng.below(Price.all.size)]
+      steps.push(:set(Line {
+        code,
+        details: Details.all[Int(code)],
+        price,
+        has_link: rng.below(2) == 0,
+      }))
+
+      transfer: Transfer = if rng.below(2) == 0 { :intact } else { :with_garbled_row }
+      steps.push(if rng.below(4) == 0 { :resend(transfer) } else { :export(transfer) })
+      if rng.below(2) == 0 {
+        steps.push(:approve(Code.all[rng.below(4)], Kind.all.get(rng.below(4))))
+      }
+    }
+  }
+
+  check(steps, Limits { ..usual, hold_from: 2 })
 }
 
 // Some of the codes, once each and in any order. Many of them are lookalikes.
