@@ -1,4 +1,5 @@
 // These tests run the real main on a simulated machine.
+import sim
 import time
 import server/scenarios {
   CommandResult, check_all_or_nothing, check_concurrent, main_host, power_loss, read_file,
@@ -649,5 +650,79 @@ test "a drop whose new code has been taken stays held, and the others go ahead" 
     expect run_command("{approve_hold} --only drops").exit_code == 2
     expect run_command("holds store").stdout
       == "{holds_header}mart\t2026-12-01T02:00:00.000Z\t1\t1\t5\n"
+  })
+}
+
+test "whatever fails, an approval happens wholly or not at all" with scenarios {
+  with_machine(() => {
+    prepare_hold()
+    check_all_or_nothing(approve_hold, reads: reads)
+  })
+}
+
+test "whatever fails, approving again gives the portal that list once" with scenarios {
+  with_machine(() => {
+    prepare_hold()
+    simulate(() => { _ = run_command(approve_hold) })
+    _ = run_command(approve_hold)
+    power_loss()
+    expect changes_in(2).size == 3 and not has_list(3)
+    expect run_command("replay store/lists/mart") == run_command("catalog store mart")
+  })
+}
+
+test "wherever an approval is killed, a running watcher gives the portal what it saved"
+    with scenarios {
+  operation = each(1..=most_calls)
+  with_machine(() => {
+    prepare_hold()
+    watching = start_command("watch inbox store")
+    wait(11s)
+    (_, killed) = sim.pause_at_file_operation(
+      operation,
+      1s,
+      () => run_command(approve_hold),
+      caller => sim.kill(caller),
+    )
+    if operation == most_calls { expect killed is none }
+
+    wait(61s)
+    expect watching.exit_code() is none and watching.stderr() == ""
+    expect run_command("replay store/lists/mart") == run_command("catalog store mart")
+  })
+}
+
+test "an approval and an upload or another approval take turns" with scenarios {
+  other = each("once inbox store --settle 100ms", "{approve_hold} --only drops", "holds store")
+  (first, second) = each((approve_hold, other[..]), (other[..], approve_hold))
+  with_machine(() => {
+    prepare_hold()
+    write_file("inbox/mart.tsv", whole_feed_from("12", "A 5100 김\n{broken_rows}"))
+    check_concurrent(first, second, reads: reads + ["replay store/lists/mart"])
+  })
+}
+
+test "an upload that waits for an approval doesn't stop other merchants" with scenarios {
+  (command, exit_code) = each(("once", some(0)), ("watch", none))
+  with_machine(() => {
+    prepare_hold()
+    set_disk_fault(:stalled("store/lists/mart"))
+    approving_run = start_command(approve_hold)
+    wait(1s)
+
+    for merchant in ["mart", "other"] {
+      write_file("inbox/{merchant}.tsv", whole_feed_from("12", "N 100 밤\n{broken_rows}"))
+    }
+
+    running = start_command("{command} inbox store")
+    wait(15s)
+    expect running.stdout().starts_with("\"other\": list 1") and running.exit_code() is none
+    expect approving_run.exit_code() is none
+
+    set_disk_fault(:ok)
+    wait(1s)
+    expect approving_run.exit_code() == 0 and changes_in(2).size == 3
+    expect running.exit_code() == exit_code and running.stderr() == ""
+    expect changes_in(3) == ["add N 100 밤"]
   })
 }

@@ -77,6 +77,10 @@ pub fn Catalog.next(edit self) -> Entry? {
   records.next<Entry>(edit @input) else fail Damaged { path: @input.name }
 }
 
+// A commit is under way, or was interrupted. This is much cheaper than `recover`, and needs no
+// lock.
+pub fn Shelf.has_staged_list(self) -> Bool { lists.last_number(@state) > 0 }
+
 // Finishes what an interrupted commit left, and returns the catalog. The caller holds the lock.
 pub fn Shelf.recover(self) -> Catalog? {
   // A list that was staged, but whose catalog was never saved, isn't published.

@@ -72,6 +72,15 @@ pub fn Watcher.open(inbox: Path, store_folder: Path, settings: Settings) -> Watc
   watcher
 }
 
+// An approval that's killed can leave one while we run.
+fn Watcher.look_for_staged_lists(edit self) {
+  for merchant in store.merchants(@store) {
+    // If we can't tell, `recover` finds out or reports why.
+    may_have_one = Shelf.of(@store, merchant).has_staged_list() catch _ { true }
+    if may_have_one { @unrecovered.add(merchant) }
+  }
+}
+
 // This doesn't wait for an upload, since a merchant's file may be gone for good.
 fn Watcher.recover(edit self) {
   for merchant in @unrecovered.keys() {
@@ -107,6 +116,7 @@ pub fn Watcher.run_forever(edit self) {
   var next_scan = Clock.monotonic()
   while not tasks.is_canceled() {
     if Clock.monotonic() >= next_scan {
+      @look_for_staged_lists() catch e { Log.line("pricewatch: couldn't scan the store: {e}") }
       @recover()
       @look_at_all() catch e {
         if e.reason is :missing | :not_folder { fail e }
