@@ -70,13 +70,5 @@ fn carry_out<E>(
     last_code = bid.code
   }
 
-  Draft { entries, changes, tally } = take draft
-  Outcome {
-    entries: entries.finish(),
-    changes: changes.finish(),
-    tally,
-    accepted: proof_only([]),
-    found: proof_only([]),
-    were_passes_faithful: proof_only(by_code.is_faithful),
-  }
+  draft.finish()
 }

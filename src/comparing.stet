@@ -3,7 +3,7 @@
 // The first pass goes through both in order of code. What's in only one of them is sorted by its
 // details, so that a second pass finds the two halves of a renumbered product side by side.
 // Losses are put aside until the end, since it's their number that decides whether they're held.
-part proofs/matching, proofs/pairing
+part proofs/losses, proofs/matching, proofs/pairing
 
 import bytes { Bytes }
 import ./changes { Change }
@@ -63,7 +63,10 @@ type Comparison {
 // What's in the draft so far is right whether or not the losses turn out to be too many.
 spec fn Comparison.is_in_step(self) -> Bool {
   decided = @found.filter(finding => not finding.is_loss(@upload, @max_drop))
-  has_decided(@draft, decided, @terms(false)) and has_decided(@draft, decided, @terms(true))
+  has_decided(@draft, decided, @terms(false))
+    and has_decided(@draft, decided, @terms(true))
+    and as_findings(@losses.added) == findings.losses_in(@found, @upload, @max_drop)
+    and @loss_count == @losses.added.size
 }
 
 spec fn Comparison.terms(self, is_mass_loss: Bool) -> Terms {
@@ -144,23 +147,55 @@ pub fn compare<E>(
   }
 
   is_mass_loss = limits.is_mass_loss(comparison.loss_count, accepted)
-  var draft = take comparison.draft, losses = (take comparison.losses).finish()
-  while losses.next() is some(loss) {
-    draft.record(
-      loss.entry,
-      holding.review(loss.entry, loss.sighting, upload, limits.max_drop, is_mass_loss),
-    )
+  spec found = comparison.found
+  var outcome = decide_losses(comparison, is_mass_loss)
+  outcome.accepted = proof_only(catalog.read())
+  outcome.were_passes_faithful =
+    proof_only(outcome.were_passes_faithful and rows.is_faithful and by_details.is_faithful)
+  proof if outcome.was_read_faithfully() {
+    findings.as_many_losses(outcome.found, found, upload, limits.max_drop)
+    prove outcome.compared(old rows.owed, upload, limits).terms().is_mass_loss == is_mass_loss
   }
 
-  Draft { entries, changes: list, tally } = take draft
-  Outcome {
-    entries: entries.finish(),
-    changes: list.finish(),
-    tally,
-    accepted: proof_only(catalog.read()),
-    found: comparison.found,
-    were_passes_faithful: proof_only(rows.is_faithful and by_details.is_faithful),
+  outcome
+}
+
+// Holds all of the losses or none of them, which completes the outcome.
+fn decide_losses(take comparison: Comparison, is_mass_loss: Bool) -> Outcome {
+  proved require comparison.is_in_step()
+
+  spec terms = (old comparison).terms(is_mass_loss)
+  claim if succeeds and result.was_sorted_faithfully() {
+    is_permutation(result.found, comparison.found)
+      and is_permutation(result.entries.owed, findings.entries_of(result.found, terms))
+      and is_permutation(result.changes.owed, findings.changes_of(result.found, terms))
+      and result.tally.counts(result.entries.owed, result.changes.owed)
   }
+
+  Comparison { upload, max_drop, found, .. } = comparison
+  spec unsorted = comparison.losses.added
+  var draft = take comparison.draft, losses = (take comparison.losses).finish()
+  spec sorted = losses.owed
+  spec others = found.filter(finding => not finding.is_loss(upload, max_drop))
+  spec var done: [Loss] = []
+  while losses.next() is some(loss) {
+    invariant has_decided(draft, others + as_findings(done), terms)
+    invariant if losses.is_faithful {
+      done + losses.owed == sorted and is_permutation(sorted, unsorted)
+    }
+
+    draft.record(
+      loss.entry,
+      holding.review(loss.entry, loss.sighting, upload, max_drop, is_mass_loss),
+    )
+    spec done = done + [loss]
+  }
+
+  proof if losses.is_faithful { losses_come_last(found, unsorted, done, upload, max_drop) }
+  var outcome = draft.finish()
+  outcome.found = proof_only(others + as_findings(done))
+  outcome.were_passes_faithful = proof_only(losses.is_faithful)
+  outcome
 }
 
 // Decides about each product whose code is on both sides, and leaves the others in `strays`.
@@ -175,6 +210,7 @@ fn Comparison.match_codes<E>(
   proved require @found.is_empty() and catalog.passed.is_empty() and strays.added.is_empty()
 
   spec all = old rows.owed
+  claim if succeeds { result == catalog.read().size }
   claim if succeeds and rows.is_faithful and findings.is_catalog(catalog.read()) {
     is_matched_all(Sides { accepted: catalog.read(), rows: all }, @found, strays.added)
   }
@@ -182,7 +218,7 @@ fn Comparison.match_codes<E>(
   var accepted = 0
   spec var left = rows.owed
   while @next_row(edit rows) is some(row) {
-    invariant left == rows.owed
+    invariant left == rows.owed and accepted == catalog.passed.size
     invariant if rows.is_faithful { is_matching(all, left, catalog, @found, strays.added) }
 
     while catalog.current is some(entry) and entry.product.code < row.code {
@@ -381,6 +417,7 @@ fn Comparison.review(edit self, entry: Entry, sighting: Sighting) {
 
   @found = proof_only(@found + [:seen(entry, sighting)])
   after = holding.review(entry, sighting, @upload, @max_drop, false)
+  proof only_losses_wait(entry, sighting, @upload, @max_drop)
   if holding.is_loss(entry, after, @max_drop) {
     @losses.add(Loss { entry, sighting })
     @loss_count += 1

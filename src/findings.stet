@@ -31,6 +31,18 @@ pub spec fn Finding.is_loss(self, upload: Upload, max_drop: Percent) -> Bool {
     and holding.is_loss(entry, rules.review(entry, sighting, upload, max_drop), max_drop)
 }
 
+pub spec fn losses_in(found: [Finding], upload: Upload, max_drop: Percent) -> [Finding] {
+  found.filter(finding => finding.is_loss(upload, max_drop))
+}
+
+pub proof fn as_many_losses(a: [Finding], b: [Finding], upload: Upload, max_drop: Percent) {
+  require is_permutation(a, b)
+
+  claim losses_in(a, upload, max_drop).size == losses_in(b, upload, max_drop).size
+
+  prove is_permutation(losses_in(a, upload, max_drop), losses_in(b, upload, max_drop))
+}
+
 // All that a finding is decided by.
 pub spec data Terms { upload: Upload, max_drop: Percent, is_mass_loss: Bool }
 
@@ -161,7 +173,7 @@ pub spec data Compared {
 }
 
 pub spec fn Compared.terms(self) -> Terms {
-  losses = @found.count(finding => finding.is_loss(@upload, @limits.max_drop))
+  losses = losses_in(@found, @upload, @limits.max_drop).size
   is_mass_loss = @limits.are_exceeded_by(losses, @sides.accepted.size)
   Terms { upload: @upload, max_drop: @limits.max_drop, is_mass_loss }
 }

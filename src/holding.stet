@@ -70,11 +70,7 @@ pub fn review(
     result is some(kept)
       and kept.product == due.product
       and kept.doubt == due.doubt
-      and if due.doubt is not none and due.doubt == entry.doubt {
-        kept == entry
-      } else {
-        kept.hold() is none
-      }
+      and if due.doubt == entry.doubt { kept == due } else { kept.hold() is none }
   }
 
   // Nothing else is held or guarded.
@@ -88,8 +84,8 @@ pub fn review(
     return Entry { ..entry, guard: :held(hold, after.map(lost => Box.of(lost.product))) }
   }
 
-  if edit after is some(left) and left.guard is not none {
-    if left.doubt is none or left.doubt != entry.doubt { left.guard = :out_of_hold }
+  if edit after is some(left) and left.guard is not none and left.doubt != entry.doubt {
+    left.guard = :out_of_hold
   }
 
   after

@@ -41,17 +41,18 @@ pub type Outcome {
   pub entries: Sorted<Entry>,
   pub changes: Sorted<Change>,
   pub tally: Tally,
-  pub accepted: ProofOnly<List<Entry>>,  // The catalog that was read.
-  pub found: ProofOnly<List<Finding>>,
-  pub were_passes_faithful: ProofOnly<Bool>,
+  pub accepted: ProofOnly<List<Entry>> = proof_only([]),  // The catalog that was read.
+  pub found: ProofOnly<List<Finding>> = proof_only([]),
+  pub were_passes_faithful: ProofOnly<Bool> = proof_only(true),
+}
+
+pub spec fn Outcome.was_sorted_faithfully(self) -> Bool {
+  @were_passes_faithful and @entries.is_faithful and @changes.is_faithful
 }
 
 // What the claims ask of the disk: each sort gave what it owed, and the saved catalog was one.
 pub spec fn Outcome.was_read_faithfully(self) -> Bool {
-  @were_passes_faithful
-    and @entries.is_faithful
-    and @changes.is_faithful
-    and findings.is_catalog(@accepted)
+  @was_sorted_faithfully() and findings.is_catalog(@accepted)
 }
 
 pub spec fn Outcome.compared(self, rows: [Row], upload: Upload, limits: Limits) -> Compared {
@@ -103,4 +104,9 @@ pub fn Draft.record(edit self, before: read Entry?, take after: Entry?) {
   }
 
   @entries.add(entry)
+}
+
+pub fn Draft.finish(take self) -> Outcome {
+  Draft { entries, changes: list, tally } = take self
+  Outcome { entries: entries.finish(), changes: list.finish(), tally }
 }

@@ -94,6 +94,7 @@ pub proof fn order_of_rows_is_ignored(a: Compared, b: Compared) {
     same_is_due(a.sides, b.sides, finding)
   }
 
+  findings.as_many_losses(a.found, b.found, a.upload, a.limits.max_drop)
   same_entries(a, b)
   same_list(a, b)
 }
@@ -161,6 +162,45 @@ pub proof fn one_export_does_no_harm(compared: Compared, entry: Entry) {
     prove compared.sides.is_due(finding)
     prove compared.after(finding) is some(kept) and compared.entries.has(kept)
   }
+}
+
+// No upload removes a guarded product or collapses its price, whatever its options. Nor does one
+// whose losses are too many do that to any product.
+pub proof fn guarded_product_is_safe(compared: Compared, entry: Entry) {
+  require compared.is_right(), compared.sides.accepted.has(entry)
+  require entry.guard is not none or compared.terms().is_mass_loss
+
+  spec was = entry.product
+  claim any kept in compared.entries {
+    (kept.product.code == was.code or compared.sides.is_pair(entry, kept.product))
+      and kept.product.offer.price * 100 >= was.offer.price * (100 - compared.limits.max_drop)
+  }
+
+  entry_is_seen(compared, entry)
+  if compared.found.first_where(each => each is :seen(seen, _) and seen == entry) is some(finding) {
+    prove compared.sides.is_due(finding)
+    prove compared.after(finding) is some(kept) and compared.entries.has(kept)
+  }
+}
+
+// The portal loses a product by this change, or sees its price collapse.
+spec fn is_harmful(change: Change, max_drop: Int) -> Bool {
+  match change {
+    :add(_) => false
+    :change(prior, product) => product.offer.price * 100 < prior.price * (100 - max_drop)
+    :remove(_) => true
+  }
+}
+
+// Whatever an upload says, its list has no more such changes than the operator allows.
+pub proof fn harm_is_limited(compared: Compared) {
+  require compared.is_right()
+
+  spec limits = compared.limits
+  spec harm = compared.list.count(change => is_harmful(change, limits.max_drop))
+  claim harm < limits.hold_from or harm * 100 <= compared.sides.accepted.size * limits.max_loss
+
+  harm_is_the_losses(compared.found, compared.terms())
 }
 
 // An upload of the export with this time had a row that gave the accepted product this price, under

@@ -20,7 +20,7 @@ proof fn same_is_due(a: Sides, b: Sides, finding: Finding) {
 
 proof fn same_entries(a: Compared, b: Compared) {
   require a.is_right(), b.is_right(), is_permutation(a.found, b.found)
-  require a.upload == b.upload, a.limits == b.limits
+  require a.terms() == b.terms()
 
   claim a.entries == b.entries
 
@@ -31,7 +31,7 @@ proof fn same_entries(a: Compared, b: Compared) {
 
 proof fn same_list(a: Compared, b: Compared) {
   require a.is_right(), b.is_right(), is_permutation(a.found, b.found)
-  require a.upload == b.upload, a.limits == b.limits
+  require a.terms() == b.terms()
 
   claim a.list == b.list
 

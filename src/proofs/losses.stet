@@ -1,0 +1,30 @@
+// Why putting the losses aside only changes the order of the findings.
+part of comparing
+
+spec fn as_findings(losses: [Loss]) -> [Finding] {
+  losses.map(loss => Finding.seen(loss.entry, loss.sighting))
+}
+
+proof fn losses_come_last(
+  found: [Finding],
+  losses: [Loss],
+  sorted: [Loss],
+  upload: Upload,
+  max_drop: Percent,
+) {
+  require as_findings(losses) == findings.losses_in(found, upload, max_drop)
+  require is_permutation(sorted, losses)
+
+  spec others = found.filter(finding => not finding.is_loss(upload, max_drop))
+  claim is_permutation(others + as_findings(sorted), found)
+
+  prove is_permutation(as_findings(sorted), as_findings(losses))
+}
+
+// Any other product fares the same, however many losses there are.
+proof fn only_losses_wait(entry: Entry, sighting: Sighting, upload: Upload, max_drop: Percent) {
+  spec after = holding.review(entry, sighting, upload, max_drop, false)
+  spec is_loss = Finding.seen(entry, sighting).is_loss(upload, max_drop)
+  claim is_loss == holding.is_loss(entry, after, max_drop)
+  claim is_loss or after == holding.review(entry, sighting, upload, max_drop, true)
+}
