@@ -2,9 +2,10 @@
 import ./changes { Change }
 import ./feed { Row }
 import ./findings { Compared, Finding, Sides }
-import ./holding { Limits }
+import ./holding { Approval, Limits }
 import ./rules { Entry, Upload }
 import ./sorting { Sorted, Sorter, Space }
+import ./verdicts { Approved, Verdict }
 
 pub data Tally {
   products: Int = 0,
@@ -41,8 +42,9 @@ pub type Outcome {
   pub entries: Sorted<Entry>,
   pub changes: Sorted<Change>,
   pub tally: Tally,
-  pub accepted: ProofOnly<List<Entry>> = proof_only([]),  // The catalog that was read.
-  pub found: ProofOnly<List<Finding>> = proof_only([]),
+  pub accepted: ProofOnly<List<Entry>> = proof_only([]),   // The catalog that was read.
+  pub found: ProofOnly<List<Finding>> = proof_only([]),    // What an upload found.
+  pub decided: ProofOnly<List<Verdict>> = proof_only([]),  // What an approval decided.
   pub were_passes_faithful: ProofOnly<Bool> = proof_only(true),
 }
 
@@ -58,6 +60,16 @@ pub spec fn Outcome.was_read_faithfully(self) -> Bool {
 pub spec fn Outcome.compared(self, rows: [Row], upload: Upload, limits: Limits) -> Compared {
   sides = Sides { accepted: @accepted, rows }
   Compared { sides, upload, limits, found: @found, entries: @entries.owed, list: @changes.owed }
+}
+
+pub spec fn Outcome.approved(self, approval: Approval) -> Approved {
+  Approved {
+    accepted: @accepted,
+    approval,
+    verdicts: @decided,
+    entries: @entries.owed,
+    list: @changes.owed,
+  }
 }
 
 // An outcome that's still being collected.
@@ -107,6 +119,12 @@ pub fn Draft.record(edit self, before: read Entry?, take after: Entry?) {
 }
 
 pub fn Draft.finish(take self) -> Outcome {
+  claim if succeeds and result.entries.is_faithful and result.changes.is_faithful {
+    is_permutation(result.entries.owed, @entries.added)
+      and is_permutation(result.changes.owed, @changes.added)
+      and result.tally == @tally
+  }
+
   Draft { entries, changes: list, tally } = take self
   Outcome { entries: entries.finish(), changes: list.finish(), tally }
 }

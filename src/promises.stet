@@ -1,12 +1,13 @@
-// SPEC.md's promises about whole catalogs. Each is proved of any comparison that `is_right`, as
-// `comparing.compare` claims that its own are.
-part proofs/doubts, proofs/members, proofs/order, proofs/replay, proofs/rereading
+// SPEC.md's promises about whole catalogs. Each is proved of any comparison or approval that
+// `is_right`, as `comparing.compare` and `approving.carry_out` claim that theirs are.
+part proofs/approvals, proofs/doubts, proofs/members, proofs/order, proofs/replay, proofs/rereading
 
 import ./changes { Change }
 import ./feed { Row }
 import ./findings { Compared, Finding, Sides }
 import ./products { Offer, Product }
 import ./rules { Entry }
+import ./verdicts { Approved }
 
 // What the portal has, by code.
 pub type Portal = SpecMap<Text, Offer>
@@ -46,6 +47,27 @@ pub proof fn list_leads_to_catalog(compared: Compared, portal: Portal) {
   changes_are_apart(compared)
   replay_in_any_order(portal, compared.list)
   if replayed(portal, compared.list) is some(after) { sum_is_catalog(compared, portal, after) }
+}
+
+// So do an approval's, and its catalog has no code twice.
+pub proof fn approval_leads_to_catalog(approved: Approved, portal: Portal) {
+  require approved.is_right(), shows(portal, approved.accepted)
+
+  claim replayed(portal, approved.list) is some(after) and shows(after, approved.entries)
+  claim findings.is_catalog(approved.entries)
+
+  approved_changes_fit(approved, portal)
+  verdicts_are_apart(approved)
+  results_are_distinct(approved.verdicts, approved.approval)
+  replay_in_any_order(portal, approved.list)
+  if replayed(portal, approved.list) is some(after) {
+    prove every product: Product {
+      (after.get(product.code) == product.offer)
+        == approved.entries.any(entry => entry.product == product)
+    } by {
+      approved_sum_has_product(approved, portal, after, product)
+    }
+  }
 }
 
 // A merchant's uploads from the first on, each compared with the catalog that the last one left.
@@ -235,4 +257,47 @@ pub proof fn collapse_was_said_before(history: [Compared], next: Compared, chang
 
   members(next)
   doubts_were_said(history)
+}
+
+// Approval changes only products in the hold that was named. Every other keeps its row, its doubt
+// and its guard, and the portal is told nothing but the held losses.
+pub proof fn approval_keeps_to_its_hold(approved: Approved) {
+  require approved.is_right()
+
+  claim every entry in approved.accepted {
+    approved.approval.names(entry) or approved.entries.has(entry)
+  }
+
+  claim every change in approved.list {
+    any entry in approved.accepted {
+      approved.approval.names(entry) and carries_out(change, entry)
+    }
+  }
+
+  approved_members(approved)
+}
+
+spec fn carries_out(change: Change, held: Entry) -> Bool {
+  change.prior() == changes.Prior { code: held.product.code, price: held.product.offer.price }
+    and change.product() == held.held_row()
+}
+
+// And it carries out each of them, unless another product has the new code or wants it too.
+pub proof fn approval_leaves_nothing_out(approved: Approved, entry: Entry) {
+  require approved.is_right(), approved.accepted.has(entry), approved.approval.names(entry)
+  require if entry.held_row() is some(row) {
+    every other in approved.accepted {
+      other == entry or (other.product.code != row.code and other.held_row()?.code != row.code)
+    }
+  }
+
+  claim match entry.held_row() {
+    some(row) => approved.entries.has(Entry { product: row })
+    none => approved.list.has(:remove(changes.Prior.of(entry.product)))
+  }
+
+  approved_members(approved)
+  if approved.verdicts.first_where(each => each.entry == entry) is some(verdict) {
+    prove not verdict.is_new_code_taken
+  }
 }
