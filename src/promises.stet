@@ -70,24 +70,47 @@ pub proof fn approval_leads_to_catalog(approved: Approved, portal: Portal) {
   }
 }
 
-// A merchant's uploads from the first on, each compared with the catalog that the last one left.
-spec fn is_history(history: [Compared]) -> Bool {
-  every at, compared in history {
-    compared.is_right() and compared.sides.accepted == catalog_after(history[..at])
+// What takes a merchant from one catalog to the next.
+pub spec type Event = upload(Compared) | approval(Approved)
+
+spec fn Event.follows(self, catalog: [Entry]) -> Bool {
+  match self {
+    :upload(compared) => compared.is_right() and compared.sides.accepted == catalog
+    :approval(approved) => approved.is_right() and approved.accepted == catalog
   }
 }
 
-spec fn catalog_after(history: [Compared]) -> [Entry] {
-  if history.last() is some(last) { last.entries } else { [] }
+spec fn Event.entries(self) -> [Entry] {
+  match self {
+    :upload(compared) => compared.entries
+    :approval(approved) => approved.entries
+  }
 }
 
-spec fn portal_after(history: [Compared]) -> Portal? {
+spec fn Event.list(self) -> [Change] {
+  match self {
+    :upload(compared) => compared.list
+    :approval(approved) => approved.list
+  }
+}
+
+// A merchant's uploads and approvals from the first on, each with the catalog that the last one
+// left.
+spec fn is_history(history: [Event]) -> Bool {
+  every at, event in history { event.follows(catalog_after(history[..at])) }
+}
+
+spec fn catalog_after(history: [Event]) -> [Entry] {
+  if history.last() is some(last) { last.entries() } else { [] }
+}
+
+spec fn portal_after(history: [Event]) -> Portal? {
   last = history.last() else return SpecMap<Text, Offer>()
-  replayed(try portal_after(history[..history.size - 1]), last.list)
+  replayed(try portal_after(history[..history.size - 1]), last.list())
 }
 
 // Replaying all of the lists, from nothing, gives exactly the accepted catalog.
-pub proof fn lists_add_up_to_catalog(history: [Compared]) {
+pub proof fn lists_add_up_to_catalog(history: [Event]) {
   require is_history(history)
 
   claim portal_after(history) is some(portal) and shows(portal, catalog_after(history))
@@ -95,7 +118,12 @@ pub proof fn lists_add_up_to_catalog(history: [Compared]) {
   if history.last() is some(last) {
     earlier = history[..history.size - 1]
     lists_add_up_to_catalog(earlier)
-    if portal_after(earlier) is some(portal) { list_leads_to_catalog(last, portal) }
+    if portal_after(earlier) is some(portal) {
+      match last {
+        :upload(compared) => list_leads_to_catalog(compared, portal)
+        :approval(approved) => approval_leads_to_catalog(approved, portal)
+      }
+    }
   }
 }
 
@@ -227,20 +255,22 @@ pub proof fn harm_is_limited(compared: Compared) {
 
 // An upload of the export with this time had a row that gave the accepted product this price, under
 // its own code or a new one.
-spec fn was_priced(history: [Compared], exported: Moment, product: Product, price: Int) -> Bool {
-  any compared in history {
-    compared.upload.exported == exported and any finding in compared.found {
-      finding is :seen(entry, :listed(row))
-        and entry.product == product
-        and findings.offers(compared.sides.rows, row)
-        and row.offer.price == price
-    }
+spec fn was_priced(history: [Event], exported: Moment, product: Product, price: Int) -> Bool {
+  any event in history {
+    event is :upload(compared)
+      and compared.upload.exported == exported
+      and any finding in compared.found {
+        finding is :seen(entry, :listed(row))
+          and entry.product == product
+          and findings.offers(compared.sides.rows, row)
+          and row.offer.price == price
+      }
   }
 }
 
-// Whatever uploads came before, no list makes a price collapse unless an earlier export gave that
+// Whatever came before, no upload's list makes a price collapse unless an earlier export gave that
 // product that price, or one that it's near.
-pub proof fn collapse_was_said_before(history: [Compared], next: Compared, change: Change) {
+pub proof fn collapse_was_said_before(history: [Event], next: Compared, change: Change) {
   require is_history(history), next.is_right(), next.sides.accepted == catalog_after(history)
   require next.list.has(change)
 
@@ -256,6 +286,30 @@ pub proof fn collapse_was_said_before(history: [Compared], next: Compared, chang
   }
 
   members(next)
+  doubts_were_said(history)
+  if next.found.first_where(each => next.change(each) == change) is some(finding) {
+    prove next.sides.is_due(finding)
+    collapse_was_doubted(finding, next.terms(), change)
+  }
+}
+
+// Nor does an approval. It publishes only prices that are near one from an export before the
+// hold's, and removes only products that have been missing since such an export.
+pub proof fn approved_loss_was_said_before(history: [Event], next: Approved, change: Change) {
+  require is_history(history), next.is_right(), next.accepted == catalog_after(history)
+  require next.list.has(change)
+
+  claim any entry in next.accepted {
+    carries_out(change, entry) and match (entry.doubt, change.product()) {
+      (some(:drop(said, exported)), some(row)) => exported < next.approval.hold
+        and was_priced(history, exported, entry.product, said)
+        and said * 90 <= row.offer.price * 100 <= said * 110
+      (some(:missing(since)), none) => since < next.approval.hold
+      else => false
+    }
+  }
+
+  approval_keeps_to_its_hold(next)
   doubts_were_said(history)
 }
 
