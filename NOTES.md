@@ -21,7 +21,7 @@ None.
 - A feed has the format that README.md defines, in UTF-8. A merchant who exports EUC-KR has to convert it first.
 - Only a later export confirms anything, by the time in its opening line. A retried transfer, a `touch` or a restored backup doesn't.
 - A drop is extreme if it's more than 50% of the accepted price, unless the operator sets another figure. Any rise is accepted at once.
-- A price is *near* a doubted price if it differs from it, up or down, by at most 10% of the doubted price, with no rounding, and isn't itself an extreme drop from it. A later whole export with a near price confirms the drop, and its own row and price are accepted, under a new code too.
+- A price is *near* a doubted price if it differs from it, up or down, by at most 10% of the doubted price, with no rounding, and isn't itself an extreme drop from it. A later whole export with a near price confirms the drop, and its own row and price are accepted, under a new code too, unless the drop is held.
 - While a drop is in doubt, a near price in a feed that can't confirm leaves the doubt with its first price and time. Any other extreme price starts a new doubt, and a plausible one ends it.
 - While a drop is in doubt, the rest of its row waits too, including a new code.
 - An upload's *losses* are the removals and extreme drops that it confirms, apart from those of guarded products. If they're at least `--hold-from`, and more than `--max-loss` percent of the products accepted before it, held ones included, all of them are *held* under its export's time. Those products stay as they are, and in doubt, and the rest of the upload goes through.
