@@ -188,6 +188,9 @@ fn decide_losses(take comparison: Comparison, is_mass_loss: Bool) -> Outcome {
       loss.entry,
       holding.review(loss.entry, loss.sighting, upload, max_drop, is_mass_loss),
     )
+
+    prove others + as_findings(done + [loss])
+      == (others + as_findings(done)) + [Finding.seen(loss.entry, loss.sighting)]
     spec done = done + [loss]
   }
 

@@ -39,8 +39,6 @@ pub proof fn as_many_losses(a: [Finding], b: [Finding], upload: Upload, max_drop
   require is_permutation(a, b)
 
   claim losses_in(a, upload, max_drop).size == losses_in(b, upload, max_drop).size
-
-  prove is_permutation(losses_in(a, upload, max_drop), losses_in(b, upload, max_drop))
 }
 
 // All that a finding is decided by.

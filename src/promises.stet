@@ -229,7 +229,6 @@ pub proof fn guarded_product_is_safe(compared: Compared, entry: Entry) {
   entry_is_seen(compared, entry)
   if compared.found.first_where(each => each is :seen(seen, _) and seen == entry) is some(finding) {
     prove compared.sides.is_due(finding)
-    prove compared.after(finding) is some(kept) and compared.entries.has(kept)
   }
 }
 
@@ -285,7 +284,6 @@ pub proof fn collapse_was_said_before(history: [Event], next: Compared, change: 
     }
   }
 
-  members(next)
   doubts_were_said(history)
   if next.found.first_where(each => next.change(each) == change) is some(finding) {
     prove next.sides.is_due(finding)
@@ -348,10 +346,5 @@ pub proof fn approval_leaves_nothing_out(approved: Approved, entry: Entry) {
   claim match entry.held_row() {
     some(row) => approved.entries.has(Entry { product: row })
     none => approved.list.has(:remove(changes.Prior.of(entry.product)))
-  }
-
-  approved_members(approved)
-  if approved.verdicts.first_where(each => each.entry == entry) is some(verdict) {
-    prove not verdict.is_new_code_taken
   }
 }

@@ -23,16 +23,7 @@ proof fn verdicts_are_apart(approved: Approved) {
 
   claim touch_no_code_twice(approved.verdicts, approved.approval)
 
-  approved_members(approved)
   prove approved.verdicts.map(verdict => verdict.entry).all_distinct(entry => entry.product.code)
-  prove approved.verdicts.all_distinct(verdict => verdict.entry.product.code)
-  prove every verdict in approved.verdicts {
-    every code: Text {
-      if touches(verdict, code, approved.approval) and verdict.entry.product.code != code {
-        verdict.gets(code, approved.approval) and not findings.has_code(approved.accepted, code)
-      }
-    }
-  }
 }
 
 proof fn approved_members(approved: Approved) {
@@ -93,7 +84,6 @@ proof fn approved_changes_fit(approved: Approved, portal: Portal) {
 
   claim every change in approved.list { fits(portal, change) }
 
-  approved_members(approved)
   prove every verdict in approved.verdicts {
     if verdict.change(approved.approval) is some(change) { fits(portal, change) }
   } by {

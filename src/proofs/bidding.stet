@@ -25,8 +25,7 @@ proof fn same_movers(a: [Bid], b: [Bid]) {
 
   prove every entry: Entry { movers(a).count_of(entry) == movers(b).count_of(entry) } by {
     movers_are_counted(a, entry)
-    movers_are_counted(b, entry)
-    permutation_filter(a, b, bid => bid.mover == entry)
+    movers_are_counted(b, entry)  // The same goes for the other list.
   }
 }
 
@@ -76,9 +75,7 @@ proof fn bid_is_judged_fairly(
   prove is_bid(bids[at], accepted, approval)
 
   if verdict.is_new_code_taken {
-    prove is_bid(bids[at - 1], accepted, approval)
     prove accepted.count_of(verdict.entry) <= 1
-    prove movers(bids).count_of(verdict.entry) <= 1
     movers_are_counted(bids, verdict.entry)
     prove bids[at - 1].mover != verdict.entry
   } else {
@@ -96,7 +93,6 @@ proof fn each_has_one_verdict(bids: [Bid], accepted: [Entry], approval: Approval
 
   staying = accepted.filter(entry => approval.new_code(entry) is none)
   prove unopposed(accepted, approval).map(verdict => verdict.entry) == staying
-  prove is_permutation(staying + movers(bids), accepted)
 }
 
 proof fn one_bid_wins(bids: [Bid], accepted: [Entry], approval: Approval) {
@@ -105,6 +101,8 @@ proof fn one_bid_wins(bids: [Bid], accepted: [Entry], approval: Approval) {
   claim verdicts.gives_no_code_twice(awarded(bids), approval)
 
   prove every bid in bids { is_bid(bid, accepted, approval) }
+
+  // The bids for a code are side by side, so each but the first follows another.
   prove every j in 0..bids.size {
     every i in 0..j {
       if bids[i].code == bids[j].code { bids[j - 1].code == bids[j].code }
@@ -124,7 +122,6 @@ proof fn passes_decide_what_is_due(
   claim verdicts.are_due(unopposed(accepted, approval) + awarded(sorted), accepted, approval)
 
   same_movers(sorted, bids)
-  prove are_all_bids(sorted, accepted, approval)
   prove every verdict in awarded(sorted) {
     every at in 0..sorted.size {
       if is_verdict_at(verdict, sorted, at) { verdict.is_fair(accepted, approval) }

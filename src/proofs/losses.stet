@@ -17,8 +17,6 @@ proof fn losses_come_last(
 
   spec others = found.filter(finding => not finding.is_loss(upload, max_drop))
   claim is_permutation(others + as_findings(sorted), found)
-
-  prove is_permutation(as_findings(sorted), as_findings(losses))
 }
 
 // Any other product fares the same, however many losses there are.

@@ -156,13 +156,5 @@ proof fn harm_is_the_losses(found: [Finding], terms: Terms) {
       findings.losses_in(found, terms.upload, terms.max_drop).size
     }
 
-  if found.last() is some(last) {
-    harm_is_the_losses(found[..found.size - 1], terms)
-    harm_is_a_loss(last, terms)
-  }
-}
-
-proof fn harm_is_a_loss(finding: Finding, terms: Terms) {
-  claim (finding.change(terms) is some(change) and is_harmful(change, terms.max_drop))
-    == (finding.is_loss(terms.upload, terms.max_drop) and not terms.is_mass_loss)
+  if found.last() is some(last) { harm_is_the_losses(found[..found.size - 1], terms) }
 }
