@@ -1,7 +1,8 @@
 # Notes
 
 ## Open questions about the spec
-None.
+- Should a sold-out row remove a guarded product? The ticket on sold-out products makes no exception for one, but doesn't lift rule 10 either. So that removal is held, and needs an operator.
+- Should a sold-out row remove a product if its feed isn't whole? That ticket doesn't lift rule 4 either. So such a row raises the doubt, and only a whole feed confirms it.
 
 ## Rules that must always hold
 1. Replaying my change lists in order gives exactly my accepted catalog, down to the won.
@@ -16,6 +17,8 @@ None.
 10. No upload removes a guarded product or collapses its price.
 11. Approval changes only products in the hold that I named.
 12. An approval happens wholly or not at all, even if it's killed or meets an upload.
+13. A sold-out row never adds a product, or changes its code, price, details or link.
+14. Removals by sold-out rows never count toward the limits for a hold.
 
 ## Other rules
 - A feed has the format that README.md defines, in UTF-8. A merchant who exports EUC-KR has to convert it first.
@@ -24,7 +27,10 @@ None.
 - A price is *near* a doubted price if it differs from it, up or down, by at most 10% of the doubted price, with no rounding, and isn't itself an extreme drop from it. A later whole export with a near price confirms the drop, and its own row and price are accepted, under a new code too, unless the drop is held.
 - While a drop is in doubt, a near price in a feed that can't confirm leaves the doubt with its first price and time. Any other extreme price starts a new doubt, and a plausible one ends it.
 - While a drop is in doubt, the rest of its row waits too, including a new code.
-- An upload's *losses* are the removals and extreme drops that it confirms, apart from those of guarded products. If they're at least `--hold-from`, and more than `--max-loss` percent of the products accepted before it, held ones included, all of them are *held* under its export's time. Those products stay as they are, and in doubt, and the rest of the upload goes through.
+- A row is *sold out* if its price cell is exactly `품절` and it's otherwise good. It isn't a bad row, and draws no warning. If its code isn't in the catalog, it does nothing.
+- A sold-out row leaves its product as it is, and puts it in doubt as missing, in place of any doubt about a drop, even if the feed isn't whole. That doubt is like any other: a price or a bad row ends it, and a later whole export that lacks the product confirms it, as a loss.
+- A sold-out row in a whole feed removes a product that has been in doubt as missing since an earlier export, even if the upload's losses are held. If the product is guarded, the removal is held as its loss would be.
+- An upload's *losses* are the removals and extreme drops that it confirms, apart from those of guarded products and removals by sold-out rows. If they're at least `--hold-from`, and more than `--max-loss` percent of the products accepted before it, held ones included, all of them are *held* under its export's time. Those products stay as they are, and in doubt, and the rest of the upload goes through.
 - A held product is *guarded* until one of its rows is accepted or its loss is approved. A plausible price is still accepted, by the `--max-drop` that the upload is read with.
 - An upload that confirms a held product's doubt, or leaves it as it was, keeps the product in its hold. One that ends or replaces the doubt takes it out, still guarded. Its next confirmed loss is then held under the confirming export's time, whatever the options.
 - A hold is logged whenever an upload puts products into it. An export that's sent again with other rows may add to its own hold, and its losses are counted afresh.
@@ -37,10 +43,10 @@ None.
 - A feed that isn't whole can add and change products by its whole rows. But it removes nothing, renumbers nothing and confirms nothing, and adds no lookalike of a product that it lacks.
 - A doubt lasts through a feed that isn't whole and doesn't list the product.
 - Details are compared byte for byte. A code that's in both catalogs is the same product, even if all its details changed.
-- For a pair, details have to be unique among the codes that vanished and among those that are new. A lookalike that kept its code doesn't stop a pair. A new code whose row is bad does, unless its details can't be read or its rows disagree about them.
+- For a pair, details have to be unique among the codes that vanished and among those that are new. A lookalike that kept its code doesn't stop a pair. A new code whose row is bad does, unless its details can't be read or its rows disagree about them. A sold-out code has neither vanished nor appeared, so it makes no pair, stops none and keeps no lookalike waiting.
 - A product can't be renumbered to a code that's in use. If two products swap codes, each code changes its details.
 - A row with a readable code but a bad price (0 included), no name, an ASCII control character or text that isn't UTF-8 keeps its accepted product as it is, and ends any doubt about it. It adds no product.
-- Identical rows count once. Rows of one code that disagree count as one bad row.
+- Identical rows count once. Rows of one code that disagree count as one bad row, even if all are sold out and only their details or links differ.
 - Any line after the header whose first cell is exactly `#end` is the closing line, whichever column comes first. In any other cell, `#end` is ordinary text, even as a code, and a store that has that code treats it like any other.
 - A file is refused as a mix of two exports if its closing line's third cell gives another moment than its opening line, to the microsecond. By rule 8, that goes even if the count is unreadable or more cells follow, and if a cut left a valid time in another zone, as `+05` of `+05:30`.
 - Otherwise, a feed isn't whole if its closing line has neither form, as when it's cut in its time, or has the wrong count, or if a row has no readable code or the wrong number of cells.
