@@ -231,9 +231,8 @@ fn Comparison.match_codes<E>(
       accepted += 1
     }
 
-    listed = row.offer.map(offer => Product { code: row.code, offer })
     if catalog.current is some(entry) and entry.product.code == row.code {
-      sighting: Sighting = if listed is some(product) { :listed(product) } else { :unusable }
+      sighting = sighting_in(row)
       proof if rows.is_faithful {
         stays(all, left, catalog, @found, strays.added, row, rows.owed, entry, sighting)
       }
@@ -246,10 +245,10 @@ fn Comparison.match_codes<E>(
         appears(all, left, catalog, @found, strays.added, row, rows.owed)
       }
 
-      if listed is some(product) {
-        strays.add(:appeared(product))
-      } else if row.bare_details is some(details) {
-        strays.add(:unusable(row.code, details))
+      match row.listing {
+        :priced(offer) => strays.add(:appeared(Product { code: row.code, offer }))
+        :bad(some(details)) => strays.add(:unusable(row.code, details))
+        :bad(none) => {}
       }
     }
 
@@ -264,6 +263,13 @@ fn Comparison.match_codes<E>(
   }
 
   accepted
+}
+
+fn sighting_in(row: Row) -> Sighting {
+  match row.listing {
+    :priced(offer) => :listed(Product { code: row.code, offer })
+    :bad(_) => :unusable
+  }
 }
 
 // Returns one row for each code. If a code's rows disagree none is believed, since to take the
@@ -298,11 +304,7 @@ fn Comparison.next_row(edit self, edit rows: Sorted<Row>) -> Row? {
   if not is_conflicting { return row }
 
   @draft.tally.conflicting_codes += 1
-  Row {
-    code: row.code,
-    offer: none,
-    bare_details: if details_differ { none } else { row.details() },
-  }
+  Row { code: row.code, listing: :bad(if details_differ { none } else { row.details() }) }
 }
 
 fn Comparison.pair(edit self, edit strays: Sorted<Stray>) {

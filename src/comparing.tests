@@ -19,7 +19,7 @@ fn changes_from(accepted: Str, uploaded: Str, is_whole: Bool = true) -> Text {
   space = Space { folder: "scratch", memory: each(0, 1 << 20) }
   var rows = Sorter.new<Row>(space), catalog = products_of(accepted).reversed()
   for product in products_of(uploaded) {
-    rows.add(Row { code: product.code, offer: product.offer })
+    rows.add(Row { code: product.code, listing: :priced(product.offer) })
   }
 
   upload = Upload { exported: Moment.epoch(), is_whole }

@@ -8,12 +8,17 @@ import ./sorting { Sortable }
 // share.
 pub const max_line_bytes = 1 << 20
 
-// A row with no offer says that its product is still listed, but can't be believed beyond that. If
-// its details could be read, they're in `bare_details`, since it may still be another's lookalike.
-pub data Row is Bytes { code: Text, offer: Offer?, bare_details: Text? = none }
+// A bad row says that its product is still listed, but can't be believed beyond that. It has its
+// details if they could be read, since it may still be another's lookalike.
+pub type Listing = priced(Offer) | bad(details: Text?)
+
+pub data Row is Bytes { code: Text, listing: Listing }
 
 pub fn Row.details(self) -> read Text? {
-  if @offer is some(offer) { offer.details } else { @bare_details }
+  match @listing {
+    :priced(offer) => offer.details
+    :bad(details) => details
+  }
 }
 
 pub Row is Sortable {
@@ -209,10 +214,10 @@ fn Parser.read_row(edit self, line: [u8]) -> Row? {
 
   offer = @read_offer(cells) catch fault {
     @note(fault)
-    return Row { code, offer: none, bare_details: @read_details(cells) catch _ { none } }
+    return Row { code, listing: :bad(@read_details(cells) catch _ { none }) }
   }
 
-  Row { code, offer }
+  Row { code, listing: :priced(offer) }
 }
 
 fn Parser.note(edit self, fault: Fault) {

@@ -19,7 +19,8 @@ test "the opening line gives the export's time, in any zone" {
 test "columns come in any order, and some may be left out" {
   var parser = parser_for("link\tprice\toption\tcode\tname")
   offer = Offer { price: 12900, details: "신라면\t\t\t20개", link: "/p/1" }
-  expect parser.add_line("/p/1\t12900\t20개\tA1\t신라면", true) == Row { code: "A1", offer }
+  expect parser.add_line("/p/1\t12900\t20개\tA1\t신라면", true)
+    == Row { code: "A1", listing: :priced(offer) }
 }
 
 test "a header is checked" {
@@ -81,11 +82,12 @@ test "a bad row that has a code still lists its product" {
   var parser = parser_after([])
   (line, is_readable) =
     each(("A\t김\t0", true), ("A\t김\t문의", true), ("A\t \t5", false), ("A\t김\r\t5", false))
-  bare_details: Text? = if is_readable { "김\t\t\t" } else { none }
-  expect parser.add_line(line, true) == Row { code: "A", offer: none, bare_details }
+  details: Text? = if is_readable { "김\t\t\t" } else { none }
+  expect parser.add_line(line, true) == Row { code: "A", listing: :bad(details) }
 
   euc_kr: [u8; 2] = [0xb1, 0xe8]
-  expect parser.add_line(concat(["B\t", euc_kr, "\t5"]), true) == Row { code: "B", offer: none }
+  expect parser.add_line(concat(["B\t", euc_kr, "\t5"]), true)
+    == Row { code: "B", listing: :bad(none) }
   _ = parser.add_line("#end\t2", true)
   expect parser.gap() is none and parser.bad_rows == 2 and parser.first_bad_row?.line_number == 3
 }

@@ -69,17 +69,20 @@ pub spec fn believed(rows: [Row], code: Text) -> Row? {
   first = try rows.first_where(row => row.code == code)
   if rows.all(row => row.code != code or row == first) { return first }
   details_agree = rows.all(row => row.code != code or row.details() == first.details())
-  Row { code, offer: none, bare_details: if details_agree { first.details() } else { none } }
+  Row { code, listing: :bad(if details_agree { first.details() } else { none }) }
 }
 
 pub spec fn offers(rows: [Row], product: Product) -> Bool {
-  believed(rows, product.code) is some(row) and row.offer == product.offer
+  believed(rows, product.code) is some(row) and row.listing == :priced(product.offer)
 }
 
 // What the rows say under this code, if they list it.
 pub spec fn own_sighting(rows: [Row], code: Text) -> Sighting? {
   row = try believed(rows, code)
-  if row.offer is some(offer) { :listed(Product { code, offer }) } else { :unusable }
+  match row.listing {
+    :priced(offer) => :listed(Product { code, offer })
+    :bad(_) => :unusable
+  }
 }
 
 // A catalog is in order of code, and has no code twice.
@@ -110,10 +113,9 @@ pub spec fn Sides.has_appeared(self, product: Product) -> Bool {
   offers(@rows, product) and not has_code(@accepted, product.code)
 }
 
-// This is a new code with these details, but no offer.
+// This is a new code with these details, whose rows are bad or disagree.
 pub spec fn Sides.has_unusable(self, code: Text, details: Text) -> Bool {
-  believed(@rows, code) == Row { code, offer: none, bare_details: details }
-    and not has_code(@accepted, code)
+  believed(@rows, code) == Row { code, listing: :bad(details) } and not has_code(@accepted, code)
 }
 
 // The finding is about a product that kept its code, and has what its own rows say.

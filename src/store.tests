@@ -14,7 +14,7 @@ fn shelf() -> Shelf { Shelf.of("store", "mart") }
 fn upload(price: Won) -> Int? {
   space = Space { folder: "scratch", memory: 1 << 20 }
   var rows = Sorter.new<Row>(space), catalog = shelf().recover()
-  rows.add(Row { code: "A", offer: Offer { price, details: "김\t\t\t", link: "" } })
+  rows.add(Row { code: "A", listing: :priced(Offer { price, details: "김\t\t\t", link: "" }) })
   last_list = catalog?.header.last_list else 0
   exported = Moment.epoch()
   limits = Limits { max_drop: 50, hold_from: 20, max_loss: 20 }

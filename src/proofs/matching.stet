@@ -113,17 +113,17 @@ proof fn appears(
   require is_matching(all, left, catalog, found, strays), is_next_row(left, row, rest)
   require if catalog.current is some(entry) { entry.product.code > row.code }
 
-  claim match (row.offer, row.bare_details) {
-    (some(offer), _) => is_matching(
+  claim match row.listing {
+    :priced(offer) => is_matching(
       all,
       rest,
       catalog,
       found,
       strays + [:appeared(Product { code: row.code, offer })],
     )
-    (none, some(details)) =>
+    :bad(some(details)) =>
       is_matching(all, rest, catalog, found, strays + [:unusable(row.code, details)])
-    (none, none) => is_matching(all, rest, catalog, found, strays)
+    :bad(none) => is_matching(all, rest, catalog, found, strays)
   }
 }
 
@@ -135,11 +135,7 @@ proof fn rows_are_merged(rows: [Row], rest: [Row]) {
   spec row = if own.any(other => other != rows[0]) {
     details = rows[0].details()
     details_differ = own.any(other => other.details() != details)
-    Row {
-      code: rows[0].code,
-      offer: none,
-      bare_details: if details_differ { none } else { details },
-    }
+    Row { code: rows[0].code, listing: :bad(if details_differ { none } else { details }) }
   } else {
     rows[0]
   }
