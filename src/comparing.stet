@@ -40,7 +40,8 @@ Stray is Sortable {
   }
 }
 
-// A removal or an extreme drop that the upload confirms, of a product that isn't guarded.
+// A removal or an extreme drop that the upload confirms, of a product that's neither guarded nor
+// sold out.
 data Loss is Bytes { entry: Entry, sighting: Sighting }
 
 Loss is Sortable {
@@ -423,7 +424,7 @@ fn Comparison.review(edit self, entry: Entry, sighting: Sighting) {
   @found = proof_only(@found + [:seen(entry, sighting)])
   after = holding.review(entry, sighting, @upload, @max_drop, false)
   proof only_losses_wait(entry, sighting, @upload, @max_drop)
-  if holding.is_loss(entry, after, @max_drop) {
+  if holding.is_loss(entry, sighting, after, @max_drop) {
     @losses.add(Loss { entry, sighting })
     @loss_count += 1
   } else {

@@ -28,7 +28,7 @@ pub spec fn Finding.before(self) -> Product? {
 pub spec fn Finding.is_loss(self, upload: Upload, max_drop: Percent) -> Bool {
   self is :seen(entry, sighting)
     and entry.guard is none
-    and holding.is_loss(entry, rules.review(entry, sighting, upload, max_drop), max_drop)
+    and holding.is_loss(entry, sighting, rules.review(entry, sighting, upload, max_drop), max_drop)
 }
 
 pub spec fn losses_in(found: [Finding], upload: Upload, max_drop: Percent) -> [Finding] {
@@ -146,7 +146,7 @@ pub spec fn Sides.is_unmatched(self, finding: Finding) -> Bool {
     :seen(entry, :listed(product)) => @is_pair(entry, product)
     :seen(entry, :absent) => @has_vanished(entry)
       and not any product: Product { @is_pair(entry, product) }
-    :seen(_, :unusable) => false
+    :seen(_, :sold_out | :unusable) => false
     :new(product, resembles_vanished) => @has_appeared(product)
       and resembles_vanished == @lacks_one_with(product.offer.details)
       and not any entry: Entry { @is_pair(entry, product) }

@@ -19,13 +19,18 @@ pub spec fn Limits.are_exceeded_by(self, losses: Int, accepted: Int) -> Bool {
 }
 
 // The product is removed, or its price collapses.
-pub fn is_loss(before: Entry, after: Entry?, max_drop: Percent) -> Bool {
+fn is_harmed(before: Entry, after: Entry?, max_drop: Percent) -> Bool {
   claim result
     != (after is some(kept)
       and rules.is_plausible(kept.product.offer.price, before.product.offer.price, max_drop))
 
   left = after else return true
   rules.is_extreme_drop(before.product.offer.price, left.product.offer.price, max_drop)
+}
+
+// Half a shop can sell out at once, so a removal by a sold-out row is no sign of a broken export.
+pub fn is_loss(before: Entry, sighting: Sighting, after: Entry?, max_drop: Percent) -> Bool {
+  sighting is not :sold_out and is_harmed(before, after, max_drop)
 }
 
 // Returns what becomes of the entry, which is none if it's removed.
@@ -37,7 +42,7 @@ pub fn review(
   is_mass_loss: Bool,
 ) -> Entry? {
   spec unheld = rules.review(entry, sighting, upload, max_drop)
-  spec is_protected = entry.guard is not none or is_mass_loss
+  spec is_protected = entry.guard is not none or (is_mass_loss and sighting is not :sold_out)
 
   // Whatever the upload says, such a product stays, and its price doesn't collapse.
   claim if is_protected {
@@ -56,8 +61,8 @@ pub fn review(
     }
   }
 
-  // A confirmed loss is held with this upload's row, in the product's hold or else a new one.
-  claim if is_protected and is_loss(entry, unheld, max_drop) {
+  // Its removal or drop is held with this upload's row, in the product's hold or else a new one.
+  claim if is_protected and is_harmed(entry, unheld, max_drop) {
     result is some(kept)
       and kept.product == entry.product
       and kept.doubt == entry.doubt
@@ -66,7 +71,7 @@ pub fn review(
   }
 
   // Otherwise a product stays in its hold just as long as its doubt stays as it was.
-  claim if unheld is some(due) and not is_loss(entry, unheld, max_drop) {
+  claim if unheld is some(due) and not is_harmed(entry, unheld, max_drop) {
     result is some(kept)
       and kept.product == due.product
       and kept.doubt == due.doubt
@@ -77,9 +82,9 @@ pub fn review(
   claim if not is_protected { result == unheld and result?.guard is none }
 
   var after = rules.review(entry, sighting, upload, max_drop)
-  if entry.guard is none and not is_mass_loss { return after }
+  if entry.guard is none and (not is_mass_loss or sighting is :sold_out) { return after }
 
-  if is_loss(entry, after, max_drop) {
+  if is_harmed(entry, after, max_drop) {
     hold = entry.hold() else upload.exported
     return Entry { ..entry, guard: :held(hold, after.map(lost => Box.of(lost.product))) }
   }

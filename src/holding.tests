@@ -56,3 +56,22 @@ test "a product that leaves its hold is held again when its new doubt is confirm
   expect after(loss, [between, (loss, whole(4))]).guard == :out_of_hold
   expect after(loss, [between, (loss, whole(4)), (loss, whole(5))]).hold() == at(5)
 }
+
+test "a removal by a sold-out row is no loss, and goes through while losses are held" {
+  entry = Entry { product: kimchi(10_000), doubt: :missing(at(1)) }
+  expect review(entry, :sold_out, whole(2), 50, each(false, true)) is none
+  expect not is_loss(entry, :sold_out, none, 50) and is_loss(entry, :absent, none, 50)
+}
+
+test "a sold-out row leaves a held removal in its hold" {
+  expect after(:absent, [(:sold_out, each(whole(3), partial(3)))]) == after(:absent, [])
+}
+
+test "a held drop that sells out leaves its hold, and its removal is held in a new one" {
+  low: Sighting = :listed(kimchi(100))
+  first = (Sighting.sold_out, each(whole(3), partial(3)))
+  doubted = Entry { product: kimchi(10_000), doubt: :missing(at(3)), guard: :out_of_hold }
+  expect after(low, [first]) == doubted
+  expect after(low, [first, (:sold_out, whole(4))])
+    == Entry { ..doubted, guard: :held(at(4), none) }
+}

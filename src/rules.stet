@@ -32,7 +32,7 @@ pub fn Entry.held_row(self) -> read Product? {
 pub data Upload { exported: Moment, is_whole: Bool }
 
 // What an upload says of an accepted product. If it was renumbered, it's listed under another code.
-pub type Sighting = listed(Product) | unusable | absent
+pub type Sighting = listed(Product) | sold_out | unusable | absent
 
 pub fn is_extreme_drop(from: Won, to: Won, max_drop: Percent) -> Bool {
   i128(to) * 100 < i128(from) * (100 - max_drop)
@@ -47,9 +47,10 @@ fn confirms(upload: Upload, since: Moment) -> Bool { upload.is_whole and upload.
 
 // Returns what becomes of the entry, which is none if it's removed.
 pub fn review(entry: Entry, sighting: Sighting, upload: Upload, max_drop: Percent) -> Entry? {
-  // A product is removed exactly when a whole feed lacks it, as an earlier export did.
+  // A product is removed exactly when a whole feed lacks it or has it sold out, and it has been
+  // missing since an earlier export.
   claim (result is none)
-    == (sighting is :absent
+    == (sighting is :absent | :sold_out
       and upload.is_whole
       and entry.doubt is some(:missing(since))
       and since < upload.exported)
@@ -69,11 +70,18 @@ pub fn review(entry: Entry, sighting: Sighting, upload: Upload, max_drop: Percen
   // A new doubt is about what this upload said, and bears its time.
   claim if result is some(after) and after.doubt != entry.doubt {
     match after.doubt {
-      some(:missing(since)) => since == upload.exported and upload.is_whole and sighting is :absent
+      some(:missing(since)) => since == upload.exported
+        and (sighting is :sold_out or (upload.is_whole and sighting is :absent))
       some(:drop(price, since)) =>
         since == upload.exported and sighting is :listed(product) and product.offer.price == price
-      none => sighting is not :absent
+      none => sighting is :listed(_) | :unusable
     }
+  }
+
+  // A sold-out row that doesn't remove its product leaves it in doubt as missing, in any feed.
+  claim if sighting is :sold_out and result is some(after) {
+    after.doubt
+      == if entry.doubt is some(:missing(_)) { entry.doubt } else { :missing(upload.exported) }
   }
 
   // A near price that can't confirm leaves the doubt with its first price and time. Any other
@@ -91,7 +99,8 @@ pub fn review(entry: Entry, sighting: Sighting, upload: Upload, max_drop: Percen
   match sighting {
     :listed(product) => review_listed(entry, product, upload, max_drop)
     :unusable => Entry { ..entry, doubt: none }
-    :absent => review_absent(entry, upload)
+    :absent if not upload.is_whole => entry
+    :absent | :sold_out => review_missing(entry, upload)
   }
 }
 
@@ -134,8 +143,7 @@ fn review_listed(entry: Entry, listed: Product, upload: Upload, max_drop: Percen
   Entry { ..entry, doubt: :drop(price, upload.exported) }
 }
 
-fn review_absent(entry: Entry, upload: Upload) -> Entry? {
-  if not upload.is_whole { return entry }
+fn review_missing(entry: Entry, upload: Upload) -> Entry? {
   if entry.doubt is some(:missing(since)) {
     return if confirms(upload, since) { none } else { entry }
   }
@@ -191,7 +199,7 @@ pub proof fn two_exports_are_believed(
     match sighting {
       :listed(product) => twice == Entry { product }
       :unusable => twice == Entry { ..entry, doubt: none }
-      :absent => twice is none
+      :absent | :sold_out => twice is none
     }
   }
 }

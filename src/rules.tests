@@ -77,3 +77,27 @@ test "a new code is no way around the doubt of a drop" {
   expect after([(low, whole(1))]) == kimchi(10_000)
   expect after([(low, whole(1)), (low, whole(2))]) == kimchi(100, "B")
 }
+
+test "a sold-out row removes what an earlier export had sold out or lacked, if its feed is whole" {
+  first = each(
+    (Sighting.sold_out, whole(1)),
+    (Sighting.sold_out, partial(1)),
+    (Sighting.absent, whole(1)),
+  )
+  second = each(Sighting.sold_out, Sighting.absent)
+  expect after([first, (second, whole(2))]) is none
+  expect after([first, (second, each(whole(1), partial(2)))]) == kimchi(10_000)
+  expect after([first, (second, partial(2)), (second, whole(2))]) is none
+}
+
+test "any price or a bad row ends a sold-out row's doubt" {
+  between = each(Sighting.listed(kimchi(10_000)), Sighting.listed(kimchi(100)), Sighting.unusable)
+  expect after([(:sold_out, whole(1)), (between, whole(2)), (:sold_out, whole(3))])
+    == kimchi(10_000)
+}
+
+test "a sold-out row replaces the doubt of a drop" {
+  low: Sighting = :listed(kimchi(100))
+  expect after([(low, whole(1)), (:sold_out, each(whole(2), partial(2))), (low, whole(3))])
+    == kimchi(10_000)
+}

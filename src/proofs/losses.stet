@@ -23,6 +23,6 @@ proof fn losses_come_last(
 proof fn only_losses_wait(entry: Entry, sighting: Sighting, upload: Upload, max_drop: Percent) {
   spec after = holding.review(entry, sighting, upload, max_drop, false)
   spec is_loss = Finding.seen(entry, sighting).is_loss(upload, max_drop)
-  claim is_loss == holding.is_loss(entry, after, max_drop)
+  claim is_loss == holding.is_loss(entry, sighting, after, max_drop)
   claim is_loss or after == holding.review(entry, sighting, upload, max_drop, true)
 }
