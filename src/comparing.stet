@@ -20,7 +20,7 @@ import ./sorting { Sortable, Sorted, Sorter, Space }
 pub const sorts_at_once = 5
 
 // A product whose code is only in the catalog, or only in the upload. An `unusable` one is a new
-// code with no offer, which can't be added but still keeps its lookalikes from being paired.
+// code with a bad row, which can't be added but still keeps its lookalikes from being paired.
 type Stray = vanished(Entry) | appeared(Product) | unusable(code: Text, details: Text)
 
 Stray is Bytes
@@ -249,7 +249,7 @@ fn Comparison.match_codes<E>(
       match row.listing {
         :priced(offer) => strays.add(:appeared(Product { code: row.code, offer }))
         :bad(some(details)) => strays.add(:unusable(row.code, details))
-        :bad(none) => {}
+        :bad(none) | :sold_out(_, _) => {}
       }
     }
 
@@ -269,6 +269,7 @@ fn Comparison.match_codes<E>(
 fn sighting_in(row: Row) -> Sighting {
   match row.listing {
     :priced(offer) => :listed(Product { code: row.code, offer })
+    :sold_out(_, _) => :sold_out
     :bad(_) => :unusable
   }
 }

@@ -9,14 +9,16 @@ import ./sorting { Sortable }
 pub const max_line_bytes = 1 << 20
 
 // A bad row says that its product is still listed, but can't be believed beyond that. It has its
-// details if they could be read, since it may still be another's lookalike.
-pub type Listing = priced(Offer) | bad(details: Text?)
+// details if they could be read, since it may still be another's lookalike. A sold-out row's
+// details and link only serve to show whether its code's rows agree.
+pub type Listing = priced(Offer) | sold_out(details: Text, link: Text) | bad(details: Text?)
 
 pub data Row is Bytes { code: Text, listing: Listing }
 
 pub fn Row.details(self) -> read Text? {
   match @listing {
     :priced(offer) => offer.details
+    :sold_out(details, _) => details
     :bad(details) => details
   }
 }
@@ -212,12 +214,12 @@ fn Parser.read_row(edit self, line: [u8]) -> Row? {
     return none
   }
 
-  offer = @read_offer(cells) catch fault {
+  listing = @read_listing(cells) catch fault {
     @note(fault)
     return Row { code, listing: :bad(@read_details(cells) catch _ { none }) }
   }
 
-  Row { code, listing: :priced(offer) }
+  Row { code, listing }
 }
 
 fn Parser.note(edit self, fault: Fault) {
@@ -238,12 +240,13 @@ fn Parser.read_details(self, cells: [[u8]]) -> Text {
   "{name}\t{@text(cells, :brand)}\t{@text(cells, :model)}\t{@text(cells, :option)}"
 }
 
-fn Parser.read_offer(self, cells: [[u8]]) -> Offer {
-  Offer {
-    details: @read_details(cells),
-    price: products.parse_won(@text(cells, :price)) else fail Fault.bad_price,
-    link: @text(cells, :link),
-  }
+fn Parser.read_listing(self, cells: [[u8]]) -> Listing {
+  details = @read_details(cells)
+  price_cell = @text(cells, :price)
+  if price_cell == "품절" { return :sold_out(details, @text(cells, :link)) }
+
+  price = products.parse_won(price_cell) else fail Fault.bad_price
+  :priced(Offer { price, details, link: @text(cells, :link) })
 }
 
 const controls = ascii_set_where(byte => byte < 0x20 or byte == 0x7f)

@@ -96,3 +96,24 @@ test "a row that could be any product's keeps the feed from being whole" {
   line = each("A\t김", "A\t김\t5\t6", "\t김\t5", "A\u{0}\t김\t5")
   expect parser_after([line, "#end\t1"]).gap() == :unknown_row
 }
+
+test "a sold-out row isn't a bad one, and counts toward the closing line" {
+  var parser = parser_for("code\tname\tprice\tlink")
+  expect parser.add_line("A\t김\t품절\t/a", true)
+    == Row { code: "A", listing: :sold_out("김\t\t\t", "/a") }
+  _ = parser.add_line("#end\t1", true)
+  expect parser.gap() is none and parser.bad_rows == 0 and parser.first_bad_row is none
+}
+
+test "a row is only sold out if its price is exactly 품절, and it's otherwise good" {
+  var parser = parser_for("code\tname\tprice\tlink")
+  (line, fault) = each(
+    ("A\t김\t품절 \t/a", Fault.bad_price),
+    ("A\t김\t일시품절\t/a", Fault.bad_price),
+    ("A\t품절\t0\t품절", Fault.bad_price),
+    ("A\t \t품절\t/a", Fault.no_name),
+    ("A\t김\t품절\t/\u{7f}", Fault.bad_text),
+  )
+  expect parser.add_line(line, true)?.listing is some(:bad(_))
+  expect parser.first_bad_row?.fault == fault
+}

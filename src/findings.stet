@@ -81,6 +81,7 @@ pub spec fn own_sighting(rows: [Row], code: Text) -> Sighting? {
   row = try believed(rows, code)
   match row.listing {
     :priced(offer) => :listed(Product { code, offer })
+    :sold_out(_, _) => :sold_out
     :bad(_) => :unusable
   }
 }

@@ -98,7 +98,8 @@ test "a price cut reaches the portal even if the price keeps moving" with scenar
 }
 
 test "a lookalike stops a pair even if its price can't be used" with scenarios {
-  lookalike: List<Text> = each(["B 김 품절"], ["B 김 0"], ["B 김 10000", "B 김 9900"])
+  lookalike: List<Text> =
+    each(["B 김 문의"], ["B 김 0"], ["B 김 10000", "B 김 9900"], ["B 김 품절", "B 김 9900"])
   with_machine(() => {
     _ = upload(feed_of(["A 김 10000"]))
     _ = upload(feed_of(lookalike.map(row => row[..]) + ["C 김 30000"]))
@@ -724,5 +725,107 @@ test "an upload that waits for an approval doesn't stop other merchants" with sc
     expect approving_run.exit_code() == 0 and changes_in(2).size == 3
     expect running.exit_code() == exit_code and running.stderr() == ""
     expect changes_in(3) == ["add N 100 밤"]
+  })
+}
+
+test "sold-out products leave the portal without an operator, and come back as new" with scenarios {
+  with_machine(() => {
+    steady = "H 10000 무\nI 10000 파\nJ 10000 꿀\n"
+    rest = "{steady}K 품절 잣\n"
+    full =
+      "A 10000 김\nB 10000 감\nC 10000 쌀\nD 10000 배\nE 10000 귤\nF 10000 밤\nG 10000 콩\n{rest}"
+    expect upload(whole_feed_from("09", full), "--hold-from 3") == CommandResult {
+      stdout: "\"mart\": list 1 (10 added, 0 changed, 0 renumbered, 0 removed), 10 accepted, 0 in doubt\n",
+    }
+
+    bad_row = "\"mart\": bad rows: 1. Line 6 has a price that isn't a whole number of won above 0\n"
+    sale = "A 품절 김\nB 품절 감\nD 품절 배\nE 0 귤\n{rest}"
+    expect upload(whole_feed_from("10", sale), "--hold-from 3") == CommandResult {
+      stdout: "\"mart\": no changes, 10 accepted, 6 in doubt\n",
+      stderr: bad_row,
+    }
+
+    doubts = [("A", "김"), ("B", "감"), ("C", "쌀"), ("D", "배"), ("F", "밤"), ("G", "콩")].map(
+      ((code, name)) => "missing\t2026-12-01T01:00:00.000Z\t\t{code}\t10000\t{name}\t\t\t\t\n"
+    )
+    expect run_command("doubts store mart")
+      == CommandResult { stdout: "doubt\tsince\tnew_price\t{products.columns}\n{doubts.join("")}" }
+
+    // Of five removals, only F's and G's are losses.
+    again = "A 품절 김\nB 품절 감\nC 품절 쌀\nD 9000 배\nE 0 귤\n{rest}"
+    expect upload(whole_feed_from("11", again), "--hold-from 3") == CommandResult {
+      stdout: "\"mart\": list 2 (0 added, 1 changed, 0 renumbered, 5 removed), 5 accepted, 0 in doubt\n",
+      stderr: bad_row.replace("Line 6", "Line 7"),
+    }
+
+    restocked = "A 8000 김\nB 품절 감\nC 품절 쌀\nD 품절 배\nE 10000 귤\n"
+    expect upload(whole_feed_from("12", "{restocked}H 품절 무\nK 품절 잣\n"), "--hold-from 3")
+      == CommandResult {
+        stdout: "\"mart\": list 3 (1 added, 0 changed, 0 renumbered, 0 removed), 6 accepted, 4 in doubt\n",
+      }
+
+    // H was sold out but is now left out, so it's a loss, and is held with I and J.
+    expect upload(whole_feed_from("13", "{restocked}K 품절 잣\n"), "--hold-from 3")
+      == CommandResult {
+        stdout: "\"mart\": list 4 (0 added, 0 changed, 0 renumbered, 1 removed), 5 accepted, 3 in doubt, 3 held\n",
+        stderr: "\"mart\": new hold 2026-12-01T04:00:00.000Z: 3 held until approved\n",
+      }
+
+    expect changes_in(4) == ["remove D 9000"]
+
+    // A makes no pair with Y, and W doesn't stop that of E and Z.
+    lookalikes = "A 품절 김\nY 7000 김\nZ 10000 귤\nW 품절 귤\n{steady}"
+    expect upload(whole_feed_from("14", lookalikes), "--hold-from 3") == CommandResult {
+      stdout: "\"mart\": list 5 (1 added, 0 changed, 1 renumbered, 0 removed), 6 accepted, 1 in doubt\n",
+    }
+
+    expect changes_in(5) == ["add Y 7000 김", "change E 10000 Z 10000 귤"]
+    catalog =
+      "A 8000 김\n{steady}Y 7000 김\nZ 10000 귤\n".replace(" ", "\t").replace("\n", "\t\t\t\t\n")
+    expect run_command("catalog store mart")
+      == CommandResult { stdout: "{products.columns}\n{catalog}" }
+  })
+}
+
+test "a sold-out row in a feed with no closing line raises a doubt, but removes nothing"
+    with scenarios {
+  with_machine(() => {
+    _ = upload(whole_feed_from("09", "A 5000 김\n"))
+    for hour in ["10", "11"] {
+      expect upload(feed_from(hour, "A 품절 돌김\n", "")).stdout
+        == "\"mart\": no changes, 1 accepted, 1 in doubt\n"
+    }
+
+    _ = upload(whole_feed_from("11", "A 품절 돌김\n"))
+    expect changes_in(2) == ["remove A 5000"]
+  })
+}
+
+test "a sold-out row that another of its code disagrees with is a bad row" with scenarios {
+  bad_price = "\"mart\": bad rows: 1. Line 4 has a price that isn't a whole number of won above 0\n"
+  (other, warning) = each(("A 5000 김", ""), ("A 0 김", bad_price), ("A 품절 돌김", ""))
+  with_machine(() => {
+    _ = upload(whole_feed_from("09", "A 5000 김\n"))
+    expect upload(whole_feed_from("10", "A 품절 김\nA 품절 김\n"))
+      == CommandResult { stdout: "\"mart\": no changes, 1 accepted, 1 in doubt\n" }
+    expect upload(whole_feed_from("11", "A 품절 김\n{other}\n")) == CommandResult {
+      stdout: "\"mart\": no changes, 1 accepted, 0 in doubt\n",
+      stderr: "{warning}\"mart\": codes whose rows disagree: 1\n",
+    }
+  })
+}
+
+test "a guarded product that sells out stays until its removal is approved" with scenarios {
+  with_machine(() => {
+    prepare_hold()
+    for hour in ["12", "13"] {
+      _ = upload(whole_feed_from(hour, "A 품절 김\nB 품절 쌀\nC 9000 배\nD 품절 감\n"))
+    }
+
+    expect changes_in(2) == ["remove D 700"]
+    _ = run_command(approve_hold)
+    expect changes_in(3) == ["remove A 5000"]
+    _ = run_command("approve store mart 2026-12-01T13:00:00+09:00")
+    expect changes_in(4) == ["remove B 30000"]
   })
 }

@@ -123,7 +123,7 @@ proof fn appears(
     )
     :bad(some(details)) =>
       is_matching(all, rest, catalog, found, strays + [:unusable(row.code, details)])
-    :bad(none) => is_matching(all, rest, catalog, found, strays)
+    :bad(none) | :sold_out(_, _) => is_matching(all, rest, catalog, found, strays)
   }
 }
 
