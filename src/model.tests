@@ -38,6 +38,7 @@ table Price | won: Int {
   tiny_up   | 11
   tiny_down | 9
   unusable  | 0
+  sold_out  | 0
 }
 
 data Line { code: Code, details: Details, price: Price, has_link: Bool }
@@ -66,7 +67,8 @@ const usual = Limits { max_drop: 50, hold_from: 20, max_loss: 20 }
 data Model {
   limits: Limits,
   accepted: Map<Code, Line> = Map(),
-  // The number of the export that first lacked a product, or first gave its low price.
+  // The number of the export that first lacked a product or had it sold out, or first gave its low
+  // price.
   missed: Map<Code, Int> = Map(),
   dropped: Map<Code, (Price, Int)> = Map(),
   // The number of the export that made a product's hold.
@@ -86,11 +88,13 @@ fn Model.upload(edit self, lines: [Line], export: Int, is_whole: Bool) {
     if first.price is not :unusable and own.all(line => line == first) { first } else { none }
   })
 
+  sold_out = believed.filter(line => line.price is :sold_out).map(line => line.code)
   vanished = before.values().filter(old_line => lines.all(line => line.code != old_line.code))
-  var appeared = believed.filter(line => not before.has(line.code))
+  var appeared = believed.filter(line => not before.has(line.code) and not sold_out.has(line.code))
 
-  // A new code is a lookalike whatever its price, if its rows agree on its details.
+  // A new code is a lookalike unless it's sold out, if its rows agree on its details.
   new_details = Code.all.filter_map(code => {
+    if sold_out.has(code) { return none }
     own = lines.filter(line => line.code == code and not before.has(code))
     first = try own.first()
     if own.all(line => line.details == first.details) { first.details } else { none }
@@ -100,7 +104,9 @@ fn Model.upload(edit self, lines: [Line], export: Int, is_whole: Bool) {
     lookalikes = appeared.filter(line => line.details == was.details)
     is_unique = new_details.count(details => details == was.details) == 1
       and vanished.count(line => line.details == was.details) == 1
-    if believed.first_where(line => line.code == code) is some(line) {
+    if sold_out.has(code) {
+      @miss(code, export, is_whole)
+    } else if believed.first_where(line => line.code == code) is some(line) {
       @see(was, line, export, is_whole)
     } else if not vanished.has(was) {
       @forget_doubts(code)
@@ -108,8 +114,7 @@ fn Model.upload(edit self, lines: [Line], export: Int, is_whole: Bool) {
       appeared.retain(line => line.details != was.details)
       if is_whole { @see(was, lookalikes[0], export, is_whole) }
     } else if is_whole {
-      @dropped.swap_remove(code)
-      if @missed.get_or_insert(code, export) < export { @confirmed[code] = none }
+      @miss(code, export, is_whole)
     }
   }
 
@@ -123,14 +128,19 @@ fn Model.upload(edit self, lines: [Line], export: Int, is_whole: Bool) {
     }
   }
 
-  if is_whole { @hold_or_carry_out(export, before.size) }
+  if is_whole { @hold_or_carry_out(export, before.size, sold_out) }
 }
 
-fn Model.hold_or_carry_out(edit self, export: Int, accepted: Int) {
-  losses = @confirmed.count((code, _) => not @guarded.has(code))
+fn Model.miss(edit self, code: Code, export: Int, is_whole: Bool) {
+  @dropped.swap_remove(code)
+  if @missed.get_or_insert(code, export) < export and is_whole { @confirmed[code] = none }
+}
+
+fn Model.hold_or_carry_out(edit self, export: Int, accepted: Int, sold_out: [Code]) {
+  losses = @confirmed.count((code, _) => not @guarded.has(code) and not sold_out.has(code))
   are_too_many = losses >= @limits.hold_from and losses * 100 > accepted * @limits.max_loss
   for code, line in copy @confirmed {
-    if are_too_many or @guarded.has(code) {
+    if (are_too_many and not sold_out.has(code)) or @guarded.has(code) {
       @guarded.add(code)
       if not @held.has(code) { @held[code] = export }
     } else {
@@ -189,7 +199,8 @@ fn Model.forget_doubts(edit self, code: Code) {
 
 fn Line.cells(self) -> Text {
   link = if @has_link { "/{@code.name}" } else { "" }
-  "{@code.name}\t{@price.won}\t{@details.cells}\t{link}"
+  price = if @price is :sold_out { "품절" } else { "{@price.won}" }
+  "{@code.name}\t{price}\t{@details.cells}\t{link}"
 }
 
 fn Model.catalog(self) -> List<Text> { @accepted.values().map(line => line.cells()).sorted() }
@@ -497,6 +508,43 @@ test "so does an export that keeps breaking, while holds are approved" (seed: u3
   check(steps, Limits { ..usual, hold_from: 2 })
 }
 
+// And few products sell out in the very upload that confirms losses, or while they're guarded.
+test "so does a shop that sells out while its export is broken" (seed: u32) {
+  var rng = random.new(seed), steps = List<Step>()
+  sound = Code.all.map(code => Line {
+    code,
+    details: Details.all[Int(code)],
+    price: :full,
+    has_link: true,
+  })
+
+  uploads: List<Step> = [:export(:intact), :export(:with_garbled_row), :resend(:intact)]
+  for _ in 0..3 {
+    steps += sound.map(line => Step.set(line)) + [:export(:intact)]
+    for _ in 0..2 {
+      for line in sound {
+        steps.push(match rng.below(3) {
+          0 => :delist(line.code)
+          1 => :set(Line { ..line, price: :tiny })
+          else => :set(Line { ..line, price: :sold_out })
+        })
+      }
+
+      steps.push(:list(Line {
+        ..sound[rng.below(4)],
+        price: :sold_out,
+        has_link: rng.below(2) == 0,
+      }))
+
+      steps += [uploads[rng.below(uploads.size)], :export(:intact)]
+    }
+
+    steps.push(:approve(Code.all[rng.below(4)], none))
+  }
+
+  check(steps, Limits { ..usual, hold_from: each(1, 2) })
+}
+
 // Some of the codes, once each and in any order. Many of them are lookalikes.
 fn draw_catalog(edit rng: random.Rng) -> List<Line> {
   var lines = Code.all.map(code => Line {
@@ -555,7 +603,12 @@ test "a product is only renumbered if the feed leaves no doubt which it became" 
 
     mart.upload(Transfer.intact.deliver(lines), time_of(export))
 
-    new_lines = lines.filter(line => before.all(row => not row.starts_with("{line.code.name}\t")))
+    new_lines = lines.filter(line => {
+      is_sold_out =
+        line.price is :sold_out and lines.all(other => other.code != line.code or other == line)
+      not is_sold_out and before.all(row => not row.starts_with("{line.code.name}\t"))
+    })
+
     lists = mart.lists()
     for row in lists[lists_read..].join("").lines() {
       cells = row.split('\t').list()
