@@ -214,11 +214,86 @@ pub proof fn one_export_does_no_harm(compared: Compared, entry: Entry) {
   }
 }
 
+// The feed has a sold-out row with this code, and no other row disagrees with it.
+spec fn is_sold_out(rows: [Row], code: Text) -> Bool {
+  rows.any(
+    row => row.code == code
+      and row.listing is :sold_out(_, _)
+      and rows.all(other => other.code != code or other == row)
+  )
+}
+
+// A sold-out row never adds a product or changes one, whatever other rows its code has. All that
+// the portal can be told about that code is to remove it.
+pub proof fn sold_out_row_changes_nothing(compared: Compared, row: Row) {
+  require compared.is_right(), compared.sides.rows.has(row), row.listing is :sold_out(_, _)
+
+  claim every kept in compared.entries {
+    if kept.product.code == row.code {
+      compared.sides.accepted.any(entry => entry.product == kept.product)
+    }
+  } by {
+    prove compared.sides.is_due(source_of(compared, kept))
+  }
+
+  claim every change in compared.list {
+    if is_change_to(change, row.code) { change is :remove(_) }
+  }
+
+  members(compared)
+  prove every finding in compared.found {
+    if compared.change(finding) is some(change) and is_change_to(change, row.code) {
+      change is :remove(_)
+    }
+  } by {
+    keeps_to_its_codes(finding, compared.terms())
+    sold_out_code_is_matched(compared.sides, finding, row.code)
+  }
+}
+
+// A sold-out product goes as soon as a whole feed confirms that it's missing, unless it's guarded.
+// The limits make no difference, and nor does what else the upload loses.
+pub proof fn sold_out_product_is_removed(compared: Compared, entry: Entry) {
+  require compared.is_right(), compared.sides.accepted.has(entry)
+  require is_sold_out(compared.sides.rows, entry.product.code)
+
+  claim compared.list.has(:remove(changes.Prior.of(entry.product)))
+    == (compared.upload.is_whole
+      and entry.guard is none
+      and entry.doubt is some(:missing(since))
+      and since < compared.upload.exported)
+
+  members(compared)
+  sold_out_is_sighted(compared.sides.rows, entry.product.code)
+  prove compared.found.count_of(:seen(entry, :sold_out)) == 1
+  prove every other in compared.found {
+    if compared.change(other) == :remove(changes.Prior.of(entry.product)) {
+      other == :seen(entry, :sold_out)
+    }
+  } by {
+    one_finding_for_a_code(compared.sides, other, :seen(entry, :sold_out), entry.product.code)
+  }
+}
+
+// Each loss that counts toward the limits is that of a product whose code has no sold-out row.
+pub proof fn sold_out_product_is_no_loss(compared: Compared, row: Row) {
+  require compared.is_right(), compared.sides.rows.has(row), row.listing is :sold_out(_, _)
+
+  claim every loss in findings.losses_in(
+    compared.found, compared.upload, compared.limits.max_drop,
+  ) {
+    loss.product().code != row.code
+  } by {
+    sold_out_code_is_matched(compared.sides, loss, row.code)
+  }
+}
+
 // No upload removes a guarded product or collapses its price, whatever its options. Nor does one
-// whose losses are too many do that to any product.
+// whose losses are too many do that to any product that isn't sold out.
 pub proof fn guarded_product_is_safe(compared: Compared, entry: Entry) {
   require compared.is_right(), compared.sides.accepted.has(entry)
-  require entry.guard is not none or compared.terms().is_mass_loss
+  require entry.guard is not none
+    or (compared.terms().is_mass_loss and not is_sold_out(compared.sides.rows, entry.product.code))
 
   spec was = entry.product
   claim any kept in compared.entries {
@@ -232,12 +307,12 @@ pub proof fn guarded_product_is_safe(compared: Compared, entry: Entry) {
   }
 }
 
-// The portal loses a product by this change, or sees its price collapse.
-spec fn is_harmful(change: Change, max_drop: Int) -> Bool {
+// By this change the portal loses a product that isn't sold out, or sees a price collapse.
+spec fn is_harmful(change: Change, rows: [Row], max_drop: Int) -> Bool {
   match change {
     :add(_) => false
     :change(prior, product) => product.offer.price * 100 < prior.price * (100 - max_drop)
-    :remove(_) => true
+    :remove(prior) => not is_sold_out(rows, prior.code)
   }
 }
 
@@ -246,10 +321,11 @@ pub proof fn harm_is_limited(compared: Compared) {
   require compared.is_right()
 
   spec limits = compared.limits
-  spec harm = compared.list.count(change => is_harmful(change, limits.max_drop))
+  spec harm =
+    compared.list.count(change => is_harmful(change, compared.sides.rows, limits.max_drop))
   claim harm < limits.hold_from or harm * 100 <= compared.sides.accepted.size * limits.max_loss
 
-  harm_is_the_losses(compared.found, compared.terms())
+  harm_is_the_losses(compared.sides, compared.found, compared.terms())
 }
 
 // An upload of the export with this time had a row that gave the accepted product this price, under

@@ -148,13 +148,33 @@ pub proof fn entry_is_seen(compared: Compared, entry: Entry) {
   }
 }
 
-proof fn harm_is_the_losses(found: [Finding], terms: Terms) {
-  claim findings.changes_of(found, terms).count(change => is_harmful(change, terms.max_drop))
+proof fn sold_out_is_sighted(rows: [Row], code: Text) {
+  claim is_sold_out(rows, code) == (findings.own_sighting(rows, code) == :sold_out)
+}
+
+// It's `unusable` if another row of that code disagrees.
+proof fn sold_out_code_is_matched(sides: Sides, finding: Finding, code: Text) {
+  require sides.is_due(finding)
+  require sides.rows.any(row => row.code == code and row.listing is :sold_out(_, _))
+
+  claim if is_about(finding, code) { finding is :seen(_, :sold_out | :unusable) }
+
+  prove findings.own_sighting(sides.rows, code) is some(:sold_out | :unusable)
+}
+
+proof fn harm_is_the_losses(sides: Sides, found: [Finding], terms: Terms) {
+  require every finding in found { sides.is_due(finding) }
+
+  claim findings.changes_of(found, terms)
+      .count(change => is_harmful(change, sides.rows, terms.max_drop))
     == if terms.is_mass_loss {
       0
     } else {
       findings.losses_in(found, terms.upload, terms.max_drop).size
     }
 
-  if found.last() is some(last) { harm_is_the_losses(found[..found.size - 1], terms) }
+  if found.last() is some(last) {
+    harm_is_the_losses(sides, found[..found.size - 1], terms)
+    sold_out_is_sighted(sides.rows, last.product().code)
+  }
 }
