@@ -240,13 +240,11 @@ pub proof fn sold_out_row_changes_nothing(compared: Compared, row: Row) {
     if is_change_to(change, row.code) { change is :remove(_) }
   }
 
-  members(compared)
   prove every finding in compared.found {
     if compared.change(finding) is some(change) and is_change_to(change, row.code) {
       change is :remove(_)
     }
   } by {
-    keeps_to_its_codes(finding, compared.terms())
     sold_out_code_is_matched(compared.sides, finding, row.code)
   }
 }

@@ -158,8 +158,6 @@ proof fn sold_out_code_is_matched(sides: Sides, finding: Finding, code: Text) {
   require sides.rows.any(row => row.code == code and row.listing is :sold_out(_, _))
 
   claim if is_about(finding, code) { finding is :seen(_, :sold_out | :unusable) }
-
-  prove findings.own_sighting(sides.rows, code) is some(:sold_out | :unusable)
 }
 
 proof fn harm_is_the_losses(sides: Sides, found: [Finding], terms: Terms) {

@@ -87,12 +87,10 @@ proof fn portal_gets_product(
 
   claim after.get(code) == offer_at(compared.after(finding)?.product, code)
 
-  members(compared)
   portal_has_prior(compared.sides, portal, finding)
   prove every other in compared.found {
     if compared.change(other) is some(change) and is_change_to(change, code) { other == finding }
   } by {
-    keeps_to_its_codes(other, compared.terms())
     one_finding_for_a_code(compared.sides, other, finding, code)
   }
 }
