@@ -1,4 +1,5 @@
 // These tests run the real main on a simulated machine.
+import io
 import sim
 import time
 import server/scenarios {
@@ -406,6 +407,75 @@ test "a store that was tampered with is reported, and its lists stay as they are
     }
 
     expect changes_in(2) == ["change A 5000 A 5100 김"] and not has_list(3)
+  })
+}
+
+fn already_published(number: Int) -> Text {
+  "list {number} is already published, but the catalog is older\n"
+}
+
+fn failed_because(reason: Str) -> CommandResult {
+  CommandResult {
+    exit_code: 1,
+    stderr: "\"mart\": failed: {reason}\"mart\": left for the next run\n",
+  }
+}
+
+test "a restored catalog doesn't reuse the number of a list that was archived" with scenarios {
+  with_machine(() => {
+    _ = upload(feed_of(["A 김 5000"]))
+    io.copy_file("store/state/mart/catalog", "backup")
+    _ = upload(feed_of(["A 김 5000", "B 쌀 30000"]))
+    io.copy_file("store/state/mart/catalog", "current")
+    io.rename("store/lists", "archive")
+
+    io.copy_file("backup", "store/state/mart/catalog")
+    expect upload(feed_of(["A 김 4000"])) == failed_because(already_published(2))
+    expect not has_list(2)
+
+    io.copy_file("current", "store/state/mart/catalog")
+    expect run_command("once inbox store").exit_code == 0
+    expect changes_in(3) == ["change A 5000 A 4000 김"]
+  })
+}
+
+test "a lost catalog doesn't start again while any list remains, and others go on" with scenarios {
+  with_machine(() => {
+    write_file(
+      "store/lists/mart/00000003.tsv",
+      "#changes\t3\t2026-12-01T02:00:00.000Z\naction\told_code\told_price\t{products.columns}\n"
+        + "change\tA\t5100\tA\t5000\t김\t\t\t\t\n#end\t1\n",
+    )
+
+    text = whole_feed_from("12", "A 4000 김\n")
+    write_file("inbox/shop.tsv", text)
+    expect upload(text) == CommandResult {
+      ..failed_because(already_published(1)),
+      stdout: "\"shop\": list 1 (1 added, 0 changed, 0 renumbered, 0 removed), 1 accepted, 0 in doubt\n",
+    }
+  })
+}
+
+test "an approval says that the catalog is behind, whether or not that has the hold"
+    with scenarios {
+  with_machine(() => {
+    prepare_hold()
+    io.copy_file("store/state/mart/catalog", "backup")
+    _ = run_command(approve_hold)
+    io.rename("store/lists", "archive")
+    if each(false, true) {
+      io.remove_tree("store/state")
+    } else {
+      io.copy_file("backup", "store/state/mart/catalog")
+    }
+
+    number = if io.exists("store/state") { 2 } else { 1 }
+    for command in [approve_hold, "approve store mart 2026-12-01T05:00:00Z"] {
+      expect run_command(command)
+        == CommandResult { exit_code: 2, stderr: "pricewatch: {already_published(number)}" }
+    }
+
+    expect not io.exists("store/lists")
   })
 }
 
