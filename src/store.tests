@@ -1,3 +1,4 @@
+import random
 import system { FakeDisk, FileTime }
 import ./comparing
 import ./feed { Row }
@@ -90,4 +91,86 @@ test "a rename that a kill left unsynced isn't built on, if the power then fails
 
   last_list = shelf().recover()?.header.last_list
   expect published() == if last_list == 2 { "00000001.tsv 00000002.tsv" } else { "00000001.tsv" }
+}
+
+const catalog_file = "store/state/mart/catalog"
+
+type Files = Map<Text, List<u8>>
+
+fn files_at(prefix: Str) -> Files {
+  var files = copy Fs.files
+  files.retain((path, _) => path.starts_with(prefix))
+  files
+}
+
+// Puts one file or folder back as the backup has it, which may be not at all.
+fn restore(backup: Files, prefix: Str) {
+  here = io.Folder.open_to_edit(".")
+  here.remove_tree(prefix)
+  for path, contents in backup {
+    if not path.starts_with(prefix) { continue }
+    here.make_folders(path.cut_last('/').0)
+    here.save(path, contents)
+  }
+}
+
+// Every list that was ever in the portal's folder.
+data Portal { seen: Files = Map() }
+
+fn Portal.look(edit self) {
+  for path, list in files_at("store/lists/") { expect @seen.get_or_insert(path, list) == list }
+  for number in 1..=@seen.size {
+    expect @seen.has("store/lists/mart/{lists.file_name(number)}")
+  }
+}
+
+test "however lists are archived and catalogs restored, no number is used twice" (seed: u32) {
+  var rng = random.new(seed), portal = Portal {}, current: Files = Map()
+  var backups: List<Files> = [Map()]  // To restore the first is to lose the catalog.
+  for step in 0..60 {
+    part = if rng.below(2) == 0 { catalog_file } else { "store/state" }
+    match rng.below(8) {
+      0 => io.remove_tree("store/lists")
+      1 => io.remove("store/lists/mart/{lists.file_name(portal.seen.size - rng.below(3))}")
+      2 => restore(backups[rng.below(backups.size)], part)
+      3 => restore(current, part)
+      _ if (shelf().open_catalog()?.header.last_list else 0) < portal.seen.size => {
+        before = files_at("store/")
+        expect upload(1000 + step) fails ListExists { .. }
+        expect files_at("store/") == before
+      }
+      else => {
+        // A backup may have what an interrupted upload left.
+        Fs.failing_changes = [rng.below(30)]
+        _ = upload(1100 + step) catch io.Error(_) { none }
+        Fs.failing_changes = []
+        backups.push(files_at("store/state"))
+        _ = shelf().recover()
+        portal.look()
+
+        expect upload(1000 + step) == portal.seen.size + 1
+        current = files_at("store/state")
+      }
+    }
+
+    portal.look()
+  }
+}
+
+test "however a commit is interrupted, a number that the portal has seen stays used" {
+  _ = upload(100)
+  backup = files_at("store/state")
+  is_power_cut = each(false, true)
+  passing = each(0..=40)
+  if is_power_cut { Disk.power_loss_after = passing } else { Fs.failing_changes = [passing] }
+  list = upload(120) catch _ { none }
+  if passing == 40 { expect list == 2 }
+
+  was_seen = Fs.files.has("store/lists/mart/00000002.tsv")
+  Fs.failing_changes = []
+  if is_power_cut { Disk.restart(each(0..10)) }
+
+  io.remove_tree("store/lists")
+  restore(backup, "store/state")
+  if was_seen { expect upload(130) fails ListExists { number: 2 } }
 }
