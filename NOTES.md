@@ -19,6 +19,7 @@
 12. An approval happens wholly or not at all, even if it's killed or meets an upload.
 13. A sold-out row never adds a product, or changes its code, price, details or link.
 14. Removals by sold-out rows never count toward the limits for a hold.
+15. Archiving my lists, and losing or restoring my catalog, never gets a list's number reused.
 
 ## Other rules
 - A feed has the format that README.md defines, in UTF-8. A merchant who exports EUC-KR has to convert it first.
@@ -57,6 +58,7 @@
 - Names that begin with a dot or don't end in .tsv are ignored, and so is all that's in a subfolder. Nothing in the inbox is changed, and deleting a merchant's file removes no products.
 - Uploads are taken one at a time, so a large one delays the others. One that's replaced before its turn is skipped.
 - Only one `watch` or `once` may use a store at a time. `watch` exits if its inbox is removed or moved.
-- If a merchant's catalog is damaged, or its next list's number is already published, its uploads fail until someone repairs the store.
+- If a merchant's catalog or the record of its last number is damaged, or the catalog is behind any list ever published, its uploads and approvals fail until someone repairs the store. The "already published" message names the list after the catalog's, and comes before any refusal of the feed.
+- A list counts as published once its number is recorded, even if a kill keeps it from the portal until the next run.
 - Lists are never deleted, and `replay` needs all of them.
 - Uploads go on after a published list is lost, so that an operator can archive old lists. A portal that hadn't read the lost one can't catch up.

@@ -1,4 +1,5 @@
 // The files in which the portal receives changes. README.md describes the format.
+import crc
 import io
 import time
 import ./changes { Change }
@@ -23,6 +24,12 @@ pub fn save(path: Path, number: Int, exported: Moment, take found: Sorted<Change
 
     add("#end\t{count}\n")
   })
+}
+
+pub fn checksum(path: Path) -> u32 {
+  var sum: u32 = 0
+  io.open(path).read_with(chunk => { sum = crc.crc32c(sum, chunk) })
+  sum
 }
 
 // Fails unless this is the whole of the list with that number.

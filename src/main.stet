@@ -17,6 +17,7 @@ import ./watcher { Settings, Watcher }
 claim never uses Shelf.commit except [intake.take_upload, approving.approve]
 claim never uses Shelf.save_catalog except [Shelf.commit]
 claim never uses Shelf.publish except [Shelf.commit, Shelf.recover]
+claim never uses Shelf.issue except [Shelf.publish, Shelf.recover]
 
 // Turns merchants' whole catalogs into numbered lists of changes.
 type Command =
@@ -126,7 +127,10 @@ fn print_holds(store_folder: Path) -> Bool {
 
 fn approve(store_folder: Path, merchant: Str, hold: Moment, options: ApproveOptions) {
   // This comes first, so that a misspelled store or merchant leaves nothing behind.
-  _ = open_catalog(store_folder, merchant)
+  shelf = Shelf.of(store_folder, merchant)
+  if shelf.open_catalog() is none and shelf.last_published() == 0 {
+    fail UnknownMerchant { name: merchant }
+  }
 
   space = Space {
     folder: store.scratch(store_folder),
@@ -135,7 +139,7 @@ fn approve(store_folder: Path, merchant: Str, hold: Moment, options: ApproveOpti
 
   io.make_folders(space.folder, durable: false)
   approval = Approval { hold, only: options.only }
-  (list, tally) = approving.approve(Shelf.of(store_folder, merchant), approval, space)
+  (list, tally) = approving.approve(shelf, approval, space)
   Console.line("{merchant}: {tally.summary(list)}")
 }
 

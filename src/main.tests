@@ -301,7 +301,7 @@ test "a file that can't be looked at doesn't stop other merchants' uploads" with
 }
 
 // One upload and one scan make fewer calls to the disk than this.
-const most_calls = 150
+const most_calls = 220
 
 test "whichever call to the disk fails, the watcher goes on and catches up" with scenarios {
   passing = each(0..=most_calls)
@@ -391,7 +391,8 @@ test "a store that was tampered with is reported, and its lists stay as they are
     _ = upload(feed_of(["A 김 5100"]))
 
     left = "\"mart\": left for the next run\n"
-    write_file("store/state/mart/catalog", backup[..backup.size - 1])
+    current = read_file_bytes("store/state/mart/catalog") else panic("it was accepted")
+    write_file("store/state/mart/catalog", current[..current.size - 1])
     expect upload(feed_of(["A 김 5200"])) == CommandResult {
       exit_code: 1,
       stderr: "\"mart\": failed: \"store/state/mart/catalog\" is damaged\n{left}",

@@ -5,6 +5,9 @@
 // the portal's folder. Replacing the catalog is the commit. After a crash before it, the staged
 // list is never published, and the next one overwrites it. After a later crash, `recover` publishes
 // it.
+//
+// An operator may archive the lists, and lose or restore the catalogs. So the last list's number is
+// also recorded in a third place, just before that list is published.
 import bytes { Bytes }
 import file_changes
 import io
@@ -16,7 +19,14 @@ import ./rules { Entry }
 import ./sorting { Sorted }
 
 // One merchant's part of the store.
-pub type Shelf { state: Path, published: Path, locks: Path, lock_file: Path }
+pub type Shelf {
+  state: Path,
+  published: Path,
+  numbers: Path,
+  number_file: Path,
+  locks: Path,
+  lock_file: Path,
+}
 
 // The latest upload that was accepted.
 pub data Source { exported: Moment, file: Version }
@@ -25,6 +35,12 @@ pub data Source { exported: Moment, file: Version }
 pub data Header { last_list: Int, source: Source, products: Int }
 
 Header is Bytes { is_saved = true }
+
+// A number that has been given out. A backup may bring back a list that was staged with the same
+// number and never accepted, so the checksum says which list it was given to.
+data Issued { number: Int, checksum: u32? }
+
+Issued is Bytes { is_saved = true }
 
 // The catalog was removed, or restored from a backup. To go on would reuse a list's number.
 pub data ListExists { number: Int }
@@ -39,6 +55,8 @@ pub fn Shelf.of(store: Path, merchant: Str) -> Shelf {
   Shelf {
     state: "{store}/state/{merchant}",
     published: "{store}/lists/{merchant}",
+    numbers: "{store}/numbers",
+    number_file: "{store}/numbers/{merchant}",
     locks: "{store}/locks",
     lock_file: "{store}/locks/{merchant}",
   }
@@ -81,8 +99,41 @@ pub fn Catalog.next(edit self) -> Entry? {
 // lock.
 pub fn Shelf.has_staged_list(self) -> Bool { lists.last_number(@state) > 0 }
 
+// Returns the highest number that the portal may have seen, or 0. In a store from before numbers
+// were recorded, only the remaining lists can tell.
+pub fn Shelf.last_published(self) -> Int {
+  remaining = lists.last_number(@published) catch io.Error { reason: :missing, .. } { 0 }
+  max(@last_issued().number, remaining)
+}
+
+fn Shelf.last_issued(self) -> Issued {
+  var input = io.reader(@number_file) catch io.Error { reason: :missing, .. } {
+    return Issued { number: 0, checksum: none }
+  }
+
+  records.next<Issued>(edit input) else fail Damaged { path: input.name }
+}
+
+fn Shelf.issue(self, issued: Issued) {
+  var record = List<u8>()
+  records.append(issued, edit record)
+  io.make_folders(@numbers)
+  io.save(@number_file, record)
+}
+
 // Finishes what an interrupted commit left, and returns the catalog. The caller holds the lock.
 pub fn Shelf.recover(self) -> Catalog? {
+  // Nothing goes on from a catalog that's behind the recorded number, or a list that remains.
+  claim if succeeds {
+    any Shelf.last_issued returned issued { issued.number <= (result?.header.last_list else 0) }
+  }
+
+  claim if succeeds {
+    every lists.last_number(_) returned remaining { remaining <= (result?.header.last_list else 0) }
+  }
+
+  claim if fails ListExists { Shelf.publish never called and Shelf.issue never called }
+
   // A list that was staged, but whose catalog was never saved, isn't published.
   claim before Shelf.publish(_, number) {
     any Shelf.open_catalog returned some(saved) { saved.header.last_list == number }
@@ -92,16 +143,28 @@ pub fn Shelf.recover(self) -> Catalog? {
   claim before Shelf.open_catalog(_) { io.sync(@state) returned _ }
   claim before io.sync(folder) { folder == @published or io.sync(@published) returned _ }
 
-  if not io.exists(@state) { return none }
-  _ = file_changes.remove_temps(@state)
+  if io.exists(@state) { _ = file_changes.remove_temps(@state) }
 
   // A kill can leave a rename visible but not yet durable. The list's new name goes first, so that
   // it can't lose both.
   io.sync(@published)
   io.sync(@state)
 
-  catalog = try @open_catalog()
-  if io.exists(@staged(catalog.header.last_list)) { @publish(catalog.header.last_list) }
+  catalog = @open_catalog()
+  number = catalog?.header.last_list else 0
+  if number < @last_published() { fail ListExists { number: number + 1 } }
+  if catalog is none { return none }
+
+  issued = @last_issued()
+  staged = @staged(number)
+  if io.exists(staged) and (issued.number < number or issued.checksum == lists.checksum(staged)) {
+    io.make_folders(@published)  // It may have been archived since.
+    @publish(number)
+  } else if issued.number < number {
+    // This store is from before numbers were recorded.
+    @issue(Issued { number, checksum: none })
+  }
+
   catalog
 }
 
@@ -139,16 +202,13 @@ pub fn Shelf.commit(self, last_list: Int, source: Source, take outcome: Outcome)
   io.make_folders(@state)
   io.make_folders(@published)
 
-  // Even with no changes, since the portal would go on with prices that this catalog never had.
-  number = last_list + 1
-  if io.exists("{@published}/{lists.file_name(number)}") { fail ListExists { number } }
-
   header = Header { last_list, source, products: tally.products }
   if tally.changes() == 0 {
     @save_catalog(header, entries)
     return none
   }
 
+  number = last_list + 1
   lists.save(@staged(number), number, source.exported, changes)
   @save_catalog(Header { ..header, last_list: number }, entries)
   @publish(number)
@@ -158,6 +218,12 @@ pub fn Shelf.commit(self, last_list: Int, source: Source, take outcome: Outcome)
 fn Shelf.staged(self, number: Int) -> Path { "{@state}/{lists.file_name(number)}" }
 
 fn Shelf.publish(self, number: Int) {
+  // The portal never sees a number that isn't recorded.
+  claim before io.rename(_, _, _) {
+    any Shelf.issue(_, issued) returned _ { issued.number == number }
+  }
+
+  @issue(Issued { number, checksum: lists.checksum(@staged(number)) })
   io.rename(@staged(number), "{@published}/{lists.file_name(number)}")
 }
 

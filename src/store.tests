@@ -63,6 +63,31 @@ test "a lost catalog doesn't lead to a list being replaced" {
   expect upload(120) fails ListExists { number: 1 }
 }
 
+test "an older store's number is recorded by its next upload, even with no changes" {
+  _ = upload(100)
+  io.remove_tree("store/numbers")
+  io.remove_tree("store/lists")
+  expect upload(100) is none
+  io.remove_tree("store/state")
+  expect upload(120) fails ListExists { number: 1 }
+}
+
+test "a damaged record of the number isn't taken for none" {
+  _ = upload(100)
+  saved = io.read("store/numbers/mart")
+  io.save("store/numbers/mart", saved[..each(0..saved.size)])
+  expect upload(120) fails Damaged { path: "store/numbers/mart" }
+}
+
+test "a list that a kill held up is published, even if its folder has been archived" {
+  _ = upload(100)
+  io.rename("store/lists/mart/00000001.tsv", "store/state/mart/00000001.tsv")
+  io.remove_tree("store/lists")
+  if each(false, true) { io.remove_tree("store/numbers") }
+  _ = shelf().recover()
+  expect published() == "00000001.tsv"
+}
+
 test "a catalog that was cut short isn't taken for a smaller one" {
   _ = upload(100)
   saved = io.read("store/state/mart/catalog")
@@ -73,6 +98,7 @@ test "a catalog that was cut short isn't taken for a smaller one" {
 test "a rename that a kill left unsynced isn't built on, if the power then fails" {
   _ = upload(100)
   first_catalog = io.read("store/state/mart/catalog")
+  first_number = io.read("store/numbers/mart")
   _ = upload(120)
 
   // Go back to before the second commit, and redo one or both of its renames without their syncs.
@@ -83,6 +109,8 @@ test "a rename that a kill left unsynced isn't built on, if the power then fails
   if each(false, true) {
     io.sync("store/state/mart")
     io.rename("store/state/mart/00000002.tsv", "store/lists/mart/00000002.tsv", durable: false)
+  } else {
+    io.save("store/numbers/mart", first_number)
   }
 
   Disk.power_loss_after = each(0..10)

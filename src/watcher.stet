@@ -12,7 +12,7 @@ import ./feed { Refusal }
 import ./holding { Limits }
 import ./intake { Report }
 import ./sorting { Space }
-import ./store { Shelf }
+import ./store { ListExists, Shelf }
 
 // How long to wait after a failure of our own, such as a full disk.
 const retry_delay = 1m
@@ -89,7 +89,8 @@ fn Watcher.recover(edit self) {
       _turn = shelf.try_lock() else continue
       _ = shelf.recover()
     } catch e {
-      @complain(merchant, "{e}")
+      // A catalog that's behind is reported when an upload meets it.
+      if e is not ListExists(_) { @complain(merchant, "{e}") }
       continue
     }
 
