@@ -676,6 +676,39 @@ test "a broken export's losses wait in their holds until one is approved" with s
   })
 }
 
+test "a large wrong feed's own additions don't keep the real shop from being held" with scenarios {
+  with_machine(() => {
+    real = "A 5000 김\nB 30000 쌀\n"
+    five = "C 10000 감\nD 10000 배\nE 10000 귤\nF 10000 밤\nG 10000 콩\n"
+    wrong = "{five}H 10000 무\nI 10000 파\nJ 10000 꿀\n"
+    mended = "{real}{five}H 10000 무\n"
+    waiting = "no changes, 10 accepted, 2 in doubt"
+    uploads: List<(Text, Text)> = [
+      (
+        whole_feed_from("09", real),
+        "list 1 (2 added, 0 changed, 0 renumbered, 0 removed), 2 accepted, 0 in doubt",
+      ),
+      (
+        whole_feed_from("10", wrong),
+        "list 2 (8 added, 0 changed, 0 renumbered, 0 removed), 10 accepted, 2 in doubt",
+      ),
+      (whole_feed_from("10", wrong.lines().reversed().join("\n") + "\n"), waiting),
+      (feed_from("11", five, ""), waiting),
+      (whole_feed_from("12", wrong), "{waiting}, 2 held"),
+      (whole_feed_from("13", mended), waiting),
+      (
+        whole_feed_from("14", mended),
+        "list 3 (0 added, 0 changed, 0 renumbered, 2 removed), 8 accepted, 0 in doubt",
+      ),
+    ]
+
+    for (text, report) in uploads {
+      ended = upload(text, "--hold-from 2")
+      expect ended.exit_code == 0 and ended.stdout == "\"mart\": {report}\n"
+    }
+  })
+}
+
 const broken_rows = "B 300 쌀\nZ 90 배\nD 700 감\n"
 const approve_hold = "approve store mart 2026-12-01T02:00:00Z"
 
