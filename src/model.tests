@@ -76,6 +76,8 @@ data Model {
   guarded: Set<Code> = Set(),
   // What the last whole feed confirmed: a drop's row, or none for a removal.
   confirmed: Map<Code, Line?> = Map(),
+  // How many products were accepted just after each export's last whole sending.
+  size_after: Map<Int, Int> = Map(),
 }
 
 fn Model.upload(edit self, lines: [Line], export: Int, is_whole: Bool) {
@@ -128,7 +130,10 @@ fn Model.upload(edit self, lines: [Line], export: Int, is_whole: Bool) {
     }
   }
 
-  if is_whole { @hold_or_carry_out(export, before.size, sold_out) }
+  if is_whole {
+    @hold_or_carry_out(export, before.size, sold_out)
+    @size_after[export] = @accepted.size
+  }
 }
 
 fn Model.miss(edit self, code: Code, export: Int, is_whole: Bool) {
@@ -138,7 +143,11 @@ fn Model.miss(edit self, code: Code, export: Int, is_whole: Bool) {
 
 fn Model.hold_or_carry_out(edit self, export: Int, accepted: Int, sold_out: [Code]) {
   losses = @confirmed.count((code, _) => not @guarded.has(code) and not sold_out.has(code))
-  are_too_many = losses >= @limits.hold_from and losses * 100 > accepted * @limits.max_loss
+  earlier = @size_after.filter_map((other, size) => if other < export { some(size) } else { none })
+  var counts: List<Int> = [accepted]
+  if earlier.size >= 2 { counts.push(earlier[earlier.size - 2]) }
+  are_too_many =
+    losses >= @limits.hold_from and counts.any(count => losses * 100 > count * @limits.max_loss)
   for code, line in copy @confirmed {
     if (are_too_many and not sold_out.has(code)) or @guarded.has(code) {
       @guarded.add(code)
@@ -543,6 +552,35 @@ test "so does a shop that sells out while its export is broken" (seed: u32) {
   }
 
   check(steps, Limits { ..usual, hold_from: each(1, 2) })
+}
+
+// And few shops change size so quickly that it matters which count their losses are measured by.
+test "so does a shop that swells and shrinks" (seed: u32) {
+  var rng = random.new(seed), steps = List<Step>()
+  uploads: List<Step> = [
+    :export(:intact),
+    :export(:intact),
+    :export(:intact),
+    :export(:with_garbled_row),
+    :resend(:intact),
+    :resend(:with_garbled_row),
+  ]
+  own = 1 + rng.below(2)
+  for round in 0..10 {
+    // It exports its own few products, and then all of the others instead.
+    for code in Code.all {
+      line = Line { code, details: Details.all[Int(code)], price: :full, has_link: true }
+      steps.push(if (Int(code) < own) == (round % 2 == 0) { :set(line) } else { :delist(code) })
+    }
+
+    for _ in 0..2 + rng.below(5) {
+      steps.push(uploads[rng.below(uploads.size)])
+      steps.push(:approve(Code.all[rng.below(4)], none))
+    }
+  }
+
+  max_losses: [Percent; 4] = [25, 34, 50, 67]
+  check(steps, Limits { ..usual, hold_from: 1, max_loss: max_losses[rng.below(4)] })
 }
 
 // Some of the codes, once each and in any order. Many of them are lookalikes.
