@@ -20,6 +20,7 @@
 13. A sold-out row never adds a product, or changes its code, price, details or link.
 14. Removals by sold-out rows never count toward the limits for a hold.
 15. Archiving my lists, and losing or restoring my catalog, never gets a list's number reused.
+16. Losses that are too many by either count are held.
 
 ## Other rules
 - A feed has the format that README.md defines, in UTF-8. A merchant who exports EUC-KR has to convert it first.
@@ -31,7 +32,8 @@
 - A row is *sold out* if its price cell is exactly `품절` and it's otherwise good. It isn't a bad row, and draws no warning. If its code isn't in the catalog, it does nothing.
 - A sold-out row leaves its product as it is, and puts it in doubt as missing, in place of any doubt about a drop, even if the feed isn't whole. That doubt is like any other: a price or a bad row ends it, and a later whole export that lacks the product confirms it, as a loss.
 - A sold-out row in a whole feed removes a product that has been in doubt as missing since an earlier export, even if the upload's losses are held. If the product is guarded, the removal is held as its loss would be.
-- An upload's *losses* are the removals and extreme drops that it confirms, apart from those of guarded products and removals by sold-out rows. If they're at least `--hold-from`, and more than `--max-loss` percent of the products accepted before it, held ones included, all of them are *held* under its export's time. Those products stay as they are, and in doubt, and the rest of the upload goes through.
+- An upload's *losses* are the removals and extreme drops that it confirms, apart from those of guarded products and removals by sold-out rows. If they're at least `--hold-from`, and more than `--max-loss` percent of either *count*, all of them are *held* under its export's time. Those products stay as they are, and in doubt, and the rest of the upload goes through.
+- The first count is of the products accepted just before the upload. The second is of those accepted just after the last but one of the earlier whole exports, if that's known, and may be 0. Both include held products. A resent export counts once, by its last whole sending, and an approval changes no count that's already taken.
 - A held product is *guarded* until one of its rows is accepted or its loss is approved. A plausible price is still accepted, by the `--max-drop` that the upload is read with.
 - An upload that confirms a held product's doubt, or leaves it as it was, keeps the product in its hold. One that ends or replaces the doubt takes it out, still guarded. Its next confirmed loss is then held under the confirming export's time, whatever the options.
 - A hold is logged whenever an upload puts products into it. An export that's sent again with other rows may add to its own hold, and its losses are counted afresh.

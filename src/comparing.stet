@@ -99,13 +99,14 @@ pub fn compare<E>(
   take rows: Sorted<Row>,
   upload: Upload,
   limits: Limits,
+  earlier_size: Int?,
   space: Space,
   next_accepted: fn() -> Entry? fails E,
 ) -> Outcome {
   // Each accepted product is decided about once, with its own rows or else its only lookalike's,
   // and the outcome has just what was decided.
   claim if succeeds and result.was_read_faithfully() {
-    result.compared(rows.owed, upload, limits).is_right()
+    result.compared(rows.owed, upload, limits, earlier_size).is_right()
   }
 
   // So the changes lead from the old catalog to the new one.
@@ -115,7 +116,7 @@ pub fn compare<E>(
         and promises.shows(after, result.entries.owed)
     }
   } by {
-    promises.list_leads_to_catalog(result.compared(rows.owed, upload, limits), portal)
+    promises.list_leads_to_catalog(result.compared(rows.owed, upload, limits, earlier_size), portal)
   }
 
   // The store relies on the tally, to know whether there's a list and where the catalog ends.
@@ -147,7 +148,7 @@ pub fn compare<E>(
     )
   }
 
-  is_mass_loss = limits.is_mass_loss(comparison.loss_count, accepted)
+  is_mass_loss = limits.is_mass_loss(comparison.loss_count, accepted, earlier_size)
   spec found = comparison.found
   var outcome = decide_losses(comparison, is_mass_loss)
   outcome.accepted = proof_only(catalog.read())
@@ -155,7 +156,8 @@ pub fn compare<E>(
     proof_only(outcome.were_passes_faithful and rows.is_faithful and by_details.is_faithful)
   proof if outcome.was_read_faithfully() {
     findings.as_many_losses(outcome.found, found, upload, limits.max_drop)
-    prove outcome.compared(old rows.owed, upload, limits).terms().is_mass_loss == is_mass_loss
+    prove outcome.compared(old rows.owed, upload, limits, earlier_size).terms().is_mass_loss
+      == is_mass_loss
   }
 
   outcome

@@ -25,7 +25,7 @@ fn changes_from(accepted: Str, uploaded: Str, is_whole: Bool = true) -> Text {
   upload = Upload { exported: Moment.epoch(), is_whole }
   limits = Limits { max_drop: 50, hold_from: 20, max_loss: 20 }
   var outcome =
-    compare(rows.finish(), upload, limits, space, () => Entry { product: try catalog.pop() })
+    compare(rows.finish(), upload, limits, none, space, () => Entry { product: try catalog.pop() })
   var found = List<Text>()
   while outcome.changes.next() is some(change) {
     found.push(match change {

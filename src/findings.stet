@@ -168,6 +168,7 @@ pub spec data Compared {
   sides: Sides,
   upload: Upload,
   limits: Limits,
+  earlier_size: Int?,
   found: List<Finding>,
   entries: List<Entry>,
   list: List<Change>,
@@ -175,7 +176,7 @@ pub spec data Compared {
 
 pub spec fn Compared.terms(self) -> Terms {
   losses = losses_in(@found, @upload, @limits.max_drop).size
-  is_mass_loss = @limits.are_exceeded_by(losses, @sides.accepted.size)
+  is_mass_loss = @limits.are_exceeded_by(losses, @sides.accepted.size, @earlier_size)
   Terms { upload: @upload, max_drop: @limits.max_drop, is_mass_loss }
 }
 

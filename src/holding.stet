@@ -7,15 +7,18 @@ pub type Count = Int where it >= 1
 // What the operator lets uploads do by themselves.
 pub data Limits { max_drop: Percent, hold_from: Count, max_loss: Percent }
 
-// `accepted` is the size of the catalog before the upload.
-pub fn Limits.is_mass_loss(self, losses: Int, accepted: Int) -> Bool {
-  claim result == @are_exceeded_by(losses, accepted)
+// `accepted` is the size of the catalog before the upload, and `earlier_size` is from sizes.stet.
+pub fn Limits.is_mass_loss(self, losses: Int, accepted: Int, earlier_size: Int?) -> Bool {
+  claim result == @are_exceeded_by(losses, accepted, earlier_size)
 
-  losses >= @hold_from and i128(losses) * 100 > i128(accepted) * @max_loss
+  size = min(accepted, earlier_size else accepted)
+  losses >= @hold_from and i128(losses) * 100 > i128(size) * @max_loss
 }
 
-pub spec fn Limits.are_exceeded_by(self, losses: Int, accepted: Int) -> Bool {
-  not (losses < @hold_from or losses * 100 <= accepted * @max_loss)
+pub spec fn Limits.are_exceeded_by(self, losses: Int, accepted: Int, earlier_size: Int?) -> Bool {
+  losses >= @hold_from
+    and (losses * 100 > accepted * @max_loss
+      or (earlier_size is some(size) and losses * 100 > size * @max_loss))
 }
 
 // The product is removed, or its price collapses.

@@ -25,9 +25,16 @@ fn after(loss: Sighting, uploads: [(Sighting, Upload)]) -> Entry {
 
 test "a mass loss reaches the count, and is over the percentage with no rounding" {
   limits = Limits { max_drop: 50, hold_from: 20, max_loss: 20 }
-  expect limits.is_mass_loss(20, 99) and limits.is_mass_loss(21, 104)
-  expect not limits.is_mass_loss(20, 100) and not limits.is_mass_loss(19, 19)
-  expect not Limits { ..limits, max_loss: 100 }.is_mass_loss(Int.max_value(), Int.max_value())
+  expect limits.is_mass_loss(20, 99, none) and limits.is_mass_loss(21, 104, none)
+  expect not limits.is_mass_loss(20, 100, none) and not limits.is_mass_loss(19, 19, none)
+  expect not Limits { ..limits, max_loss: 100 }.is_mass_loss(Int.max_value(), Int.max_value(), none)
+}
+
+test "it's measured against the smaller of the two counts" {
+  limits = Limits { max_drop: 50, hold_from: 20, max_loss: 20 }
+  expect limits.is_mass_loss(1000, 5000, 1000) and not limits.is_mass_loss(1000, 5000, 5000)
+  expect limits.is_mass_loss(20, 99, 5000) and limits.is_mass_loss(20, 5000, 0)
+  expect not limits.is_mass_loss(19, 5000, 0)
 }
 
 test "a held drop keeps its hold and its first price, and has the last whole feed's row" {

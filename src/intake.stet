@@ -8,6 +8,7 @@ import ./feed { BadRow, Gap, Parser, Refusal, Row }
 import ./holding { Limits }
 import ./outcomes { Tally }
 import ./rules { Upload }
+import ./sizes { Sizes }
 import ./sorting { Sorter, Space }
 import ./store { Shelf, Source }
 
@@ -36,14 +37,30 @@ pub fn take_upload(
 ) -> Taken {
   // A feed is compared under its own time and the operator's limits, and as whole only if the
   // parser found it so.
-  claim before comparing.compare(_, upload, used, _, _) {
+  claim before comparing.compare(_, upload, used, _, _, _) {
     used == limits
       and (last feed.parse_opening returned stated and upload.exported == stated)
       and (last Parser.gap returned gap and upload.is_whole == (gap is none))
   }
 
+  // Its losses are measured by the saved sizes, which are then saved with its own.
+  claim before comparing.compare(_, upload, _, earlier_size, _, _) {
+    any Shelf.recover returned saved {
+      earlier_size == (saved?.header.source.sizes else Sizes {}).earlier(upload.exported)
+    }
+  }
+
+  claim before Shelf.commit(_, _, source, made) {
+    last Parser.gap returned gap
+      and any Shelf.recover returned saved {
+        upload = Upload { exported: source.exported, is_whole: gap is none }
+        source.sizes
+          == (saved?.header.source.sizes else Sizes {}).after(upload, made.tally.products)
+      }
+  }
+
   // A feed with no closing line is never taken for a whole one.
-  claim before comparing.compare(_, upload, _, _, _) {
+  claim before comparing.compare(_, upload, _, _, _, _) {
     if upload.is_whole {
       any Parser.add_line(_, line, _) returned _ { feed.closing_count(line) is not none }
     }
@@ -104,14 +121,16 @@ pub fn take_upload(
   if has_changed(file, settled) { return :unsettled }
 
   upload = Upload { exported, is_whole: parser.gap() is none }
-  outcome = comparing.compare(rows.finish(), upload, limits, space, () => {
+  known = header?.source.sizes else Sizes {}
+  outcome = comparing.compare(rows.finish(), upload, limits, known.earlier(exported), space, () => {
     if edit catalog is some(accepted) { accepted.next() } else { none }
   })
 
   tally = copy outcome.tally
+  source = Source { exported, file: settled, sizes: known.after(upload, tally.products) }
   :accepted(Report {
     exported,
-    list: shelf.commit(header?.last_list else 0, Source { exported, file: settled }, outcome),
+    list: shelf.commit(header?.last_list else 0, source, outcome),
     tally,
     gap: parser.gap(),
     bad_rows: parser.bad_rows,

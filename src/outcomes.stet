@@ -57,9 +57,23 @@ pub spec fn Outcome.was_read_faithfully(self) -> Bool {
   @was_sorted_faithfully() and findings.is_catalog(@accepted)
 }
 
-pub spec fn Outcome.compared(self, rows: [Row], upload: Upload, limits: Limits) -> Compared {
+pub spec fn Outcome.compared(
+  self,
+  rows: [Row],
+  upload: Upload,
+  limits: Limits,
+  earlier_size: Int?,
+) -> Compared {
   sides = Sides { accepted: @accepted, rows }
-  Compared { sides, upload, limits, found: @found, entries: @entries.owed, list: @changes.owed }
+  Compared {
+    sides,
+    upload,
+    limits,
+    earlier_size,
+    found: @found,
+    entries: @entries.owed,
+    list: @changes.owed,
+  }
 }
 
 pub spec fn Outcome.approved(self, approval: Approval) -> Approved {

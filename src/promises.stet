@@ -135,7 +135,8 @@ spec fn are_same_rows(a: [Row], b: [Row]) -> Bool {
 // They give the same catalog with the same doubts, and the same list in the same order.
 pub proof fn order_of_rows_is_ignored(a: Compared, b: Compared) {
   require a.is_right(), b.is_right(), are_same_rows(a.sides.rows, b.sides.rows)
-  require a.sides.accepted == b.sides.accepted, a.upload == b.upload, a.limits == b.limits
+  require a.sides.accepted == b.sides.accepted, a.earlier_size == b.earlier_size
+  require a.upload == b.upload, a.limits == b.limits
 
   claim a.entries == b.entries and a.list == b.list
 
@@ -314,7 +315,8 @@ spec fn is_harmful(change: Change, rows: [Row], max_drop: Int) -> Bool {
   }
 }
 
-// Whatever an upload says, its list has no more such changes than the operator allows.
+// Whatever an upload says, its list has no more such changes than the operator allows, by either
+// count.
 pub proof fn harm_is_limited(compared: Compared) {
   require compared.is_right()
 
@@ -322,6 +324,9 @@ pub proof fn harm_is_limited(compared: Compared) {
   spec harm =
     compared.list.count(change => is_harmful(change, compared.sides.rows, limits.max_drop))
   claim harm < limits.hold_from or harm * 100 <= compared.sides.accepted.size * limits.max_loss
+  claim if compared.earlier_size is some(size) {
+    harm < limits.hold_from or harm * 100 <= size * limits.max_loss
+  }
 
   harm_is_the_losses(compared.sides, compared.found, compared.terms())
 }

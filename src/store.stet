@@ -16,6 +16,7 @@ import ./lists
 import ./outcomes { Outcome }
 import ./records { Damaged }
 import ./rules { Entry }
+import ./sizes { Sizes }
 import ./sorting { Sorted }
 
 // One merchant's part of the store.
@@ -28,8 +29,8 @@ pub type Shelf {
   lock_file: Path,
 }
 
-// The latest upload that was accepted.
-pub data Source { exported: Moment, file: Version }
+// The latest upload that was accepted, and what it hands on to the next. Approvals leave it alone.
+pub data Source { exported: Moment, file: Version, sizes: Sizes = Sizes {} }
 
 // The first record of a catalog's file. Its entries follow, in order of code.
 pub data Header { last_list: Int, source: Source, products: Int }

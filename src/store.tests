@@ -23,6 +23,7 @@ fn upload(price: Won) -> Int? {
     rows.finish(),
     Upload { exported, is_whole: true },
     limits,
+    none,
     space,
     () => {
       if edit catalog is some(accepted) { accepted.next() } else { none }
