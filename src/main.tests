@@ -709,6 +709,29 @@ test "a large wrong feed's own additions don't keep the real shop from being hel
   })
 }
 
+const take_hold = "once inbox store --hold-from 1"
+const new_hold = "\"mart\": new hold 2026-12-01T02:00:00.000Z: 1 held until approved\n"
+
+// Leaves an upload in the inbox that holds A. It makes a list too, unless B's price is 30000.
+fn prepare_holding_upload(price: Int) {
+  _ = upload(whole_feed_from("09", "A 5000 김\nB 30000 쌀\n"))
+  _ = upload(whole_feed_from("10", "B 30000 쌀\n"))
+  write_file("inbox/mart.tsv", whole_feed_from("11", "B {price} 쌀\n"))
+}
+
+test "a hold whose list couldn't be published is logged by the next run" with scenarios {
+  with_machine(() => {
+    prepare_holding_upload(31_000)
+    main_host().edit_disk(disk => { disk.denied = ["store/lists/mart/00000002.tsv"] })
+    expect run_command(take_hold).exit_code == 1
+    expect run_command("holds store").stdout != holds_header
+
+    main_host().edit_disk(disk => disk.denied.clear())
+    expect run_command(take_hold) == CommandResult { stderr: new_hold } and has_list(2)
+    expect run_command(take_hold) == CommandResult {}
+  })
+}
+
 const broken_rows = "B 300 쌀\nZ 90 배\nD 700 감\n"
 const approve_hold = "approve store mart 2026-12-01T02:00:00Z"
 
