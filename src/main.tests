@@ -723,12 +723,65 @@ test "a hold whose list couldn't be published is logged by the next run" with sc
   with_machine(() => {
     prepare_holding_upload(31_000)
     main_host().edit_disk(disk => { disk.denied = ["store/lists/mart/00000002.tsv"] })
-    expect run_command(take_hold).exit_code == 1
-    expect run_command("holds store").stdout != holds_header
+    expect run_command(take_hold).exit_code == 1 and has_hold()
 
     main_host().edit_disk(disk => disk.denied.clear())
     expect run_command(take_hold) == CommandResult { stderr: new_hold } and has_list(2)
     expect run_command(take_hold) == CommandResult {}
+  })
+}
+
+fn has_hold() -> Bool { run_command("holds store").stdout != holds_header }
+
+test "whatever fails, a hold is logged exactly if it's saved" with scenarios {
+  price = each(30_000, 31_000)
+  with_machine(() => {
+    prepare_holding_upload(price)
+    var log = simulate(() => run_command(take_hold)).stderr
+
+    remove_file("inbox/mart.tsv")
+    log += run_command(take_hold).stderr
+    expect log.contains(new_hold) == has_hold()
+    expect run_command(take_hold) == CommandResult {}
+  })
+}
+
+test "wherever its upload is killed, a hold is logged, even if it then ends" with scenarios {
+  operation = each(1..=most_calls)
+  (price, is_approved) = each((30_000, true), (31_000, false))
+  with_machine(() => {
+    prepare_holding_upload(price)
+    (first, killed) = sim.pause_at_file_operation(
+      operation,
+      1s,
+      () => run_command(take_hold),
+      caller => sim.kill(caller),
+    )
+    if operation == most_calls { expect killed is none }
+
+    was_saved = has_hold()
+    if is_approved { _ = run_command(approve_hold) }
+    next = upload(whole_feed_from("12", "A 5000 김\nB 30000 쌀\n"))
+    expect (first.stderr + next.stderr).contains(new_hold) == was_saved and not has_hold()
+    if killed is none { expect first.stderr == new_hold and next.stderr == "" }
+  })
+}
+
+test "whichever call to the disk fails, a running watcher's hold is logged" with scenarios {
+  passing = each(0..=most_calls)
+  with_machine(() => {
+    prepare_holding_upload(each(30_000, 31_000))
+    watching = start_command("watch inbox store --hold-from 1")
+    wait(1s)
+    main_host().edit_disk(disk => { disk.failing_calls = [passing] })
+    wait(11s)
+    unused = main_host().edit_disk(disk => replace(edit disk.failing_calls, []))
+    if passing == most_calls { expect not unused.is_empty() }
+
+    wait(61s)
+    log = watching.stderr()
+    wait(2m)
+    expect log.contains(new_hold) and watching.stderr() == log
   })
 }
 
