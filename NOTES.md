@@ -21,6 +21,7 @@
 14. Removals by sold-out rows never count toward the limits for a hold.
 15. Archiving my lists, and losing or restoring my catalog, never gets a list's number reused.
 16. Losses that are too many by either count are held.
+17. Every hold that's saved is logged.
 
 ## Other rules
 - A feed has the format that README.md defines, in UTF-8. A merchant who exports EUC-KR has to convert it first.
@@ -37,6 +38,7 @@
 - A held product is *guarded* until one of its rows is accepted or its loss is approved. A plausible price is still accepted, by the `--max-drop` that the upload is read with.
 - An upload that confirms a held product's doubt, or leaves it as it was, keeps the product in its hold. One that ends or replaces the doubt takes it out, still guarded. Its next confirmed loss is then held under the confirming export's time, whatever the options.
 - A hold is logged whenever an upload puts products into it. An export that's sent again with other rows may add to its own hold, and its losses are counted afresh.
+- If an upload is interrupted or the log can't be written, its hold is logged at `watch`'s next scan or by the next `watch` or `once`, even if it has ended by then. The line is repeated until the store can record it. Holds from before the store kept that record count as logged.
 - Approval removes a hold's missing products, and gives each drop its row from the last whole feed. A drop whose new code is in the catalog by then stays held. If that leaves nothing to carry out, `approve` exits with 2.
 - An approval's list bears the last accepted export's time. It changes no other doubt, nor which exports count as older or later.
 - A merchant's uploads and approvals take turns. While an upload waits for an approval, other merchants' uploads go on, and `once` doesn't exit.

@@ -10,19 +10,12 @@ import ./outcomes { Tally }
 import ./rules { Upload }
 import ./sizes { Sizes }
 import ./sorting { Sorter, Space }
-import ./store { Shelf, Source }
+import ./store { NewHold, Shelf, Source }
 
 // How far a merchant's clock may be ahead of ours.
 const clock_tolerance = 1h
 
-pub data Report {
-  exported: Moment,
-  list: Int?,
-  tally: Tally,
-  gap: Gap?,
-  bad_rows: Int,
-  first_bad_row: BadRow?,
-}
+pub data Report { list: Int?, tally: Tally, gap: Gap?, bad_rows: Int, first_bad_row: BadRow? }
 
 // `unsettled` means that the file is no longer the version that had settled, and wasn't used.
 pub type Taken = accepted(Report) | already_accepted | unsettled
@@ -79,6 +72,22 @@ pub fn take_upload(
       }
   }
 
+  // A hold is saved with what it takes to log it, and no upload drops one that's still unlogged.
+  claim before Shelf.commit(_, _, source, made) {
+    if made.tally.newly_held > 0 {
+      source.new_holds.has(NewHold { hold: source.exported, products: made.tally.newly_held })
+    }
+  }
+
+  claim before Shelf.commit(_, _, source, _) {
+    Shelf.recover returned none
+      or any Shelf.recover returned some(saved) {
+        any Shelf.unlogged_holds(_, asked) returned owed {
+          asked == saved.header.source and owed.all(hold => source.new_holds.has(hold))
+        }
+      }
+  }
+
   // Nothing is saved from a file whose opening and closing lines give different moments.
   claim before Shelf.commit(_, _, source, _) {
     every Parser.add_line(_, line, _) returned _ {
@@ -127,9 +136,13 @@ pub fn take_upload(
   })
 
   tally = copy outcome.tally
-  source = Source { exported, file: settled, sizes: known.after(upload, tally.products) }
+  var new_holds = header.map(saved => shelf.unlogged_holds(saved.source)) else []
+  if tally.newly_held > 0 {
+    new_holds.push(NewHold { hold: exported, products: tally.newly_held })
+  }
+
+  source = Source { exported, file: settled, sizes: known.after(upload, tally.products), new_holds }
   :accepted(Report {
-    exported,
     list: shelf.commit(header?.last_list else 0, source, outcome),
     tally,
     gap: parser.gap(),

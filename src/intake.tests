@@ -25,7 +25,6 @@ test "an upload is read with either line ending, and only once" {
   now = Clock.now()
   text = feed_at(now, "A\t김\t5\nB\t쌀\t0\n#end\t2").replace("\n", each("\n", "\r\n"))
   expect upload(text) == Report {
-    exported: now,
     list: 1,
     tally: Tally { products: 1, added: 1 },
     gap: none,

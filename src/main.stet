@@ -18,6 +18,7 @@ claim never uses Shelf.commit except [intake.take_upload, approving.approve]
 claim never uses Shelf.save_catalog except [Shelf.commit]
 claim never uses Shelf.publish except [Shelf.commit, Shelf.recover]
 claim never uses Shelf.issue except [Shelf.publish, Shelf.recover]
+claim never uses Shelf.mark_logged except [holds.log_new]
 
 // Turns merchants' whole catalogs into numbered lists of changes.
 type Command =

@@ -30,7 +30,18 @@ pub type Shelf {
 }
 
 // The latest upload that was accepted, and what it hands on to the next. Approvals leave it alone.
-pub data Source { exported: Moment, file: Version, sizes: Sizes = Sizes {} }
+pub data Source {
+  exported: Moment,
+  file: Version,
+  sizes: Sizes = Sizes {},
+  new_holds: List<NewHold> = [],
+}
+
+Source is Bytes { is_saved = true }
+
+// An upload put this many products into a hold. It's saved along with them, so that whichever run
+// comes next can log it.
+pub data NewHold { hold: Moment, products: Int }
 
 // The first record of a catalog's file. Its entries follow, in order of code.
 pub data Header { last_list: Int, source: Source, products: Int }
@@ -95,6 +106,16 @@ pub fn Catalog.next(edit self) -> Entry? {
   @entries_read += 1
   records.next<Entry>(edit @input) else fail Damaged { path: @input.name }
 }
+
+// A mark that can't be read counts as none, since a spare line is better than a missing one.
+pub fn Shelf.unlogged_holds(self, source: Source) -> List<NewHold> {
+  if source.new_holds.is_empty() { return [] }
+  mark = io.read("{@state}/logged") catch _ { return source.new_holds }
+  if bytes.try_decode<Source>(mark) == source { [] } else { source.new_holds }
+}
+
+// This needs no lock, since there's only one watcher, and approvals leave the source alone.
+pub fn Shelf.mark_logged(self, source: Source) { io.save("{@state}/logged", bytes.encode(source)) }
 
 // A commit is under way, or was interrupted. This is much cheaper than `recover`, and needs no
 // lock.

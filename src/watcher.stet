@@ -5,11 +5,11 @@ import file_watch
 import io
 import system
 import tasks
-import time
 import ./arrivals { Arrivals, Version }
 import ./comparing
 import ./feed { Refusal }
 import ./holding { Limits }
+import ./holds
 import ./intake { Report }
 import ./sorting { Space }
 import ./store { ListExists, Shelf }
@@ -41,11 +41,11 @@ pub type Watcher {
   settings: Settings,
   space: Space,
   arrivals: Arrivals,
-  unrecovered: Set<Text>,  // The merchants who may have a list that's accepted but not published.
+  unrecovered: Set<Text>,  // The merchants who may have an unpublished list or an unlogged hold.
   pub readonly had_trouble: Bool = false,
 }
 
-// Locks the store, and publishes any list that a crash held up.
+// Locks the store, and publishes any list and logs any hold that a crash held up.
 pub fn Watcher.open(inbox: Path, store_folder: Path, settings: Settings) -> Watcher {
   folder = io.Folder.open_to_read(inbox)
   scratch = store.scratch(store_folder)
@@ -86,15 +86,14 @@ fn Watcher.recover(edit self) {
   for merchant in @unrecovered.keys() {
     shelf = Shelf.of(@store, merchant)
     {
+      are_holds_logged = holds.log_new(shelf, merchant)
       _turn = shelf.try_lock() else continue
       _ = shelf.recover()
+      if are_holds_logged { @unrecovered.swap_remove(merchant) }
     } catch e {
       // A catalog that's behind is reported when an upload meets it.
       if e is not ListExists(_) { @complain(merchant, "{e}") }
-      continue
     }
-
-    @unrecovered.swap_remove(merchant)
   }
 }
 
@@ -195,7 +194,7 @@ fn Watcher.take_settled(edit self) -> Bool {
 }
 
 // Returns how long to wait before trying again, or none if this version is done with.
-fn Watcher.attempt(self, merchant: Str, version: Version) -> Duration? {
+fn Watcher.attempt(edit self, merchant: Str, version: Version) -> Duration? {
   name = arrivals.file_name(merchant)
   if @inbox.stat(name) is some(found) and found.kind is not :file { fail Refusal.not_regular }
 
@@ -206,7 +205,7 @@ fn Watcher.attempt(self, merchant: Str, version: Version) -> Duration? {
   shelf = Shelf.of(@store, merchant)
   _turn = shelf.try_lock() else fail ApprovalUnderWay {}
   match intake.take_upload(@inbox.open(name), version, shelf, @settings.limits, @space) {
-    :accepted(report) => print_report(merchant, report)
+    :accepted(report) => @print_report(merchant, report)
     :already_accepted => {}
     :unsettled => return @settings.settle
   }
@@ -219,14 +218,16 @@ fn Watcher.complain(edit self, merchant: Str, problem: LogLine) {
   Log.line("{merchant}: {problem}")
 }
 
-fn print_report(merchant: Str, report: Report) {
+fn Watcher.print_report(edit self, merchant: Str, report: Report) {
   tally = report.tally
   Console.line("{merchant}: {tally.summary(report.list)}")
 
-  if tally.newly_held > 0 {
-    hold = system.unquoted_line(time.format(report.exported))
-    Log.line("{merchant}: new hold {hold}: {tally.newly_held} held until approved")
+  are_holds_logged = holds.log_new(Shelf.of(@store, merchant), merchant) catch e {
+    @complain(merchant, "{e}")
+    false
   }
+
+  if not are_holds_logged { @unrecovered.add(merchant) }
 
   if report.first_bad_row is some(bad) {
     Log.line("{merchant}: bad rows: {report.bad_rows}. Line {bad.line_number} {bad.fault.message}")
