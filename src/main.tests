@@ -271,6 +271,16 @@ test "the watcher takes an upload once it has settled, and only once" with scena
   })
 }
 
+const open_for_writing = "\"mart\": waiting, because its file is open for writing\n"
+
+test "a file that's open for writing is left for the next run, with the reason" with scenarios {
+  with_machine(() => {
+    _writer = io.open_to_write("inbox/mart.tsv")
+    expect upload(feed_of(["A 김 5000"]))
+      == CommandResult { stderr: "{open_for_writing}\"mart\": left for the next run\n" }
+  })
+}
+
 test "an upload is tried again when the disk has room, but a refused one isn't" with scenarios {
   with_machine(() => {
     watching = start_command("watch inbox store")

@@ -41,6 +41,7 @@ wait_for has_reports 1
 # A transfer that stalls with its file open is left alone, however long it's quiet.
 exec 3> inbox/mart.tsv
 feed 10 'A 김 5100' 'Z 배 9000' | head -n 3 >&3
+wait_for grep -qx '"mart": waiting, because its file is open for writing' log
 sleep 1
 has_reports 1
 feed 10 'A 김 5100' 'Z 배 9000' | tail -n 2 >&3
