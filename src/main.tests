@@ -281,6 +281,40 @@ test "a file that's open for writing is left for the next run, with the reason" 
   })
 }
 
+// Each is followed by a pause, which is long enough for the file to settle unless it's a `hurry`.
+type WriterStep = export | hurry | open | close | idle
+
+test "each version that settles is taken, or else logged once" (steps: [WriterStep; 12])
+    with scenarios {
+  with_machine(() => {
+    write_file("inbox/mart.tsv", feed_of(["A 김 5000"]))
+    watching = start_command("watch inbox store")
+    var writer: io.File? = none, is_taken = false, is_logged = false, reports = 0, waits = 0
+    for step in steps {
+      match step {
+        :export | :hurry => {
+          write_file("inbox/mart.tsv", feed_of(["A 김 5000"]))
+          is_taken = false
+          is_logged = false
+        }
+        :open => writer = io.open_to_write("inbox/mart.tsv")
+        :close => writer = none
+        :idle => wait(1m)
+      }
+
+      wait(if step is :hurry { 1s } else { 11s })
+      if step is not :hurry and not is_taken {
+        if writer is none { reports += 1 } else if not is_logged { waits += 1 }
+        is_taken = writer is none
+        is_logged = true
+      }
+
+      expect watching.stdout().lines().size == reports
+      expect watching.stderr() == open_for_writing.repeat(waits)
+    }
+  })
+}
+
 test "an upload is tried again when the disk has room, but a refused one isn't" with scenarios {
   with_machine(() => {
     watching = start_command("watch inbox store")
