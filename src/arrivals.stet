@@ -20,7 +20,7 @@ pub fn file_name(merchant: Str) -> Text { "{merchant}.tsv" }
 
 // `due` is none once this version has been dealt with. It's by the monotonic clock and not the
 // file's times, so that it's right even if those come from another machine.
-type Arrival { version: Version, due: MonotonicTime? }
+type Arrival { version: Version, due: MonotonicTime?, has_met_writer: Bool = false }
 
 pub type Arrivals { settle: Duration, by_merchant: Map<Text, Arrival> = Map() }
 
@@ -52,6 +52,12 @@ pub fn Arrivals.settled(self, merchant: Str, now: MonotonicTime) -> Version? {
 pub fn Arrivals.set_due(edit self, merchant: Str, due: MonotonicTime?) {
   edit arrival = @by_merchant.get(merchant) else panic("only a file that was seen is tried")
   arrival.due = due
+}
+
+// Notes that the version that was last seen is open for writing. Returns true the first time.
+pub fn Arrivals.meet_writer(edit self, merchant: Str) -> Bool {
+  edit arrival = @by_merchant.get(merchant) else panic("only a file that was seen is tried")
+  not replace(edit arrival.has_met_writer, true)
 }
 
 pub fn Arrivals.merchants(self) -> List<Text> { @by_merchant.keys() }

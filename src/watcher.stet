@@ -200,7 +200,13 @@ fn Watcher.attempt(edit self, merchant: Str, version: Version) -> Duration? {
 
   // A transfer can stall for longer than the settling time. Linux only tells the file's owner or
   // root about that, so the closing line is the last defense.
-  if @inbox.is_open_for_writing(name) == true { return @settings.settle }
+  if @inbox.is_open_for_writing(name) == true {
+    if @arrivals.meet_writer(merchant) {
+      Log.line("{merchant}: waiting, because its file is open for writing")
+    }
+
+    return @settings.settle
+  }
 
   shelf = Shelf.of(@store, merchant)
   _turn = shelf.try_lock() else fail ApprovalUnderWay {}
