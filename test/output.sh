@@ -6,7 +6,8 @@ set -eu
 send() {
   time=2020-01-07T$1:00:00Z
   shift
-  printf '%s\n' "#feed,$time" code,name,price "$@" "#end,$#" | tr , '\t' > inbox/mart.tsv
+  printf '%s\n' "#feed,$time" code,name,price "$@" "#end,$#" | tr , '\t' > feed
+  mv feed inbox/mart.tsv
 }
 
 once() { "$PROGRAM" once inbox store --settle 100ms --hold-from 1; }
@@ -29,3 +30,38 @@ once 2> err
 once 2>> err
 has err '"mart": new hold 2020-01-07T11:00:00.000Z: 1 held until approved' \
   '"mart": new hold 2020-01-07T12:00:00.000Z: 1 held until approved'
+
+# wait_for TEST...: waits up to 30 seconds for the test to pass.
+wait_for() {
+  for _ in $(seq 300); do
+    if "$@"; then return; fi
+    sleep 0.1
+  done
+  echo "still not true: $*"
+  exit 1
+}
+
+# The watcher's output is at its size limit during one upload, and is then emptied.
+rm -r store
+head -c 102400 /dev/zero > out
+send 09 A,김,5000
+(ulimit -f 100; exec "$PROGRAM" watch inbox store --settle 200ms >> out 2> err) &
+watcher=$!
+trap 'kill $watcher 2> /dev/null || true' EXIT
+wait_for grep -q 'list 1' err
+: > out
+send 10 A,김,5100
+wait_for grep -q 'list 2' out
+send 11 A,김,5200
+wait_for grep -q 'list 3' out
+rest='0 renumbered, 0 removed), 1 accepted, 0 in doubt'
+has out "\"mart\": list 2 (0 added, 1 changed, $rest" "\"mart\": list 3 (0 added, 1 changed, $rest"
+has err "\"mart\": list 1 (1 added, 0 changed, $rest (couldn't write to standard output: it's too large)"
+kill $watcher
+wait $watcher || true
+
+send 12 A,김,5300
+status=0
+once > /dev/full 2> err || status=$?
+test $status = 2
+has err "\"mart\": list 4 (0 added, 1 changed, $rest (couldn't write to standard output: the disk is full)"
