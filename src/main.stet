@@ -20,6 +20,9 @@ claim never uses Shelf.publish except [Shelf.commit, Shelf.recover]
 claim never uses Shelf.issue except [Shelf.publish, Shelf.recover]
 claim never uses Shelf.mark_logged except [holds.log_new]
 
+// Buffered output stops for good after one failed write, so only tables and help may use it.
+claim never uses Stdout except [io.write_stdout, cli.read, cli.report, print_catalog, print_doubts, print_holds, print_replay]
+
 // Turns merchants' whole catalogs into numbered lists of changes.
 type Command =
   | watch(inbox: cli.File, store: cli.File, Options)  // take each upload when it has settled

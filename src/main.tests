@@ -866,6 +866,21 @@ test "an approval that has nothing to carry out says so, and changes nothing" wi
   })
 }
 
+test "any command's report lines go to standard error if they can't be printed" with scenarios {
+  (command, lines, exit_code) =
+    each(("once inbox store", 2, some(2)), ("watch inbox store", 2, none), (approve_hold, 1, some(2)))
+  with_machine(() => {
+    prepare_hold()
+    write_file("inbox/bad.tsv", "")
+    for merchant in ["one", "two"] { write_file("inbox/{merchant}.tsv", feed_of(["A 김 5000"])) }
+    running = start_command(command)
+    running.close_output()
+    wait(11s)
+    expect running.stderr().count(" 0 in doubt (couldn't write to standard output: ") == lines
+    expect running.exit_code() == exit_code
+  })
+}
+
 test "a drop whose new code has been taken stays held, and the others go ahead" with scenarios {
   with_machine(() => {
     prepare_hold()
