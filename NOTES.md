@@ -59,6 +59,7 @@
 - An upload is refused if it lacks its opening line or header, has an unknown, repeated or missing column, goes on after its closing line, has a line over 1 MiB, or isn't a regular file.
 - It's also refused if it was exported before the last accepted one, or claims to be from more than an hour ahead of our clock. The same export may be sent again.
 - `watch` doesn't read a refused file again until it changes. After a failure of its own, such as a full disk, it tries again every minute. That goes for a list that was accepted but not published, even if the merchant's file is gone.
+- A closed pipe is treated like any other output that a report line can't be printed to. For `once`, that exit code of 2 outranks a refusal's 1. If part of a line did fit, that part stays, and the next line follows it directly.
 - Names that begin with a dot or don't end in .tsv are ignored, and so is all that's in a subfolder. Nothing in the inbox is changed, and deleting a merchant's file removes no products.
 - Uploads are taken one at a time, so a large one delays the others. One that's replaced before its turn is skipped.
 - Only one `watch` or `once` may use a store at a time. `watch` exits if its inbox is removed or moved.

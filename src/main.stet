@@ -21,7 +21,15 @@ claim never uses Shelf.issue except [Shelf.publish, Shelf.recover]
 claim never uses Shelf.mark_logged except [holds.log_new]
 
 // Buffered output stops for good after one failed write, so only tables and help may use it.
-claim never uses Stdout except [io.write_stdout, cli.read, cli.report, print_catalog, print_doubts, print_holds, print_replay]
+claim never uses Stdout except [
+  io.write_stdout,
+  cli.read,
+  cli.report,
+  print_catalog,
+  print_doubts,
+  print_holds,
+  print_replay,
+]
 
 // Turns merchants' whole catalogs into numbered lists of changes.
 type Command =
@@ -129,7 +137,8 @@ fn print_holds(store_folder: Path) -> Bool {
   is_complete
 }
 
-fn approve(store_folder: Path, merchant: Str, hold: Moment, options: ApproveOptions) {
+// Returns false if the report line couldn't be printed.
+fn approve(store_folder: Path, merchant: Str, hold: Moment, options: ApproveOptions) -> Bool {
   // This comes first, so that a misspelled store or merchant leaves nothing behind.
   shelf = Shelf.of(store_folder, merchant)
   if shelf.open_catalog() is none and shelf.last_published() == 0 {
@@ -144,7 +153,7 @@ fn approve(store_folder: Path, merchant: Str, hold: Moment, options: ApproveOpti
   io.make_folders(space.folder, durable: false)
   approval = Approval { hold, only: options.only }
   (list, tally) = approving.approve(shelf, approval, space)
-  Console.line("{merchant}: {tally.summary(list)}")
+  tally.report(merchant, list)
 }
 
 fn print_replay(lists: Path, options: ReplayOptions) {
@@ -165,13 +174,20 @@ fn run(command: Command) -> u8 {
     :once(inbox, store_folder, options) => {
       var running = Watcher.open(inbox.path(), store_folder.path(), options.settings())
       running.run_once()
+      if running.has_lost_output { return 2 }
       if running.had_trouble { return 1 }
     }
     :catalog(store_folder, merchant) => print_catalog(open_catalog(store_folder.path(), merchant))
     :doubts(store_folder, merchant) => print_doubts(open_catalog(store_folder.path(), merchant))
     :holds(store_folder) => if not print_holds(store_folder.path()) { return 2 }
-    :approve(store_folder, merchant, hold, options) =>
-      approve(store_folder.path(), merchant, hold.moment(), options)
+    :approve(store_folder, merchant, hold, options) => if not approve(
+      store_folder.path(),
+      merchant,
+      hold.moment(),
+      options,
+    ) {
+      return 2
+    }
     :replay(lists, options) => print_replay(lists.path(), options)
   }
 

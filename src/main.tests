@@ -867,8 +867,11 @@ test "an approval that has nothing to carry out says so, and changes nothing" wi
 }
 
 test "any command's report lines go to standard error if they can't be printed" with scenarios {
-  (command, lines, exit_code) =
-    each(("once inbox store", 2, some(2)), ("watch inbox store", 2, none), (approve_hold, 1, some(2)))
+  (command, lines, exit_code) = each(
+    ("once inbox store", 2, some(2)),
+    ("watch inbox store", 2, none),
+    (approve_hold, 1, some(2)),
+  )
   with_machine(() => {
     prepare_hold()
     write_file("inbox/bad.tsv", "")

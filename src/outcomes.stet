@@ -1,4 +1,5 @@
 // Collects a merchant's next catalog, and the changes that lead to it.
+import io
 import ./changes { Change }
 import ./feed { Row }
 import ./findings { Compared, Finding, Sides }
@@ -21,8 +22,20 @@ pub data Tally {
 
 pub fn Tally.changes(self) -> Int { @added + @changed + @renumbered + @removed }
 
-// The report line, after the merchant's name.
-pub fn Tally.summary(self, list: Int?) -> LogLine {
+// Prints the report line. Returns false if it had to go to standard error instead.
+pub fn Tally.report(self, merchant: Str, list: Int?) -> Bool {
+  claim if result { io.write_stdout returned _ } else { Log.line called }
+
+  line: LogLine = "{merchant}: {@summary(list)}"
+  io.write_stdout("{line}\n") catch e {
+    Log.line("{line} (couldn't write to standard output: {e.reason})")
+    return false
+  }
+
+  true
+}
+
+fn Tally.summary(self, list: Int?) -> LogLine {
   made: LogLine = if list is some(number) {
     "list {number} ({@added} added, {@changed} changed, {@renumbered} renumbered, {@removed} removed)"
   } else {

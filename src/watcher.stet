@@ -43,6 +43,7 @@ pub type Watcher {
   arrivals: Arrivals,
   unrecovered: Set<Text>,  // The merchants who may have an unpublished list or an unlogged hold.
   pub readonly had_trouble: Bool = false,
+  pub readonly has_lost_output: Bool = false,
 }
 
 // Locks the store, and publishes any list and logs any hold that a crash held up.
@@ -226,7 +227,7 @@ fn Watcher.complain(edit self, merchant: Str, problem: LogLine) {
 
 fn Watcher.print_report(edit self, merchant: Str, report: Report) {
   tally = report.tally
-  Console.line("{merchant}: {tally.summary(report.list)}")
+  if not tally.report(merchant, report.list) { @has_lost_output = true }
 
   are_holds_logged = holds.log_new(Shelf.of(@store, merchant), merchant) catch e {
     @complain(merchant, "{e}")
