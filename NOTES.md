@@ -1,8 +1,7 @@
 # Notes
 
 ## Open questions about the spec
-- Should a sold-out row remove a guarded product? The ticket on sold-out products makes no exception for one, but doesn't lift rule 10 either. So that removal is held, and needs an operator.
-- Should a sold-out row remove a product if its feed isn't whole? That ticket doesn't lift rule 4 either. So such a row raises the doubt, and only a whole feed confirms it.
+None.
 
 ## Rules that must always hold
 1. Replaying my change lists in order gives exactly my accepted catalog, down to the won.

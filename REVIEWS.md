@@ -1,4 +1,5 @@
 # Reviews
+Bugs 1 to 3 have since been fixed, and so have the cases of the large wrong catalog and the forgotten writer. The owner has decided that the other cases stay as they are.
 
 ## 2027-01-08, at 56cf012
 I found two bugs, both in what follows a mishap in the store. `upload` below is the function in README.md's "Try it".
