@@ -180,13 +180,9 @@ fn run(command: Command) -> u8 {
     :catalog(store_folder, merchant) => print_catalog(open_catalog(store_folder.path(), merchant))
     :doubts(store_folder, merchant) => print_doubts(open_catalog(store_folder.path(), merchant))
     :holds(store_folder) => if not print_holds(store_folder.path()) { return 2 }
-    :approve(store_folder, merchant, hold, options) => if not approve(
-      store_folder.path(),
-      merchant,
-      hold.moment(),
-      options,
-    ) {
-      return 2
+    :approve(store_folder, merchant, hold, options) => {
+      is_reported = approve(store_folder.path(), merchant, hold.moment(), options)
+      if not is_reported { return 2 }
     }
     :replay(lists, options) => print_replay(lists.path(), options)
   }

@@ -150,6 +150,7 @@ pub fn Shelf.recover(self) -> Catalog? {
     any Shelf.last_issued returned issued { issued.number <= (result?.header.last_list else 0) }
   }
 
+  claim if succeeds { lists.last_number called }
   claim if succeeds {
     every lists.last_number(_) returned remaining { remaining <= (result?.header.last_list else 0) }
   }
