@@ -11,11 +11,26 @@ fn with_machine(scene: fn()) {
   scenarios.run(main, autostart: false, files: [("inbox/.keep", "")], scene)
 }
 
-// Returns a whole feed that's exported now. Each row is a code, a name and a price.
-fn feed_of(rows: [Str]) -> Text {
-  var text = "#feed\t{time.format(Clock.now())}\ncode\tname\tprice\n"
-  for row in rows { text.add("{row.replace(" ", "\t")}\n") }
-  text + "#end\t{rows.size}\n"
+type Closing = long | short | missing | written(Text)
+
+// Returns a feed of rows such as "A 김 5000, B 쌀 30000". It's exported now, or else at that hour
+// of one morning in Korea.
+fn feed_of(
+  rows: Str,
+  hour: Int? = none,
+  closing: Closing = :long,
+  columns: Str = "code name price",
+) -> Text {
+  exported = hour.map(at => "2026-12-01T{at.zero_pad(2)}:00:00+09:00") else time.format(Clock.now())
+  lines = rows.split(',').filter(row => not row.is_empty()).map(row => "{row.trim()}\n")
+  closing_line = match closing {
+    :long => "#end {lines.size} {exported}\n"
+    :short => "#end {lines.size}\n"
+    :missing => ""
+    :written(line) => line
+  }
+
+  "#feed {exported}\n{columns}\n{lines.join("")}{closing_line}".replace(" ", "\t")
 }
 
 fn upload(text: Str, options: Str = "") -> CommandResult {
@@ -30,19 +45,21 @@ fn changes_in(number: Int) -> List<Text> {
 }
 
 test "a merchant's morning" with scenarios {
+  closing = each(Closing.long, Closing.short)
   with_machine(() => {
-    expect upload(feed_of(["A 김 5000", "B 쌀 30000", "C 배 9000", "D 감 700"])) == CommandResult {
-      stdout: "\"mart\": list 1 (4 added, 0 changed, 0 renumbered, 0 removed), 4 accepted, 0 in doubt\n",
-    }
+    expect upload(feed_of("A 김 5000, B 쌀 30000, C 배 9000, D 감 700", closing: closing))
+      == CommandResult {
+        stdout: "\"mart\": list 1 (4 added, 0 changed, 0 renumbered, 0 removed), 4 accepted, 0 in doubt\n",
+      }
 
-    rows = ["Z 배 9100", "B 쌀 3000", "A 김 4990"]
-    expect upload(feed_of(rows)).stdout.ends_with("4 accepted, 2 in doubt\n")
+    rows = "Z 배 9100, B 쌀 3000, A 김 4990"
+    expect upload(feed_of(rows, closing: closing)).stdout.ends_with("4 accepted, 2 in doubt\n")
     expect changes_in(2) == ["change A 5000 A 4990 김", "change C 9000 Z 9100 배"]
     expect run_command("once inbox store") == CommandResult {}
 
-    _ = upload(feed_of(rows))
+    _ = upload(feed_of(rows, closing: closing))
     expect changes_in(3) == ["change B 30000 B 3000 쌀", "remove D 700"]
-    expect upload(feed_of(rows.reversed())).stdout
+    expect upload(feed_of("A 김 4990, B 쌀 3000, Z 배 9100", closing: closing)).stdout
       == "\"mart\": no changes, 3 accepted, 0 in doubt\n"
     expect run_command("catalog store mart").stdout
       == "{products.columns}\nA\t4990\t김\t\t\t\t\nB\t3000\t쌀\t\t\t\t\nZ\t9100\t배\t\t\t\t\n"
@@ -53,27 +70,26 @@ test "a merchant's morning" with scenarios {
 test "what's wrong with an upload is reported, and other merchants go on" with scenarios {
   with_machine(() => {
     write_file("inbox/bad.tsv", "<html>")
-    expect upload(feed_of(["A 김 5", "B 쌀 0", "C 배 1", "C 배 2"]).replace("#end\t4", ""))
-      == CommandResult {
-        exit_code: 1,
-        stdout: "\"mart\": list 1 (1 added, 0 changed, 0 renumbered, 0 removed), 1 accepted, 0 in doubt\n",
-        stderr: """
-          "bad": refused, because it doesn't open with #feed and the time of its export
-          "mart": bad rows: 1. Line 4 has a price that isn't a whole number of won above 0
-          "mart": codes whose rows disagree: 1
-          "mart": this upload removes and confirms nothing, because it has no closing line
+    expect upload(feed_of("A 김 5, B 쌀 0, C 배 1, C 배 2", closing: :missing)) == CommandResult {
+      exit_code: 1,
+      stdout: "\"mart\": list 1 (1 added, 0 changed, 0 renumbered, 0 removed), 1 accepted, 0 in doubt\n",
+      stderr: """
+        "bad": refused, because it doesn't open with #feed and the time of its export
+        "mart": bad rows: 1. Line 4 has a price that isn't a whole number of won above 0
+        "mart": codes whose rows disagree: 1
+        "mart": this upload removes and confirms nothing, because it has no closing line
 
-          """,
-      }
+        """,
+    }
   })
 }
 
 test "a transfer that breaks off is no way around the doubt of a drop" with scenarios {
   with_machine(() => {
-    _ = upload(feed_of(["A 김 10000", "B 김 10000"]))
+    _ = upload(feed_of("A 김 10000, B 김 10000"))
 
     // A becomes C. But until B's row arrives, either of them could have.
-    rows = ["C 김 100", "B 김 10000"]
+    rows = "C 김 100, B 김 10000"
     text = feed_of(rows)
     _ = upload(text.cut_text("B\t").0)
     _ = upload(text)
@@ -86,24 +102,23 @@ test "a transfer that breaks off is no way around the doubt of a drop" with scen
 
 test "a price cut reaches the portal even if the price keeps moving" with scenarios {
   with_machine(() => {
-    _ = upload(feed_of(["A 김 50000"]))
-    _ = upload(feed_of(["A 김 19910"]))
+    _ = upload(feed_of("A 김 50000"))
+    _ = upload(feed_of("A 김 19910"))
     expect not has_list(2)
 
-    expect upload(feed_of(["A 김 19911"])).stdout.ends_with(", 0 in doubt\n")
+    expect upload(feed_of("A 김 19911")).stdout.ends_with(", 0 in doubt\n")
     expect changes_in(2) == ["change A 50000 A 19911 김"]
 
-    _ = upload(feed_of(["A 김 19912"]))
+    _ = upload(feed_of("A 김 19912"))
     expect changes_in(3) == ["change A 19911 A 19912 김"]
   })
 }
 
 test "a lookalike stops a pair even if its price can't be used" with scenarios {
-  lookalike: List<Text> =
-    each(["B 김 문의"], ["B 김 0"], ["B 김 10000", "B 김 9900"], ["B 김 품절", "B 김 9900"])
+  lookalike = each("B 김 문의", "B 김 0", "B 김 10000, B 김 9900", "B 김 품절, B 김 9900")
   with_machine(() => {
-    _ = upload(feed_of(["A 김 10000"]))
-    _ = upload(feed_of(lookalike.map(row => row[..]) + ["C 김 30000"]))
+    _ = upload(feed_of("A 김 10000"))
+    _ = upload(feed_of("{lookalike}, C 김 30000"))
     expect changes_in(2) == ["add C 30000 김"]
   })
 }
@@ -116,8 +131,7 @@ const mixes_exports = "it mixes two exports: its opening and closing lines give 
 
 test "a row that begins with #end is refused at once, and isn't published" with scenarios {
   with_machine(() => {
-    opening = "#feed\t{time.format(Clock.now())}\ncode\tprice\tname\n"
-    expect upload("{opening}A\t5000\t김\n#end\t1500\tx\nB\t700\t감\n#end\t3\n")
+    expect upload(feed_of("A 5000 김, #end 1500 x, B 700 감", columns: "code price name"))
       == refused_because("it goes on after its closing line")
     expect not has_list(1)
   })
@@ -125,55 +139,50 @@ test "a row that begins with #end is refused at once, and isn't published" with 
 
 test "a store that has the code #end opens, and that product can be removed" with scenarios {
   with_machine(() => {
-    _ = upload("#feed\t{time.format(Clock.now())}\nname\tcode\tprice\nx\t#end\t1500\n#end\t1\n")
+    _ = upload(feed_of("x #end 1500", columns: "name code price"))
     expect run_command("catalog store mart").stdout == "{products.columns}\n#end\t1500\tx\t\t\t\t\n"
     expect run_command("replay store/lists/mart") == run_command("catalog store mart")
 
-    for _ in 0..2 { _ = upload(feed_of([])) }
+    for _ in 0..2 { _ = upload(feed_of("")) }
     expect changes_in(2) == ["remove #end 1500"]
   })
 }
 
 test "old rows under a new opening line don't confirm themselves" with scenarios {
   with_machine(() => {
-    _ = upload(feed_of(["A 김 5000", "B 감 700"]))
-    stamp = time.format(Clock.now())
-    bad_export = "code\tname\tprice\nA\t김\t50\n#end\t1\t{stamp}\n"
-    _ = upload("#feed\t{stamp}\n{bad_export}")
+    _ = upload(feed_of("A 김 5000, B 감 700"))
+    closing: Closing = :written("#end 1 {time.format(Clock.now())}\n")
+    _ = upload(feed_of("A 김 50", closing: closing))
     saved = read_file_bytes("store/state/mart/catalog")
 
     // The next transfer overwrites the file in place, and breaks off after its opening line.
-    expect upload("#feed\t{time.format(Clock.now())}\n{bad_export}")
-      == refused_because(mixes_exports)
+    expect upload(feed_of("A 김 50", closing: closing)) == refused_because(mixes_exports)
     expect read_file_bytes("store/state/mart/catalog") == saved and not has_list(2)
   })
 }
 
-// Returns a feed from that hour of one morning. Each row is a code, a price and a name.
-fn feed_from(hour: Str, rows: Str, closing: Str) -> Text {
-  "#feed 2026-12-01T{hour}:00:00+09:00\ncode price name\n{rows}{closing}".replace(" ", "\t")
-}
-
 test "near prices wait through a mixed feed and a cut one, until a whole one comes" with scenarios {
   with_machine(() => {
-    full = "A 5000 김\nB 700 감\nC 50000 쌀\nD 50000 배\nE 50000 귤\n"
-    expect upload(feed_from("09", full, "#end 5 2026-12-01T00:00:00Z\n")) == CommandResult {
-      stdout: "\"mart\": list 1 (5 added, 0 changed, 0 renumbered, 0 removed), 5 accepted, 0 in doubt\n",
-    }
+    full = "A 김 5000, B 감 700, C 쌀 50000, D 배 50000, E 귤 50000"
+    expect upload(feed_of(full, hour: 9, closing: :written("#end 5 2026-12-01T00:00:00Z\n")))
+      == CommandResult {
+        stdout: "\"mart\": list 1 (5 added, 0 changed, 0 renumbered, 0 removed), 5 accepted, 0 in doubt\n",
+      }
 
-    low = "A 50 김\nC 20000 쌀\nD 20000 배\nE 20000 귤\n"
-    closing = "#end 4 2026-12-01T10:00:00+09:00"
+    low = "A 김 50, C 쌀 20000, D 배 20000, E 귤 20000"
+    closing: Closing = :written("#end 4 2026-12-01T10:00:00+09:00")
     waiting = "\"mart\": no changes, 5 accepted, 5 in doubt\n"
-    expect upload(feed_from("10", low, closing)) == CommandResult { stdout: waiting }
-    expect upload(feed_from("11", low, closing)) == refused_because(mixes_exports)
+    expect upload(feed_of(low, hour: 10, closing: closing)) == CommandResult { stdout: waiting }
+    expect upload(feed_of(low, hour: 11, closing: closing)) == refused_because(mixes_exports)
 
-    moved = "A 50 김\nC 22000 쌀\nD 18000 배\nE 17999 귤\n"
-    expect upload(feed_from("11", moved, "#end 4 2026-12-01T1")) == CommandResult {
-      stdout: waiting,
-      stderr: "\"mart\": this upload removes and confirms nothing, because its closing line is cut short or malformed\n",
-    }
+    moved = "A 김 50, C 쌀 22000, D 배 18000, E 귤 17999"
+    expect upload(feed_of(moved, hour: 11, closing: :written("#end 4 2026-12-01T1")))
+      == CommandResult {
+        stdout: waiting,
+        stderr: "\"mart\": this upload removes and confirms nothing, because its closing line is cut short or malformed\n",
+      }
 
-    expect upload(feed_from("11", moved, "#end 4 2026-12-01T11:00:00+09:00\n")) == CommandResult {
+    expect upload(feed_of(moved, hour: 11)) == CommandResult {
       stdout: "\"mart\": list 2 (0 added, 3 changed, 0 renumbered, 1 removed), 4 accepted, 1 in doubt\n",
     }
 
@@ -181,8 +190,8 @@ test "near prices wait through a mixed feed and a cut one, until a whole one com
       stdout: "doubt\tsince\tnew_price\t{products.columns}\ndrop\t2026-12-01T02:00:00.000Z\t17999\tE\t50000\t귤\t\t\t\t\n",
     }
 
-    reserved = "A 60 김\n#end 1500 x\nC 22000 쌀\nD 18000 배\nE 17999 귤\n"
-    expect upload(feed_from("12", reserved, "#end 5\n"))
+    reserved = "A 김 60, #end 1500 x, C 쌀 22000, D 배 18000, E 귤 17999"
+    expect upload(feed_of(reserved, hour: 12, closing: :short))
       == refused_because("it goes on after its closing line")
     expect run_command("replay store/lists/mart") == CommandResult {
       stdout: "{products.columns}\nA\t50\t김\t\t\t\t\nC\t22000\t쌀\t\t\t\t\nD\t18000\t배\t\t\t\t\nE\t50000\t귤\t\t\t\t\n",
@@ -211,8 +220,8 @@ test "--max-drop sets how far a price may fall unconfirmed, to the won" with sce
   (option, lowest) =
     each(("", 5000), (" --max-drop 0", 10_000), (" --max-drop 10", 9000), (" --max-drop 99", 100))
   with_machine(() => {
-    _ = upload(feed_of(["A 김 10000", "B 쌀 10000"]))
-    write_file("inbox/mart.tsv", feed_of(["A 김 {lowest}", "B 쌀 {lowest - 1}"]))
+    _ = upload(feed_of("A 김 10000, B 쌀 10000"))
+    write_file("inbox/mart.tsv", feed_of("A 김 {lowest}, B 쌀 {lowest - 1}"))
     _ = start_command("{command} inbox store{option}")
     wait(11s)
     expect run_command("catalog store mart").stdout
@@ -224,8 +233,8 @@ test "--max-drop sets how far a price may fall unconfirmed, to the won" with sce
 
 test "with --max-drop 100 no price is doubted, but a removal still is" with scenarios {
   with_machine(() => {
-    _ = upload(feed_of(["A 김 10000", "B 쌀 10000"]))
-    write_file("inbox/mart.tsv", feed_of(["A 김 1"]))
+    _ = upload(feed_of("A 김 10000, B 쌀 10000"))
+    write_file("inbox/mart.tsv", feed_of("A 김 1"))
     expect run_command("once inbox store --max-drop 100").stdout.ends_with(", 1 in doubt\n")
     expect changes_in(2) == ["change A 10000 A 1 김"]
   })
@@ -233,8 +242,8 @@ test "with --max-drop 100 no price is doubted, but a removal still is" with scen
 
 test "a file that's still changing is left for the next run" with scenarios {
   with_machine(() => {
-    text = feed_of(["A 김 5"])
-    write_file("inbox/mart.tsv", text.trim_suffix("#end\t1\n"))
+    text = feed_of("A 김 5")
+    write_file("inbox/mart.tsv", text.cut_text("#end").0)
     run = start_command("once inbox store")
     wait(9s)
     write_file("inbox/mart.tsv", text)
@@ -251,7 +260,7 @@ test "the watcher takes an upload once it has settled, and only once" with scena
   with_machine(() => {
     watching = start_command("watch inbox store")
     wait(1s)
-    text = feed_of(["A 김 5000", "B 쌀 30000"])
+    text = feed_of("A 김 5000, B 쌀 30000")
     for size in [40, 60, text.size] {
       write_file("inbox/mart.tsv", text.bytes[..size])
       wait(9s)
@@ -261,11 +270,11 @@ test "the watcher takes an upload once it has settled, and only once" with scena
     wait(2s)
     expect changes_in(1) == ["add A 5000 김", "add B 30000 쌀"]
 
-    write_file("inbox/mart.tsv", feed_of(["A 김 5000"]))
+    write_file("inbox/mart.tsv", feed_of("A 김 5000"))
     wait(1h)
     expect not has_list(2) and watching.stdout().lines().size == 2
 
-    write_file("inbox/mart.tsv", feed_of(["A 김 5000"]))
+    write_file("inbox/mart.tsv", feed_of("A 김 5000"))
     wait(11s)
     expect changes_in(2) == ["remove B 30000"]
   })
@@ -276,7 +285,7 @@ const open_for_writing = "\"mart\": waiting, because its file is open for writin
 test "a file that's open for writing is left for the next run, with the reason" with scenarios {
   with_machine(() => {
     _writer = io.open_to_write("inbox/mart.tsv")
-    expect upload(feed_of(["A 김 5000"]))
+    expect upload(feed_of("A 김 5000"))
       == CommandResult { stderr: "{open_for_writing}\"mart\": left for the next run\n" }
   })
 }
@@ -287,13 +296,13 @@ type WriterStep = export | hurry | open | close | idle
 test "each version that settles is taken, or else logged once" (steps: [WriterStep; 12])
     with scenarios {
   with_machine(() => {
-    write_file("inbox/mart.tsv", feed_of(["A 김 5000"]))
+    write_file("inbox/mart.tsv", feed_of("A 김 5000"))
     watching = start_command("watch inbox store")
     var writer: io.File? = none, is_taken = false, is_logged = false, reports = 0, waits = 0
     for step in steps {
       match step {
         :export | :hurry => {
-          write_file("inbox/mart.tsv", feed_of(["A 김 5000"]))
+          write_file("inbox/mart.tsv", feed_of("A 김 5000"))
           is_taken = false
           is_logged = false
         }
@@ -319,7 +328,7 @@ test "an upload is tried again when the disk has room, but a refused one isn't" 
   with_machine(() => {
     watching = start_command("watch inbox store")
     write_file("inbox/bad.tsv", "")
-    write_file("inbox/mart.tsv", feed_of(["A 김 5000"]))
+    write_file("inbox/mart.tsv", feed_of("A 김 5000"))
     wait(1s)
     set_disk_fault(:full)
     wait(5m)
@@ -334,8 +343,8 @@ test "an upload is tried again when the disk has room, but a refused one isn't" 
 test "a file that can't be looked at doesn't stop other merchants' uploads" with scenarios {
   (command, exit_code) = each(("once", some(1)), ("watch", none))
   with_machine(() => {
-    write_file("inbox/bad.tsv", feed_of(["A 김 5000"]))
-    write_file("inbox/mart.tsv", feed_of(["A 김 5000"]))
+    write_file("inbox/bad.tsv", feed_of("A 김 5000"))
+    write_file("inbox/mart.tsv", feed_of("A 김 5000"))
     main_host().edit_disk(disk => { disk.denied = ["inbox/bad.tsv"] })
     running = start_command("{command} inbox store")
     wait(11s)
@@ -352,7 +361,7 @@ test "whichever call to the disk fails, the watcher goes on and catches up" with
   with_machine(() => {
     watching = start_command("watch inbox store")
     wait(1s)
-    write_file("inbox/mart.tsv", feed_of(["A 김 5000"]))
+    write_file("inbox/mart.tsv", feed_of("A 김 5000"))
     main_host().edit_disk(disk => { disk.failing_calls = [passing] })
     wait(61s)  // This takes in the upload, and a scan.
 
@@ -368,7 +377,7 @@ test "whichever call to the disk fails, the watcher goes on and catches up" with
 
 test "a list that can't be published at the start is tried again" with scenarios {
   with_machine(() => {
-    _ = upload(feed_of(["A 김 5000"]))
+    _ = upload(feed_of("A 김 5000"))
     remove_file("inbox/mart.tsv")
 
     // This is what a kill leaves, just after the catalog is saved.
@@ -390,10 +399,10 @@ test "a list that can't be published at the start is tried again" with scenarios
 test "whichever fails, the portal gets what was accepted, even if its file is gone" with scenarios {
   passing = each(0..most_calls)
   with_machine(() => {
-    _ = upload(feed_of(["A 김 5000"]))
+    _ = upload(feed_of("A 김 5000"))
     _ = start_command("watch inbox store")
     wait(1s)
-    write_file("inbox/mart.tsv", feed_of(["A 김 5100"]))
+    write_file("inbox/mart.tsv", feed_of("A 김 5100"))
     main_host().edit_disk(disk => { disk.failing_calls = [passing] })
     wait(11s)
     main_host().edit_disk(disk => disk.failing_calls.clear())
@@ -417,9 +426,9 @@ test "only one program writes to a store" with scenarios {
 
 test "doubts shows what is waiting, and since when" with scenarios {
   with_machine(() => {
-    _ = upload(feed_of(["A 김 5000", "B 쌀 30000", "C 배 9000"]))
+    _ = upload(feed_of("A 김 5000, B 쌀 30000, C 배 9000"))
     since = time.format(Clock.now())
-    _ = upload(feed_of(["A 김 5000", "B 쌀 3000"]))
+    _ = upload(feed_of("A 김 5000, B 쌀 3000"))
     expect run_command("doubts store mart").stdout.lines() == [
       "doubt\tsince\tnew_price\t{products.columns}",
       "drop\t{since}\t3000\tB\t30000\t쌀\t\t\t\t",
@@ -430,14 +439,14 @@ test "doubts shows what is waiting, and since when" with scenarios {
 
 test "a store that was tampered with is reported, and its lists stay as they are" with scenarios {
   with_machine(() => {
-    _ = upload(feed_of(["A 김 5000"]))
+    _ = upload(feed_of("A 김 5000"))
     backup = read_file_bytes("store/state/mart/catalog") else panic("it was accepted")
-    _ = upload(feed_of(["A 김 5100"]))
+    _ = upload(feed_of("A 김 5100"))
 
     left = "\"mart\": left for the next run\n"
     current = read_file_bytes("store/state/mart/catalog") else panic("it was accepted")
     write_file("store/state/mart/catalog", current[..current.size - 1])
-    expect upload(feed_of(["A 김 5200"])) == CommandResult {
+    expect upload(feed_of("A 김 5200")) == CommandResult {
       exit_code: 1,
       stderr: "\"mart\": failed: \"store/state/mart/catalog\" is damaged\n{left}",
     }
@@ -445,7 +454,7 @@ test "a store that was tampered with is reported, and its lists stay as they are
     // The old catalog has 5000, but the portal doesn't, so even that isn't "no changes".
     write_file("store/state/mart/catalog", backup)
     for price in [5200, 5000] {
-      expect upload(feed_of(["A 김 {price}"])) == CommandResult {
+      expect upload(feed_of("A 김 {price}")) == CommandResult {
         exit_code: 1,
         stderr: "\"mart\": failed: list 2 is already published, but the catalog is older\n{left}",
       }
@@ -468,14 +477,14 @@ fn failed_because(reason: Str) -> CommandResult {
 
 test "a restored catalog doesn't reuse the number of a list that was archived" with scenarios {
   with_machine(() => {
-    _ = upload(feed_of(["A 김 5000"]))
+    _ = upload(feed_of("A 김 5000"))
     io.copy_file("store/state/mart/catalog", "backup")
-    _ = upload(feed_of(["A 김 5000", "B 쌀 30000"]))
+    _ = upload(feed_of("A 김 5000, B 쌀 30000"))
     io.copy_file("store/state/mart/catalog", "current")
     io.rename("store/lists", "archive")
 
     io.copy_file("backup", "store/state/mart/catalog")
-    expect upload(feed_of(["A 김 4000"])) == failed_because(already_published(2))
+    expect upload(feed_of("A 김 4000")) == failed_because(already_published(2))
     expect not has_list(2)
 
     io.copy_file("current", "store/state/mart/catalog")
@@ -492,7 +501,7 @@ test "a lost catalog doesn't start again while any list remains, and others go o
         + "change\tA\t5100\tA\t5000\t김\t\t\t\t\n#end\t1\n",
     )
 
-    text = whole_feed_from("12", "A 4000 김\n")
+    text = feed_of("A 김 4000", hour: 12)
     write_file("inbox/shop.tsv", text)
     expect upload(text) == CommandResult {
       ..failed_because(already_published(1)),
@@ -526,9 +535,9 @@ test "an approval says that the catalog is behind, whether or not that has the h
 
 // Leaves an upload in the inbox that adds, changes, removes and doubts a product.
 fn prepare_busy_upload() {
-  _ = upload(feed_of(["A 김 5000", "B 쌀 30000", "C 배 9000"]))
-  _ = upload(feed_of(["A 김 5000", "B 쌀 30000"]))
-  write_file("inbox/mart.tsv", feed_of(["A 김 5100", "B 쌀 300", "D 감 700"]))
+  _ = upload(feed_of("A 김 5000, B 쌀 30000, C 배 9000"))
+  _ = upload(feed_of("A 김 5000, B 쌀 30000"))
+  write_file("inbox/mart.tsv", feed_of("A 김 5100, B 쌀 300, D 감 700"))
 }
 
 const reads: List<Text> = ["catalog store mart", "doubts store mart"]
@@ -547,7 +556,7 @@ test "whatever fails, a list that the portal has seen stays as it is" with scena
     seen = read_file("store/lists/mart/00000002.tsv")
 
     // The interrupted upload is gone by the time of the next run.
-    expect upload(feed_of(["A 김 5200", "B 쌀 30000"])).exit_code == 0
+    expect upload(feed_of("A 김 5200, B 쌀 30000")).exit_code == 0
     power_loss()
 
     if seen is not none { expect read_file("store/lists/mart/00000002.tsv") == seen }
@@ -588,13 +597,13 @@ test "losses are held from --hold-from on, if they're more than --max-loss" with
   )
   with_machine(() => {
     rows = List.filled_by(accepted, n => "P{n} 김{n} 5000")
-    kept = rows[lost..].map(row => row[..])
-    _ = upload(feed_of(rows.map(row => row[..])))
-    _ = upload(feed_of(kept + ["P0 김0 50"]))
+    broken = (rows[lost..] + ["P0 김0 50"]).join(", ")
+    _ = upload(feed_of(rows.join(", ")))
+    _ = upload(feed_of(broken))
 
     // A product that this upload adds doesn't count as accepted before it.
     hold = time.format(Clock.now())
-    write_file("inbox/mart.tsv", feed_of(kept + ["P0 김0 50", "N 쌀 100"]))
+    write_file("inbox/mart.tsv", feed_of("{broken}, N 쌀 100"))
     running = start_command("{command} inbox store{options}")
     wait(11s)
     if is_held {
@@ -619,14 +628,9 @@ test "holds shows every merchant whose catalog can be read, until its feed is me
     expect run_command("holds store") == CommandResult { stdout: holds_header }
 
     // B is held before A is, so the catalog has the later hold first.
-    full = "A 5000 김\nB 700 감\n"
-    for (hour, rows) in [
-      ("09", full[..]),
-      ("10", "A 5000 김\n"),
-      ("11", "A 50 김\n"),
-      ("12", "A 50 김\n"),
-    ] {
-      text = feed_from(hour, rows, "#end {rows.lines().size}")
+    full = "A 김 5000, B 감 700"
+    for (hour, rows) in [(9, full[..]), (10, "A 김 5000"), (11, "A 김 50"), (12, "A 김 50")] {
+      text = feed_of(rows, hour, closing: :short).trim_end()
       for merchant in ["한빛", "Z\tZ"] { write_file("inbox/{merchant}.tsv", text) }
       _ = upload(text, "--hold-from 1")
     }
@@ -647,44 +651,38 @@ test "holds shows every merchant whose catalog can be read, until its feed is me
     }
 
     write_file("store/state/mart/catalog", saved)
-    expect upload(feed_from("13", full, "#end 2"))
+    expect upload(feed_of(full, hour: 13, closing: :written("#end 2")))
       == CommandResult { stdout: "\"mart\": no changes, 2 accepted, 0 in doubt\n" }
     expect run_command("holds store") == CommandResult { stdout: "{holds_header}{first}{last}" }
   })
 }
 
-// Returns a whole feed with the long closing line.
-fn whole_feed_from(hour: Str, rows: Str) -> Text {
-  feed_from(hour, rows, "#end {rows.lines().size} 2026-12-01T{hour}:00:00+09:00\n")
-}
-
 test "a broken export's losses wait in their holds until one is approved" with scenarios {
   with_machine(() => {
-    steady = "H 10000 무\nI 10000 파\nJ 10000 꿀\n"
+    steady = "H 무 10000, I 파 10000, J 꿀 10000"
     full =
-      "A 10000 김\nB 10000 감\nC 10000 쌀\nD 10000 배\nE 10000 귤\nF 10000 밤\nG 10000 콩\n{steady}"
-    expect upload(whole_feed_from("09", full), "--hold-from 3") == CommandResult {
+      "A 김 10000, B 감 10000, C 쌀 10000, D 배 10000, E 귤 10000, F 밤 10000, G 콩 10000, {steady}"
+    expect upload(feed_of(full, hour: 9), "--hold-from 3") == CommandResult {
       stdout: "\"mart\": list 1 (10 added, 0 changed, 0 renumbered, 0 removed), 10 accepted, 0 in doubt\n",
     }
 
-    broken = "C 100 쌀\nZ 100 배\nE 100 귤\nF 10000 밤\nG 10000 콩\n{steady}"
-    expect upload(whole_feed_from("10", broken), "--hold-from 3")
+    broken = "C 쌀 100, Z 배 100, E 귤 100, F 밤 10000, G 콩 10000, {steady}"
+    expect upload(feed_of(broken, hour: 10), "--hold-from 3")
       == CommandResult { stdout: "\"mart\": no changes, 10 accepted, 5 in doubt\n" }
 
-    rest = "F 9000 밤\n{steady}K 10000 잣\n"
-    repeated = "C 105 쌀\nZ 100 배\nE 100 귤\n{rest}"
-    expect upload(whole_feed_from("11", repeated), "--hold-from 3") == CommandResult {
+    rest = "F 밤 9000, {steady}, K 잣 10000"
+    repeated = "C 쌀 105, Z 배 100, E 귤 100, {rest}"
+    expect upload(feed_of(repeated, hour: 11), "--hold-from 3") == CommandResult {
       stdout: "\"mart\": list 2 (1 added, 1 changed, 0 renumbered, 0 removed), 11 accepted, 6 in doubt, 5 held\n",
       stderr: "\"mart\": new hold 2026-12-01T02:00:00.000Z: 5 held until approved\n",
     }
 
-    moved = "A 10000 김\nC 110 쌀\nZ 100 배\n"
-    expect upload(whole_feed_from("12", "{moved}E 10 귤\n{rest}"), "--hold-from 3")
-      == CommandResult {
-        stdout: "\"mart\": list 3 (0 added, 0 changed, 0 renumbered, 1 removed), 10 accepted, 4 in doubt, 3 held\n",
-      }
+    moved = "A 김 10000, C 쌀 110, Z 배 100"
+    expect upload(feed_of("{moved}, E 귤 10, {rest}", hour: 12), "--hold-from 3") == CommandResult {
+      stdout: "\"mart\": list 3 (0 added, 0 changed, 0 renumbered, 1 removed), 10 accepted, 4 in doubt, 3 held\n",
+    }
 
-    last = whole_feed_from("13", "{moved}E 11 귤\n{rest}")
+    last = feed_of("{moved}, E 귤 11, {rest}", hour: 13)
     expect upload(last, "--hold-from 3 --max-loss 100") == CommandResult {
       stdout: "\"mart\": no changes, 10 accepted, 4 in doubt, 4 held\n",
       stderr: "\"mart\": new hold 2026-12-01T04:00:00.000Z: 1 held until approved\n",
@@ -715,33 +713,34 @@ test "a broken export's losses wait in their holds until one is approved" with s
       == true
     expect run_command("once inbox store") == CommandResult {}
     expect upload(last).stdout == "\"mart\": no changes, 9 accepted, 1 in doubt, 1 held\n"
-    expect upload(whole_feed_from("12", full))
+    expect upload(feed_of(full, hour: 12))
       == refused_because("it was exported before the last one that was accepted")
   })
 }
 
 test "a large wrong feed's own additions don't keep the real shop from being held" with scenarios {
   with_machine(() => {
-    real = "A 5000 김\nB 30000 쌀\n"
-    five = "C 10000 감\nD 10000 배\nE 10000 귤\nF 10000 밤\nG 10000 콩\n"
-    wrong = "{five}H 10000 무\nI 10000 파\nJ 10000 꿀\n"
-    mended = "{real}{five}H 10000 무\n"
+    real = "A 김 5000, B 쌀 30000"
+    five = "C 감 10000, D 배 10000, E 귤 10000, F 밤 10000, G 콩 10000"
+    wrong = "{five}, H 무 10000, I 파 10000, J 꿀 10000"
+    reordered = wrong.split(',').list().reversed().join(",")
+    mended = "{real}, {five}, H 무 10000"
     waiting = "no changes, 10 accepted, 2 in doubt"
     uploads: List<(Text, Text)> = [
       (
-        whole_feed_from("09", real),
+        feed_of(real, hour: 9),
         "list 1 (2 added, 0 changed, 0 renumbered, 0 removed), 2 accepted, 0 in doubt",
       ),
       (
-        whole_feed_from("10", wrong),
+        feed_of(wrong, hour: 10),
         "list 2 (8 added, 0 changed, 0 renumbered, 0 removed), 10 accepted, 2 in doubt",
       ),
-      (whole_feed_from("10", wrong.lines().reversed().join("\n") + "\n"), waiting),
-      (feed_from("11", five, ""), waiting),
-      (whole_feed_from("12", wrong), "{waiting}, 2 held"),
-      (whole_feed_from("13", mended), waiting),
+      (feed_of(reordered, hour: 10), waiting),
+      (feed_of(five, hour: 11, closing: :missing), waiting),
+      (feed_of(wrong, hour: 12), "{waiting}, 2 held"),
+      (feed_of(mended, hour: 13), waiting),
       (
-        whole_feed_from("14", mended),
+        feed_of(mended, hour: 14),
         "list 3 (0 added, 0 changed, 0 renumbered, 2 removed), 8 accepted, 0 in doubt",
       ),
     ]
@@ -758,9 +757,9 @@ const new_hold = "\"mart\": new hold 2026-12-01T02:00:00.000Z: 1 held until appr
 
 // Leaves an upload in the inbox that holds A. It makes a list too, unless B's price is 30000.
 fn prepare_holding_upload(price: Int) {
-  _ = upload(whole_feed_from("09", "A 5000 김\nB 30000 쌀\n"))
-  _ = upload(whole_feed_from("10", "B 30000 쌀\n"))
-  write_file("inbox/mart.tsv", whole_feed_from("11", "B {price} 쌀\n"))
+  _ = upload(feed_of("A 김 5000, B 쌀 30000", hour: 9))
+  _ = upload(feed_of("B 쌀 30000", hour: 10))
+  write_file("inbox/mart.tsv", feed_of("B 쌀 {price}", hour: 11))
 }
 
 test "a hold whose list couldn't be published is logged by the next run" with scenarios {
@@ -805,7 +804,7 @@ test "wherever its upload is killed, a hold is logged, even if it then ends" wit
 
     was_saved = has_hold()
     if is_approved { _ = run_command(approve_hold) }
-    next = upload(whole_feed_from("12", "A 5000 김\nB 30000 쌀\n"))
+    next = upload(feed_of("A 김 5000, B 쌀 30000", hour: 12))
     expect (first.stderr + next.stderr).contains(new_hold) == was_saved and not has_hold()
     if killed is none { expect first.stderr == new_hold and next.stderr == "" }
   })
@@ -829,15 +828,13 @@ test "whichever call to the disk fails, a running watcher's hold is logged" with
   })
 }
 
-const broken_rows = "B 300 쌀\nZ 90 배\nD 700 감\n"
+const broken_rows = "B 쌀 300, Z 배 90, D 감 700"
 const approve_hold = "approve store mart 2026-12-01T02:00:00Z"
 
 // Leaves a hold with a removal, a drop and a drop under a new code.
 fn prepare_hold() {
-  _ = upload(whole_feed_from("09", "A 5000 김\nB 30000 쌀\nC 9000 배\nD 700 감\n"))
-  for hour in ["10", "11"] {
-    _ = upload(whole_feed_from(hour, broken_rows), "--hold-from 3")
-  }
+  _ = upload(feed_of("A 김 5000, B 쌀 30000, C 배 9000, D 감 700", hour: 9))
+  for hour in [10, 11] { _ = upload(feed_of(broken_rows, hour), "--hold-from 3") }
 }
 
 test "an approval that has nothing to carry out says so, and changes nothing" with scenarios {
@@ -875,7 +872,7 @@ test "any command's report lines go to standard error if they can't be printed" 
   with_machine(() => {
     prepare_hold()
     write_file("inbox/bad.tsv", "")
-    for merchant in ["one", "two"] { write_file("inbox/{merchant}.tsv", feed_of(["A 김 5000"])) }
+    for merchant in ["one", "two"] { write_file("inbox/{merchant}.tsv", feed_of("A 김 5000")) }
     running = start_command(command)
     running.close_output()
     wait(11s)
@@ -887,7 +884,7 @@ test "any command's report lines go to standard error if they can't be printed" 
 test "a drop whose new code has been taken stays held, and the others go ahead" with scenarios {
   with_machine(() => {
     prepare_hold()
-    _ = upload(feed_from("12", "Z 800 밤\nB 310 쌀\n", ""))
+    _ = upload(feed_of("Z 밤 800, B 쌀 310", hour: 12, closing: :missing))
     expect run_command("{approve_hold} --only drops").stdout.ends_with(", 2 held\n")
     expect changes_in(3) == ["change B 30000 B 300 쌀"]
     expect run_command("{approve_hold} --only drops").exit_code == 2
@@ -940,7 +937,7 @@ test "an approval and an upload or another approval take turns" with scenarios {
   (first, second) = each((approve_hold, other[..]), (other[..], approve_hold))
   with_machine(() => {
     prepare_hold()
-    write_file("inbox/mart.tsv", whole_feed_from("12", "A 5100 김\n{broken_rows}"))
+    write_file("inbox/mart.tsv", feed_of("A 김 5100, {broken_rows}", hour: 12))
     check_concurrent(first, second, reads: reads + ["replay store/lists/mart"])
   })
 }
@@ -954,7 +951,7 @@ test "an upload that waits for an approval doesn't stop other merchants" with sc
     wait(1s)
 
     for merchant in ["mart", "other"] {
-      write_file("inbox/{merchant}.tsv", whole_feed_from("12", "N 100 밤\n{broken_rows}"))
+      write_file("inbox/{merchant}.tsv", feed_of("N 밤 100, {broken_rows}", hour: 12))
     }
 
     running = start_command("{command} inbox store")
@@ -972,17 +969,17 @@ test "an upload that waits for an approval doesn't stop other merchants" with sc
 
 test "sold-out products leave the portal without an operator, and come back as new" with scenarios {
   with_machine(() => {
-    steady = "H 10000 무\nI 10000 파\nJ 10000 꿀\n"
-    rest = "{steady}K 품절 잣\n"
+    steady = "H 무 10000, I 파 10000, J 꿀 10000"
+    rest = "{steady}, K 잣 품절"
     full =
-      "A 10000 김\nB 10000 감\nC 10000 쌀\nD 10000 배\nE 10000 귤\nF 10000 밤\nG 10000 콩\n{rest}"
-    expect upload(whole_feed_from("09", full), "--hold-from 3") == CommandResult {
+      "A 김 10000, B 감 10000, C 쌀 10000, D 배 10000, E 귤 10000, F 밤 10000, G 콩 10000, {rest}"
+    expect upload(feed_of(full, hour: 9), "--hold-from 3") == CommandResult {
       stdout: "\"mart\": list 1 (10 added, 0 changed, 0 renumbered, 0 removed), 10 accepted, 0 in doubt\n",
     }
 
     bad_row = "\"mart\": bad rows: 1. Line 6 has a price that isn't a whole number of won above 0\n"
-    sale = "A 품절 김\nB 품절 감\nD 품절 배\nE 0 귤\n{rest}"
-    expect upload(whole_feed_from("10", sale), "--hold-from 3") == CommandResult {
+    sale = "A 김 품절, B 감 품절, D 배 품절, E 귤 0, {rest}"
+    expect upload(feed_of(sale, hour: 10), "--hold-from 3") == CommandResult {
       stdout: "\"mart\": no changes, 10 accepted, 6 in doubt\n",
       stderr: bad_row,
     }
@@ -994,36 +991,36 @@ test "sold-out products leave the portal without an operator, and come back as n
       == CommandResult { stdout: "doubt\tsince\tnew_price\t{products.columns}\n{doubts.join("")}" }
 
     // Of five removals, only F's and G's are losses.
-    again = "A 품절 김\nB 품절 감\nC 품절 쌀\nD 9000 배\nE 0 귤\n{rest}"
-    expect upload(whole_feed_from("11", again), "--hold-from 3") == CommandResult {
+    again = "A 김 품절, B 감 품절, C 쌀 품절, D 배 9000, E 귤 0, {rest}"
+    expect upload(feed_of(again, hour: 11), "--hold-from 3") == CommandResult {
       stdout: "\"mart\": list 2 (0 added, 1 changed, 0 renumbered, 5 removed), 5 accepted, 0 in doubt\n",
       stderr: bad_row.replace("Line 6", "Line 7"),
     }
 
-    restocked = "A 8000 김\nB 품절 감\nC 품절 쌀\nD 품절 배\nE 10000 귤\n"
-    expect upload(whole_feed_from("12", "{restocked}H 품절 무\nK 품절 잣\n"), "--hold-from 3")
+    restocked = "A 김 8000, B 감 품절, C 쌀 품절, D 배 품절, E 귤 10000"
+    expect upload(feed_of("{restocked}, H 무 품절, K 잣 품절", hour: 12), "--hold-from 3")
       == CommandResult {
         stdout: "\"mart\": list 3 (1 added, 0 changed, 0 renumbered, 0 removed), 6 accepted, 4 in doubt\n",
       }
 
     // H was sold out but is now left out, so it's a loss, and is held with I and J.
-    expect upload(whole_feed_from("13", "{restocked}K 품절 잣\n"), "--hold-from 3")
-      == CommandResult {
-        stdout: "\"mart\": list 4 (0 added, 0 changed, 0 renumbered, 1 removed), 5 accepted, 3 in doubt, 3 held\n",
-        stderr: "\"mart\": new hold 2026-12-01T04:00:00.000Z: 3 held until approved\n",
-      }
+    expect upload(feed_of("{restocked}, K 잣 품절", hour: 13), "--hold-from 3") == CommandResult {
+      stdout: "\"mart\": list 4 (0 added, 0 changed, 0 renumbered, 1 removed), 5 accepted, 3 in doubt, 3 held\n",
+      stderr: "\"mart\": new hold 2026-12-01T04:00:00.000Z: 3 held until approved\n",
+    }
 
     expect changes_in(4) == ["remove D 9000"]
 
     // A makes no pair with Y, and W doesn't stop that of E and Z.
-    lookalikes = "A 품절 김\nY 7000 김\nZ 10000 귤\nW 품절 귤\n{steady}"
-    expect upload(whole_feed_from("14", lookalikes), "--hold-from 3") == CommandResult {
+    lookalikes = "A 김 품절, Y 김 7000, Z 귤 10000, W 귤 품절, {steady}"
+    expect upload(feed_of(lookalikes, hour: 14), "--hold-from 3") == CommandResult {
       stdout: "\"mart\": list 5 (1 added, 0 changed, 1 renumbered, 0 removed), 6 accepted, 1 in doubt\n",
     }
 
     expect changes_in(5) == ["add Y 7000 김", "change E 10000 Z 10000 귤"]
-    catalog =
-      "A 8000 김\n{steady}Y 7000 김\nZ 10000 귤\n".replace(" ", "\t").replace("\n", "\t\t\t\t\n")
+    catalog = ["A 8000 김", "H 10000 무", "I 10000 파", "J 10000 꿀", "Y 7000 김", "Z 10000 귤"]
+      .map(row => "{row.replace(" ", "\t")}\t\t\t\t\n")
+      .join("")
     expect run_command("catalog store mart")
       == CommandResult { stdout: "{products.columns}\n{catalog}" }
   })
@@ -1032,25 +1029,25 @@ test "sold-out products leave the portal without an operator, and come back as n
 test "a sold-out row in a feed with no closing line raises a doubt, but removes nothing"
     with scenarios {
   with_machine(() => {
-    _ = upload(whole_feed_from("09", "A 5000 김\n"))
-    for hour in ["10", "11"] {
-      expect upload(feed_from(hour, "A 품절 돌김\n", "")).stdout
+    _ = upload(feed_of("A 김 5000", hour: 9))
+    for hour in [10, 11] {
+      expect upload(feed_of("A 돌김 품절", hour, closing: :missing)).stdout
         == "\"mart\": no changes, 1 accepted, 1 in doubt\n"
     }
 
-    _ = upload(whole_feed_from("11", "A 품절 돌김\n"))
+    _ = upload(feed_of("A 돌김 품절", hour: 11))
     expect changes_in(2) == ["remove A 5000"]
   })
 }
 
 test "a sold-out row that another of its code disagrees with is a bad row" with scenarios {
   bad_price = "\"mart\": bad rows: 1. Line 4 has a price that isn't a whole number of won above 0\n"
-  (other, warning) = each(("A 5000 김", ""), ("A 0 김", bad_price), ("A 품절 돌김", ""))
+  (other, warning) = each(("A 김 5000", ""), ("A 김 0", bad_price), ("A 돌김 품절", ""))
   with_machine(() => {
-    _ = upload(whole_feed_from("09", "A 5000 김\n"))
-    expect upload(whole_feed_from("10", "A 품절 김\nA 품절 김\n"))
+    _ = upload(feed_of("A 김 5000", hour: 9))
+    expect upload(feed_of("A 김 품절, A 김 품절", hour: 10))
       == CommandResult { stdout: "\"mart\": no changes, 1 accepted, 1 in doubt\n" }
-    expect upload(whole_feed_from("11", "A 품절 김\n{other}\n")) == CommandResult {
+    expect upload(feed_of("A 김 품절, {other}", hour: 11)) == CommandResult {
       stdout: "\"mart\": no changes, 1 accepted, 0 in doubt\n",
       stderr: "{warning}\"mart\": codes whose rows disagree: 1\n",
     }
@@ -1060,8 +1057,8 @@ test "a sold-out row that another of its code disagrees with is a bad row" with 
 test "a guarded product that sells out stays until its removal is approved" with scenarios {
   with_machine(() => {
     prepare_hold()
-    for hour in ["12", "13"] {
-      _ = upload(whole_feed_from(hour, "A 품절 김\nB 품절 쌀\nC 9000 배\nD 품절 감\n"))
+    for hour in [12, 13] {
+      _ = upload(feed_of("A 김 품절, B 쌀 품절, C 배 9000, D 감 품절", hour))
     }
 
     expect changes_in(2) == ["remove D 700"]
