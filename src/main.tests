@@ -44,6 +44,71 @@ fn changes_in(number: Int) -> List<Text> {
   lines[2..lines.size - 1].map(line => line.words().list().join(" "))
 }
 
+fn has_list(number: Int) -> Bool {
+  read_file("store/lists/mart/{number.zero_pad(8)}.tsv") is not none
+}
+
+// Returns the line that an accepted upload or an approval prints.
+fn report_line(
+  list: Int? = none,
+  added: Int = 0,
+  changed: Int = 0,
+  renumbered: Int = 0,
+  removed: Int = 0,
+  accepted: Int = 0,
+  doubted: Int = 0,
+  held: Int = 0,
+  merchant: Str = "mart",
+) -> Text {
+  changes = "{added} added, {changed} changed, {renumbered} renumbered, {removed} removed"
+  made = list.map(number => "list {number} ({changes})") else "no changes"
+  ending = if held > 0 { ", {held} held" } else { "" }
+  "\"{merchant}\": {made}, {accepted} accepted, {doubted} in doubt{ending}\n"
+}
+
+fn hold_line(hold: Str, held: Int) -> Text {
+  "\"mart\": new hold {hold}: {held} held until approved\n"
+}
+
+fn bad_price_at(line: Int) -> Text {
+  "\"mart\": bad rows: 1. Line {line} has a price that isn't a whole number of won above 0\n"
+}
+
+const left_for_next_run = "\"mart\": left for the next run\n"
+
+fn refused_because(reason: Str) -> CommandResult {
+  CommandResult { exit_code: 1, stderr: "\"mart\": refused, because {reason}\n" }
+}
+
+fn failed_because(reason: Str) -> CommandResult {
+  CommandResult { exit_code: 1, stderr: "\"mart\": failed: {reason}\n{left_for_next_run}" }
+}
+
+fn already_published(number: Int) -> Text {
+  "list {number} is already published, but the catalog is older"
+}
+
+const doubts_header = "doubt\tsince\tnew_price\t{products.columns}\n"
+const holds_header = "merchant\thold\tmissing\tdrops\taccepted\n"
+
+fn has_hold() -> Bool { run_command("holds store").stdout != holds_header }
+
+// One upload and one scan make fewer calls to the disk than this.
+const most_calls = 220
+
+// The commands that show what a store has accepted.
+const reads: List<Text> = ["catalog store mart", "doubts store mart"]
+
+const broken_rows = "B 쌀 300, Z 배 90, D 감 700"
+const approve_hold = "approve store mart 2026-12-01T02:00:00Z"
+
+// Makes the hold that `approve_hold` names. It has A's removal, B's drop, and C's drop under the
+// new code Z.
+fn make_hold_of_three() {
+  _ = upload(feed_of("A 김 5000, B 쌀 30000, C 배 9000, D 감 700", hour: 9))
+  for hour in [10, 11] { _ = upload(feed_of(broken_rows, hour), "--hold-from 3") }
+}
+
 test "a merchant's morning" with scenarios {
   closing = each(Closing.long, Closing.short)
   with_machine(() => {
@@ -72,7 +137,7 @@ test "what's wrong with an upload is reported, and other merchants go on" with s
     write_file("inbox/bad.tsv", "<html>")
     expect upload(feed_of("A 김 5, B 쌀 0, C 배 1, C 배 2", closing: :missing)) == CommandResult {
       exit_code: 1,
-      stdout: "\"mart\": list 1 (1 added, 0 changed, 0 renumbered, 0 removed), 1 accepted, 0 in doubt\n",
+      stdout: report_line(list: 1, added: 1, accepted: 1),
       stderr: """
         "bad": refused, because it doesn't open with #feed and the time of its export
         "mart": bad rows: 1. Line 4 has a price that isn't a whole number of won above 0
@@ -123,10 +188,6 @@ test "a lookalike stops a pair even if its price can't be used" with scenarios {
   })
 }
 
-fn refused_because(reason: Str) -> CommandResult {
-  CommandResult { exit_code: 1, stderr: "\"mart\": refused, because {reason}\n" }
-}
-
 const mixes_exports = "it mixes two exports: its opening and closing lines give different times"
 
 test "a row that begins with #end is refused at once, and isn't published" with scenarios {
@@ -165,13 +226,11 @@ test "near prices wait through a mixed feed and a cut one, until a whole one com
   with_machine(() => {
     full = "A 김 5000, B 감 700, C 쌀 50000, D 배 50000, E 귤 50000"
     expect upload(feed_of(full, hour: 9, closing: :written("#end 5 2026-12-01T00:00:00Z\n")))
-      == CommandResult {
-        stdout: "\"mart\": list 1 (5 added, 0 changed, 0 renumbered, 0 removed), 5 accepted, 0 in doubt\n",
-      }
+      == CommandResult { stdout: report_line(list: 1, added: 5, accepted: 5) }
 
     low = "A 김 50, C 쌀 20000, D 배 20000, E 귤 20000"
     closing: Closing = :written("#end 4 2026-12-01T10:00:00+09:00")
-    waiting = "\"mart\": no changes, 5 accepted, 5 in doubt\n"
+    waiting = report_line(accepted: 5, doubted: 5)
     expect upload(feed_of(low, hour: 10, closing: closing)) == CommandResult { stdout: waiting }
     expect upload(feed_of(low, hour: 11, closing: closing)) == refused_because(mixes_exports)
 
@@ -183,11 +242,11 @@ test "near prices wait through a mixed feed and a cut one, until a whole one com
       }
 
     expect upload(feed_of(moved, hour: 11)) == CommandResult {
-      stdout: "\"mart\": list 2 (0 added, 3 changed, 0 renumbered, 1 removed), 4 accepted, 1 in doubt\n",
+      stdout: report_line(list: 2, changed: 3, removed: 1, accepted: 4, doubted: 1),
     }
 
     expect run_command("doubts store mart") == CommandResult {
-      stdout: "doubt\tsince\tnew_price\t{products.columns}\ndrop\t2026-12-01T02:00:00.000Z\t17999\tE\t50000\t귤\t\t\t\t\n",
+      stdout: "{doubts_header}drop\t2026-12-01T02:00:00.000Z\t17999\tE\t50000\t귤\t\t\t\t\n",
     }
 
     reserved = "A 김 60, #end 1500 x, C 쌀 22000, D 배 18000, E 귤 17999"
@@ -248,12 +307,8 @@ test "a file that's still changing is left for the next run" with scenarios {
     wait(9s)
     write_file("inbox/mart.tsv", text)
     expect run.wait_for_exit(1m) == 0 and run.stdout() == ""
-    expect run.stderr() == "\"mart\": left for the next run\n"
+    expect run.stderr() == left_for_next_run
   })
-}
-
-fn has_list(number: Int) -> Bool {
-  read_file("store/lists/mart/{number.zero_pad(8)}.tsv") is not none
 }
 
 test "the watcher takes an upload once it has settled, and only once" with scenarios {
@@ -286,7 +341,7 @@ test "a file that's open for writing is left for the next run, with the reason" 
   with_machine(() => {
     _writer = io.open_to_write("inbox/mart.tsv")
     expect upload(feed_of("A 김 5000"))
-      == CommandResult { stderr: "{open_for_writing}\"mart\": left for the next run\n" }
+      == CommandResult { stderr: "{open_for_writing}{left_for_next_run}" }
   })
 }
 
@@ -352,9 +407,6 @@ test "a file that can't be looked at doesn't stop other merchants' uploads" with
     expect running.stderr().starts_with("\"bad\": failed")
   })
 }
-
-// One upload and one scan make fewer calls to the disk than this.
-const most_calls = 220
 
 test "whichever call to the disk fails, the watcher goes on and catches up" with scenarios {
   passing = each(0..=most_calls)
@@ -429,11 +481,9 @@ test "doubts shows what is waiting, and since when" with scenarios {
     _ = upload(feed_of("A 김 5000, B 쌀 30000, C 배 9000"))
     since = time.format(Clock.now())
     _ = upload(feed_of("A 김 5000, B 쌀 3000"))
-    expect run_command("doubts store mart").stdout.lines() == [
-      "doubt\tsince\tnew_price\t{products.columns}",
-      "drop\t{since}\t3000\tB\t30000\t쌀\t\t\t\t",
-      "missing\t{since}\t\tC\t9000\t배\t\t\t\t",
-    ]
+    expect run_command("doubts store mart").stdout
+      == "{doubts_header}drop\t{since}\t3000\tB\t30000\t쌀\t\t\t\t\n"
+        + "missing\t{since}\t\tC\t9000\t배\t\t\t\t\n"
   })
 }
 
@@ -443,36 +493,18 @@ test "a store that was tampered with is reported, and its lists stay as they are
     backup = read_file_bytes("store/state/mart/catalog") else panic("it was accepted")
     _ = upload(feed_of("A 김 5100"))
 
-    left = "\"mart\": left for the next run\n"
     current = read_file_bytes("store/state/mart/catalog") else panic("it was accepted")
     write_file("store/state/mart/catalog", current[..current.size - 1])
-    expect upload(feed_of("A 김 5200")) == CommandResult {
-      exit_code: 1,
-      stderr: "\"mart\": failed: \"store/state/mart/catalog\" is damaged\n{left}",
-    }
+    expect upload(feed_of("A 김 5200")) == failed_because("\"store/state/mart/catalog\" is damaged")
 
     // The old catalog has 5000, but the portal doesn't, so even that isn't "no changes".
     write_file("store/state/mart/catalog", backup)
     for price in [5200, 5000] {
-      expect upload(feed_of("A 김 {price}")) == CommandResult {
-        exit_code: 1,
-        stderr: "\"mart\": failed: list 2 is already published, but the catalog is older\n{left}",
-      }
+      expect upload(feed_of("A 김 {price}")) == failed_because(already_published(2))
     }
 
     expect changes_in(2) == ["change A 5000 A 5100 김"] and not has_list(3)
   })
-}
-
-fn already_published(number: Int) -> Text {
-  "list {number} is already published, but the catalog is older\n"
-}
-
-fn failed_because(reason: Str) -> CommandResult {
-  CommandResult {
-    exit_code: 1,
-    stderr: "\"mart\": failed: {reason}\"mart\": left for the next run\n",
-  }
 }
 
 test "a restored catalog doesn't reuse the number of a list that was archived" with scenarios {
@@ -505,7 +537,7 @@ test "a lost catalog doesn't start again while any list remains, and others go o
     write_file("inbox/shop.tsv", text)
     expect upload(text) == CommandResult {
       ..failed_because(already_published(1)),
-      stdout: "\"shop\": list 1 (1 added, 0 changed, 0 renumbered, 0 removed), 1 accepted, 0 in doubt\n",
+      stdout: report_line(list: 1, added: 1, accepted: 1, merchant: "shop"),
     }
   })
 }
@@ -513,7 +545,7 @@ test "a lost catalog doesn't start again while any list remains, and others go o
 test "an approval says that the catalog is behind, whether or not that has the hold"
     with scenarios {
   with_machine(() => {
-    prepare_hold()
+    make_hold_of_three()
     io.copy_file("store/state/mart/catalog", "backup")
     _ = run_command(approve_hold)
     io.rename("store/lists", "archive")
@@ -526,7 +558,7 @@ test "an approval says that the catalog is behind, whether or not that has the h
     number = if io.exists("store/state") { 2 } else { 1 }
     for command in [approve_hold, "approve store mart 2026-12-01T05:00:00Z"] {
       expect run_command(command)
-        == CommandResult { exit_code: 2, stderr: "pricewatch: {already_published(number)}" }
+        == CommandResult { exit_code: 2, stderr: "pricewatch: {already_published(number)}\n" }
     }
 
     expect not io.exists("store/lists")
@@ -534,24 +566,22 @@ test "an approval says that the catalog is behind, whether or not that has the h
 }
 
 // Leaves an upload in the inbox that adds, changes, removes and doubts a product.
-fn prepare_busy_upload() {
+fn queue_busy_upload() {
   _ = upload(feed_of("A 김 5000, B 쌀 30000, C 배 9000"))
   _ = upload(feed_of("A 김 5000, B 쌀 30000"))
   write_file("inbox/mart.tsv", feed_of("A 김 5100, B 쌀 300, D 감 700"))
 }
 
-const reads: List<Text> = ["catalog store mart", "doubts store mart"]
-
 test "whatever fails, an upload is accepted whole or not at all" with scenarios {
   with_machine(() => {
-    prepare_busy_upload()
+    queue_busy_upload()
     check_all_or_nothing("once inbox store", reads: reads)
   })
 }
 
 test "whatever fails, a list that the portal has seen stays as it is" with scenarios {
   with_machine(() => {
-    prepare_busy_upload()
+    queue_busy_upload()
     simulate(() => { _ = run_command("once inbox store") })
     seen = read_file("store/lists/mart/00000002.tsv")
 
@@ -567,7 +597,7 @@ test "whatever fails, a list that the portal has seen stays as it is" with scena
 
 test "whatever fails, the next start gives the portal what was accepted" with scenarios {
   with_machine(() => {
-    prepare_busy_upload()
+    queue_busy_upload()
     simulate(() => { _ = run_command("once inbox store") })
 
     // The merchant may never upload again.
@@ -580,7 +610,7 @@ test "whatever fails, the next start gives the portal what was accepted" with sc
 test "two commands at once act as if one ran after the other" with scenarios {
   second = each("once inbox store", "catalog store mart", "replay store/lists/mart")
   with_machine(() => {
-    prepare_busy_upload()
+    queue_busy_upload()
     check_concurrent("once inbox store", second, reads: reads, busy: ["another pricewatch"])
   })
 }
@@ -608,7 +638,7 @@ test "losses are held from --hold-from on, if they're more than --max-loss" with
     wait(11s)
     if is_held {
       expect running.stdout().ends_with(" {accepted + 1} accepted, {lost} in doubt, {lost} held\n")
-      expect running.stderr() == "\"mart\": new hold {hold}: {lost} held until approved\n"
+      expect running.stderr() == hold_line(hold, lost)
       expect changes_in(2) == ["add N 100 쌀"]
     } else {
       expect running.stdout().ends_with(" accepted, 0 in doubt\n") and running.stderr() == ""
@@ -616,8 +646,6 @@ test "losses are held from --hold-from on, if they're more than --max-loss" with
     }
   })
 }
-
-const holds_header = "merchant\thold\tmissing\tdrops\taccepted\n"
 
 test "holds shows every merchant whose catalog can be read, until its feed is mended"
     with scenarios {
@@ -652,7 +680,7 @@ test "holds shows every merchant whose catalog can be read, until its feed is me
 
     write_file("store/state/mart/catalog", saved)
     expect upload(feed_of(full, hour: 13, closing: :written("#end 2")))
-      == CommandResult { stdout: "\"mart\": no changes, 2 accepted, 0 in doubt\n" }
+      == CommandResult { stdout: report_line(accepted: 2) }
     expect run_command("holds store") == CommandResult { stdout: "{holds_header}{first}{last}" }
   })
 }
@@ -662,30 +690,29 @@ test "a broken export's losses wait in their holds until one is approved" with s
     steady = "H 무 10000, I 파 10000, J 꿀 10000"
     full =
       "A 김 10000, B 감 10000, C 쌀 10000, D 배 10000, E 귤 10000, F 밤 10000, G 콩 10000, {steady}"
-    expect upload(feed_of(full, hour: 9), "--hold-from 3") == CommandResult {
-      stdout: "\"mart\": list 1 (10 added, 0 changed, 0 renumbered, 0 removed), 10 accepted, 0 in doubt\n",
-    }
+    expect upload(feed_of(full, hour: 9), "--hold-from 3")
+      == CommandResult { stdout: report_line(list: 1, added: 10, accepted: 10) }
 
     broken = "C 쌀 100, Z 배 100, E 귤 100, F 밤 10000, G 콩 10000, {steady}"
     expect upload(feed_of(broken, hour: 10), "--hold-from 3")
-      == CommandResult { stdout: "\"mart\": no changes, 10 accepted, 5 in doubt\n" }
+      == CommandResult { stdout: report_line(accepted: 10, doubted: 5) }
 
     rest = "F 밤 9000, {steady}, K 잣 10000"
     repeated = "C 쌀 105, Z 배 100, E 귤 100, {rest}"
     expect upload(feed_of(repeated, hour: 11), "--hold-from 3") == CommandResult {
-      stdout: "\"mart\": list 2 (1 added, 1 changed, 0 renumbered, 0 removed), 11 accepted, 6 in doubt, 5 held\n",
-      stderr: "\"mart\": new hold 2026-12-01T02:00:00.000Z: 5 held until approved\n",
+      stdout: report_line(list: 2, added: 1, changed: 1, accepted: 11, doubted: 6, held: 5),
+      stderr: hold_line("2026-12-01T02:00:00.000Z", 5),
     }
 
     moved = "A 김 10000, C 쌀 110, Z 배 100"
     expect upload(feed_of("{moved}, E 귤 10, {rest}", hour: 12), "--hold-from 3") == CommandResult {
-      stdout: "\"mart\": list 3 (0 added, 0 changed, 0 renumbered, 1 removed), 10 accepted, 4 in doubt, 3 held\n",
+      stdout: report_line(list: 3, removed: 1, accepted: 10, doubted: 4, held: 3),
     }
 
     last = feed_of("{moved}, E 귤 11, {rest}", hour: 13)
     expect upload(last, "--hold-from 3 --max-loss 100") == CommandResult {
-      stdout: "\"mart\": no changes, 10 accepted, 4 in doubt, 4 held\n",
-      stderr: "\"mart\": new hold 2026-12-01T04:00:00.000Z: 1 held until approved\n",
+      stdout: report_line(accepted: 10, doubted: 4, held: 4),
+      stderr: hold_line("2026-12-01T04:00:00.000Z", 1),
     }
 
     expect run_command("holds store") == CommandResult {
@@ -699,12 +726,20 @@ test "a broken export's losses wait in their holds until one is approved" with s
     ]
 
     expect run_command("approve store mart 2026-12-01T11:00:00+09:00") == CommandResult {
-      stdout: "\"mart\": list 4 (0 added, 1 changed, 1 renumbered, 1 removed), 9 accepted, 1 in doubt, 1 held\n",
+      stdout: report_line(
+        list: 4,
+        changed: 1,
+        renumbered: 1,
+        removed: 1,
+        accepted: 9,
+        doubted: 1,
+        held: 1,
+      ),
     }
 
     expect changes_in(4) == ["remove B 10000", "change C 10000 C 110 쌀", "change D 10000 Z 100 배"]
     expect run_command("doubts store mart") == CommandResult {
-      stdout: "doubt\tsince\tnew_price\t{products.columns}\nheld-drop\t2026-12-01T04:00:00.000Z\t11\tE\t10000\t귤\t\t\t\t\n",
+      stdout: "{doubts_header}held-drop\t2026-12-01T04:00:00.000Z\t11\tE\t10000\t귤\t\t\t\t\n",
     }
 
     // The last upload is still the last.
@@ -712,7 +747,7 @@ test "a broken export's losses wait in their holds until one is approved" with s
         ?.starts_with("#changes\t4\t2026-12-01T04:00:00.000Z\n")
       == true
     expect run_command("once inbox store") == CommandResult {}
-    expect upload(last).stdout == "\"mart\": no changes, 9 accepted, 1 in doubt, 1 held\n"
+    expect upload(last).stdout == report_line(accepted: 9, doubted: 1, held: 1)
     expect upload(feed_of(full, hour: 12))
       == refused_because("it was exported before the last one that was accepted")
   })
@@ -725,38 +760,30 @@ test "a large wrong feed's own additions don't keep the real shop from being hel
     wrong = "{five}, H 무 10000, I 파 10000, J 꿀 10000"
     reordered = wrong.split(',').list().reversed().join(",")
     mended = "{real}, {five}, H 무 10000"
-    waiting = "no changes, 10 accepted, 2 in doubt"
+    waiting = report_line(accepted: 10, doubted: 2)
     uploads: List<(Text, Text)> = [
-      (
-        feed_of(real, hour: 9),
-        "list 1 (2 added, 0 changed, 0 renumbered, 0 removed), 2 accepted, 0 in doubt",
-      ),
-      (
-        feed_of(wrong, hour: 10),
-        "list 2 (8 added, 0 changed, 0 renumbered, 0 removed), 10 accepted, 2 in doubt",
-      ),
+      (feed_of(real, hour: 9), report_line(list: 1, added: 2, accepted: 2)),
+      (feed_of(wrong, hour: 10), report_line(list: 2, added: 8, accepted: 10, doubted: 2)),
       (feed_of(reordered, hour: 10), waiting),
       (feed_of(five, hour: 11, closing: :missing), waiting),
-      (feed_of(wrong, hour: 12), "{waiting}, 2 held"),
+      (feed_of(wrong, hour: 12), report_line(accepted: 10, doubted: 2, held: 2)),
       (feed_of(mended, hour: 13), waiting),
-      (
-        feed_of(mended, hour: 14),
-        "list 3 (0 added, 0 changed, 0 renumbered, 2 removed), 8 accepted, 0 in doubt",
-      ),
+      (feed_of(mended, hour: 14), report_line(list: 3, removed: 2, accepted: 8)),
     ]
 
     for (text, report) in uploads {
       ended = upload(text, "--hold-from 2")
-      expect ended.exit_code == 0 and ended.stdout == "\"mart\": {report}\n"
+      expect ended.exit_code == 0 and ended.stdout == report
     }
   })
 }
 
-const take_hold = "once inbox store --hold-from 1"
-const new_hold = "\"mart\": new hold 2026-12-01T02:00:00.000Z: 1 held until approved\n"
+const once_holding_any_loss = "once inbox store --hold-from 1"
+const removal_is_held = hold_line("2026-12-01T02:00:00.000Z", 1)
 
-// Leaves an upload in the inbox that holds A. It makes a list too, unless B's price is 30000.
-fn prepare_holding_upload(price: Int) {
+// Leaves an upload in the inbox that confirms A's removal. It makes a list even if that's held,
+// unless B's price is 30000.
+fn queue_confirmed_removal(price: Int) {
   _ = upload(feed_of("A 김 5000, B 쌀 30000", hour: 9))
   _ = upload(feed_of("B 쌀 30000", hour: 10))
   write_file("inbox/mart.tsv", feed_of("B 쌀 {price}", hour: 11))
@@ -764,28 +791,27 @@ fn prepare_holding_upload(price: Int) {
 
 test "a hold whose list couldn't be published is logged by the next run" with scenarios {
   with_machine(() => {
-    prepare_holding_upload(31_000)
+    queue_confirmed_removal(31_000)
     main_host().edit_disk(disk => { disk.denied = ["store/lists/mart/00000002.tsv"] })
-    expect run_command(take_hold).exit_code == 1 and has_hold()
+    expect run_command(once_holding_any_loss).exit_code == 1 and has_hold()
 
     main_host().edit_disk(disk => disk.denied.clear())
-    expect run_command(take_hold) == CommandResult { stderr: new_hold } and has_list(2)
-    expect run_command(take_hold) == CommandResult {}
+    expect run_command(once_holding_any_loss) == CommandResult { stderr: removal_is_held }
+      and has_list(2)
+    expect run_command(once_holding_any_loss) == CommandResult {}
   })
 }
-
-fn has_hold() -> Bool { run_command("holds store").stdout != holds_header }
 
 test "whatever fails, a hold is logged exactly if it's saved" with scenarios {
   price = each(30_000, 31_000)
   with_machine(() => {
-    prepare_holding_upload(price)
-    var log = simulate(() => run_command(take_hold)).stderr
+    queue_confirmed_removal(price)
+    var log = simulate(() => run_command(once_holding_any_loss)).stderr
 
     remove_file("inbox/mart.tsv")
-    log += run_command(take_hold).stderr
-    expect log.contains(new_hold) == has_hold()
-    expect run_command(take_hold) == CommandResult {}
+    log += run_command(once_holding_any_loss).stderr
+    expect log.contains(removal_is_held) == has_hold()
+    expect run_command(once_holding_any_loss) == CommandResult {}
   })
 }
 
@@ -793,11 +819,11 @@ test "wherever its upload is killed, a hold is logged, even if it then ends" wit
   operation = each(1..=most_calls)
   (price, is_approved) = each((30_000, true), (31_000, false))
   with_machine(() => {
-    prepare_holding_upload(price)
+    queue_confirmed_removal(price)
     (first, killed) = sim.pause_at_file_operation(
       operation,
       1s,
-      () => run_command(take_hold),
+      () => run_command(once_holding_any_loss),
       caller => sim.kill(caller),
     )
     if operation == most_calls { expect killed is none }
@@ -805,15 +831,15 @@ test "wherever its upload is killed, a hold is logged, even if it then ends" wit
     was_saved = has_hold()
     if is_approved { _ = run_command(approve_hold) }
     next = upload(feed_of("A 김 5000, B 쌀 30000", hour: 12))
-    expect (first.stderr + next.stderr).contains(new_hold) == was_saved and not has_hold()
-    if killed is none { expect first.stderr == new_hold and next.stderr == "" }
+    expect (first.stderr + next.stderr).contains(removal_is_held) == was_saved and not has_hold()
+    if killed is none { expect first.stderr == removal_is_held and next.stderr == "" }
   })
 }
 
 test "whichever call to the disk fails, a running watcher's hold is logged" with scenarios {
   passing = each(0..=most_calls)
   with_machine(() => {
-    prepare_holding_upload(each(30_000, 31_000))
+    queue_confirmed_removal(each(30_000, 31_000))
     watching = start_command("watch inbox store --hold-from 1")
     wait(1s)
     main_host().edit_disk(disk => { disk.failing_calls = [passing] })
@@ -824,22 +850,13 @@ test "whichever call to the disk fails, a running watcher's hold is logged" with
     wait(61s)
     log = watching.stderr()
     wait(2m)
-    expect log.contains(new_hold) and watching.stderr() == log
+    expect log.contains(removal_is_held) and watching.stderr() == log
   })
-}
-
-const broken_rows = "B 쌀 300, Z 배 90, D 감 700"
-const approve_hold = "approve store mart 2026-12-01T02:00:00Z"
-
-// Leaves a hold with a removal, a drop and a drop under a new code.
-fn prepare_hold() {
-  _ = upload(feed_of("A 김 5000, B 쌀 30000, C 배 9000, D 감 700", hour: 9))
-  for hour in [10, 11] { _ = upload(feed_of(broken_rows, hour), "--hold-from 3") }
 }
 
 test "an approval that has nothing to carry out says so, and changes nothing" with scenarios {
   with_machine(() => {
-    prepare_hold()
+    make_hold_of_three()
     expect run_command("{approve_hold} --only missing --memory 1").stdout.ends_with(", 2 held\n")
     expect changes_in(2) == ["remove A 5000"]
 
@@ -870,7 +887,7 @@ test "any command's report lines go to standard error if they can't be printed" 
     (approve_hold, 1, some(2)),
   )
   with_machine(() => {
-    prepare_hold()
+    make_hold_of_three()
     write_file("inbox/bad.tsv", "")
     for merchant in ["one", "two"] { write_file("inbox/{merchant}.tsv", feed_of("A 김 5000")) }
     running = start_command(command)
@@ -883,7 +900,7 @@ test "any command's report lines go to standard error if they can't be printed" 
 
 test "a drop whose new code has been taken stays held, and the others go ahead" with scenarios {
   with_machine(() => {
-    prepare_hold()
+    make_hold_of_three()
     _ = upload(feed_of("Z 밤 800, B 쌀 310", hour: 12, closing: :missing))
     expect run_command("{approve_hold} --only drops").stdout.ends_with(", 2 held\n")
     expect changes_in(3) == ["change B 30000 B 300 쌀"]
@@ -895,14 +912,14 @@ test "a drop whose new code has been taken stays held, and the others go ahead" 
 
 test "whatever fails, an approval happens wholly or not at all" with scenarios {
   with_machine(() => {
-    prepare_hold()
+    make_hold_of_three()
     check_all_or_nothing(approve_hold, reads: reads)
   })
 }
 
 test "whatever fails, approving again gives the portal that list once" with scenarios {
   with_machine(() => {
-    prepare_hold()
+    make_hold_of_three()
     simulate(() => { _ = run_command(approve_hold) })
     _ = run_command(approve_hold)
     power_loss()
@@ -915,7 +932,7 @@ test "wherever an approval is killed, a running watcher gives the portal what it
     with scenarios {
   operation = each(1..=most_calls)
   with_machine(() => {
-    prepare_hold()
+    make_hold_of_three()
     watching = start_command("watch inbox store")
     wait(11s)
     (_, killed) = sim.pause_at_file_operation(
@@ -936,7 +953,7 @@ test "an approval and an upload or another approval take turns" with scenarios {
   other = each("once inbox store --settle 100ms", "{approve_hold} --only drops", "holds store")
   (first, second) = each((approve_hold, other[..]), (other[..], approve_hold))
   with_machine(() => {
-    prepare_hold()
+    make_hold_of_three()
     write_file("inbox/mart.tsv", feed_of("A 김 5100, {broken_rows}", hour: 12))
     check_concurrent(first, second, reads: reads + ["replay store/lists/mart"])
   })
@@ -945,7 +962,7 @@ test "an approval and an upload or another approval take turns" with scenarios {
 test "an upload that waits for an approval doesn't stop other merchants" with scenarios {
   (command, exit_code) = each(("once", some(0)), ("watch", none))
   with_machine(() => {
-    prepare_hold()
+    make_hold_of_three()
     set_disk_fault(:stalled("store/lists/mart"))
     approving_run = start_command(approve_hold)
     wait(1s)
@@ -973,40 +990,34 @@ test "sold-out products leave the portal without an operator, and come back as n
     rest = "{steady}, K 잣 품절"
     full =
       "A 김 10000, B 감 10000, C 쌀 10000, D 배 10000, E 귤 10000, F 밤 10000, G 콩 10000, {rest}"
-    expect upload(feed_of(full, hour: 9), "--hold-from 3") == CommandResult {
-      stdout: "\"mart\": list 1 (10 added, 0 changed, 0 renumbered, 0 removed), 10 accepted, 0 in doubt\n",
-    }
+    expect upload(feed_of(full, hour: 9), "--hold-from 3")
+      == CommandResult { stdout: report_line(list: 1, added: 10, accepted: 10) }
 
-    bad_row = "\"mart\": bad rows: 1. Line 6 has a price that isn't a whole number of won above 0\n"
     sale = "A 김 품절, B 감 품절, D 배 품절, E 귤 0, {rest}"
-    expect upload(feed_of(sale, hour: 10), "--hold-from 3") == CommandResult {
-      stdout: "\"mart\": no changes, 10 accepted, 6 in doubt\n",
-      stderr: bad_row,
-    }
+    expect upload(feed_of(sale, hour: 10), "--hold-from 3")
+      == CommandResult { stdout: report_line(accepted: 10, doubted: 6), stderr: bad_price_at(6) }
 
     doubts = [("A", "김"), ("B", "감"), ("C", "쌀"), ("D", "배"), ("F", "밤"), ("G", "콩")].map(
       ((code, name)) => "missing\t2026-12-01T01:00:00.000Z\t\t{code}\t10000\t{name}\t\t\t\t\n"
     )
     expect run_command("doubts store mart")
-      == CommandResult { stdout: "doubt\tsince\tnew_price\t{products.columns}\n{doubts.join("")}" }
+      == CommandResult { stdout: "{doubts_header}{doubts.join("")}" }
 
     // Of five removals, only F's and G's are losses.
     again = "A 김 품절, B 감 품절, C 쌀 품절, D 배 9000, E 귤 0, {rest}"
     expect upload(feed_of(again, hour: 11), "--hold-from 3") == CommandResult {
-      stdout: "\"mart\": list 2 (0 added, 1 changed, 0 renumbered, 5 removed), 5 accepted, 0 in doubt\n",
-      stderr: bad_row.replace("Line 6", "Line 7"),
+      stdout: report_line(list: 2, changed: 1, removed: 5, accepted: 5),
+      stderr: bad_price_at(7),
     }
 
     restocked = "A 김 8000, B 감 품절, C 쌀 품절, D 배 품절, E 귤 10000"
     expect upload(feed_of("{restocked}, H 무 품절, K 잣 품절", hour: 12), "--hold-from 3")
-      == CommandResult {
-        stdout: "\"mart\": list 3 (1 added, 0 changed, 0 renumbered, 0 removed), 6 accepted, 4 in doubt\n",
-      }
+      == CommandResult { stdout: report_line(list: 3, added: 1, accepted: 6, doubted: 4) }
 
     // H was sold out but is now left out, so it's a loss, and is held with I and J.
     expect upload(feed_of("{restocked}, K 잣 품절", hour: 13), "--hold-from 3") == CommandResult {
-      stdout: "\"mart\": list 4 (0 added, 0 changed, 0 renumbered, 1 removed), 5 accepted, 3 in doubt, 3 held\n",
-      stderr: "\"mart\": new hold 2026-12-01T04:00:00.000Z: 3 held until approved\n",
+      stdout: report_line(list: 4, removed: 1, accepted: 5, doubted: 3, held: 3),
+      stderr: hold_line("2026-12-01T04:00:00.000Z", 3),
     }
 
     expect changes_in(4) == ["remove D 9000"]
@@ -1014,7 +1025,7 @@ test "sold-out products leave the portal without an operator, and come back as n
     // A makes no pair with Y, and W doesn't stop that of E and Z.
     lookalikes = "A 김 품절, Y 김 7000, Z 귤 10000, W 귤 품절, {steady}"
     expect upload(feed_of(lookalikes, hour: 14), "--hold-from 3") == CommandResult {
-      stdout: "\"mart\": list 5 (1 added, 0 changed, 1 renumbered, 0 removed), 6 accepted, 1 in doubt\n",
+      stdout: report_line(list: 5, added: 1, renumbered: 1, accepted: 6, doubted: 1),
     }
 
     expect changes_in(5) == ["add Y 7000 김", "change E 10000 Z 10000 귤"]
@@ -1032,7 +1043,7 @@ test "a sold-out row in a feed with no closing line raises a doubt, but removes 
     _ = upload(feed_of("A 김 5000", hour: 9))
     for hour in [10, 11] {
       expect upload(feed_of("A 돌김 품절", hour, closing: :missing)).stdout
-        == "\"mart\": no changes, 1 accepted, 1 in doubt\n"
+        == report_line(accepted: 1, doubted: 1)
     }
 
     _ = upload(feed_of("A 돌김 품절", hour: 11))
@@ -1041,14 +1052,13 @@ test "a sold-out row in a feed with no closing line raises a doubt, but removes 
 }
 
 test "a sold-out row that another of its code disagrees with is a bad row" with scenarios {
-  bad_price = "\"mart\": bad rows: 1. Line 4 has a price that isn't a whole number of won above 0\n"
-  (other, warning) = each(("A 김 5000", ""), ("A 김 0", bad_price), ("A 돌김 품절", ""))
+  (other, warning) = each(("A 김 5000", ""), ("A 김 0", bad_price_at(4)), ("A 돌김 품절", ""))
   with_machine(() => {
     _ = upload(feed_of("A 김 5000", hour: 9))
     expect upload(feed_of("A 김 품절, A 김 품절", hour: 10))
-      == CommandResult { stdout: "\"mart\": no changes, 1 accepted, 1 in doubt\n" }
+      == CommandResult { stdout: report_line(accepted: 1, doubted: 1) }
     expect upload(feed_of("A 김 품절, {other}", hour: 11)) == CommandResult {
-      stdout: "\"mart\": no changes, 1 accepted, 0 in doubt\n",
+      stdout: report_line(accepted: 1),
       stderr: "{warning}\"mart\": codes whose rows disagree: 1\n",
     }
   })
@@ -1056,7 +1066,7 @@ test "a sold-out row that another of its code disagrees with is a bad row" with 
 
 test "a guarded product that sells out stays until its removal is approved" with scenarios {
   with_machine(() => {
-    prepare_hold()
+    make_hold_of_three()
     for hour in [12, 13] {
       _ = upload(feed_of("A 김 품절, B 쌀 품절, C 배 9000, D 감 품절", hour))
     }
