@@ -7,15 +7,15 @@ import server/scenarios {
   read_file_bytes, remove_file, run_command, set_disk_fault, start_command, wait, write_file,
 }
 
-fn with_machine(scene: fn()) {
+pub fn with_machine(scene: fn()) {
   scenarios.run(main, autostart: false, files: [("inbox/.keep", "")], scene)
 }
 
-type Closing = long | short | missing | written(Text)
+pub type Closing = long | short | missing | written(Text)
 
 // Returns a feed of rows such as "A 김 5000, B 쌀 30000". It's exported now, or else at that hour
 // of one morning in Korea.
-fn feed_of(
+pub fn feed_of(
   rows: Str,
   hour: Int? = none,
   closing: Closing = :long,
@@ -33,23 +33,23 @@ fn feed_of(
   "#feed {exported}\n{columns}\n{lines.join("")}{closing_line}".replace(" ", "\t")
 }
 
-fn upload(text: Str, options: Str = "") -> CommandResult {
+pub fn upload(text: Str, options: Str = "") -> CommandResult {
   write_file("inbox/mart.tsv", text)
   run_command("once inbox store {options}".trim())
 }
 
-fn changes_in(number: Int) -> List<Text> {
+pub fn changes_in(number: Int) -> List<Text> {
   text = read_file("store/lists/mart/{number.zero_pad(8)}.tsv") else panic("no list {number}")
   lines = text.lines()
   lines[2..lines.size - 1].map(line => line.words().list().join(" "))
 }
 
-fn has_list(number: Int) -> Bool {
+pub fn has_list(number: Int) -> Bool {
   read_file("store/lists/mart/{number.zero_pad(8)}.tsv") is not none
 }
 
 // Returns the line that an accepted upload or an approval prints.
-fn report_line(
+pub fn report_line(
   list: Int? = none,
   added: Int = 0,
   changed: Int = 0,
@@ -66,17 +66,13 @@ fn report_line(
   "\"{merchant}\": {made}, {accepted} accepted, {doubted} in doubt{ending}\n"
 }
 
-fn hold_line(hold: Str, held: Int) -> Text {
+pub fn hold_line(hold: Str, held: Int) -> Text {
   "\"mart\": new hold {hold}: {held} held until approved\n"
-}
-
-fn bad_price_at(line: Int) -> Text {
-  "\"mart\": bad rows: 1. Line {line} has a price that isn't a whole number of won above 0\n"
 }
 
 const left_for_next_run = "\"mart\": left for the next run\n"
 
-fn refused_because(reason: Str) -> CommandResult {
+pub fn refused_because(reason: Str) -> CommandResult {
   CommandResult { exit_code: 1, stderr: "\"mart\": refused, because {reason}\n" }
 }
 
@@ -88,7 +84,7 @@ fn already_published(number: Int) -> Text {
   "list {number} is already published, but the catalog is older"
 }
 
-const doubts_header = "doubt\tsince\tnew_price\t{products.columns}\n"
+pub const doubts_header = "doubt\tsince\tnew_price\t{products.columns}\n"
 const holds_header = "merchant\thold\tmissing\tdrops\taccepted\n"
 
 fn has_hold() -> Bool { run_command("holds store").stdout != holds_header }
@@ -100,162 +96,13 @@ const most_calls = 220
 const reads: List<Text> = ["catalog store mart", "doubts store mart"]
 
 const broken_rows = "B 쌀 300, Z 배 90, D 감 700"
-const approve_hold = "approve store mart 2026-12-01T02:00:00Z"
+pub const approve_hold = "approve store mart 2026-12-01T02:00:00Z"
 
 // Makes the hold that `approve_hold` names. It has A's removal, B's drop, and C's drop under the
 // new code Z.
-fn make_hold_of_three() {
+pub fn make_hold_of_three() {
   _ = upload(feed_of("A 김 5000, B 쌀 30000, C 배 9000, D 감 700", hour: 9))
   for hour in [10, 11] { _ = upload(feed_of(broken_rows, hour), "--hold-from 3") }
-}
-
-test "a merchant's morning" with scenarios {
-  closing = each(Closing.long, Closing.short)
-  with_machine(() => {
-    expect upload(feed_of("A 김 5000, B 쌀 30000, C 배 9000, D 감 700", closing: closing))
-      == CommandResult {
-        stdout: "\"mart\": list 1 (4 added, 0 changed, 0 renumbered, 0 removed), 4 accepted, 0 in doubt\n",
-      }
-
-    rows = "Z 배 9100, B 쌀 3000, A 김 4990"
-    expect upload(feed_of(rows, closing: closing)).stdout.ends_with("4 accepted, 2 in doubt\n")
-    expect changes_in(2) == ["change A 5000 A 4990 김", "change C 9000 Z 9100 배"]
-    expect run_command("once inbox store") == CommandResult {}
-
-    _ = upload(feed_of(rows, closing: closing))
-    expect changes_in(3) == ["change B 30000 B 3000 쌀", "remove D 700"]
-    expect upload(feed_of("A 김 4990, B 쌀 3000, Z 배 9100", closing: closing)).stdout
-      == "\"mart\": no changes, 3 accepted, 0 in doubt\n"
-    expect run_command("catalog store mart").stdout
-      == "{products.columns}\nA\t4990\t김\t\t\t\t\nB\t3000\t쌀\t\t\t\t\nZ\t9100\t배\t\t\t\t\n"
-    expect run_command("replay store/lists/mart") == run_command("catalog store mart")
-  })
-}
-
-test "what's wrong with an upload is reported, and other merchants go on" with scenarios {
-  with_machine(() => {
-    write_file("inbox/bad.tsv", "<html>")
-    expect upload(feed_of("A 김 5, B 쌀 0, C 배 1, C 배 2", closing: :missing)) == CommandResult {
-      exit_code: 1,
-      stdout: report_line(list: 1, added: 1, accepted: 1),
-      stderr: """
-        "bad": refused, because it doesn't open with #feed and the time of its export
-        "mart": bad rows: 1. Line 4 has a price that isn't a whole number of won above 0
-        "mart": codes whose rows disagree: 1
-        "mart": this upload removes and confirms nothing, because it has no closing line
-
-        """,
-    }
-  })
-}
-
-test "a transfer that breaks off is no way around the doubt of a drop" with scenarios {
-  with_machine(() => {
-    _ = upload(feed_of("A 김 10000, B 김 10000"))
-
-    // A becomes C. But until B's row arrives, either of them could have.
-    rows = "C 김 100, B 김 10000"
-    text = feed_of(rows)
-    _ = upload(text.cut_text("B\t").0)
-    _ = upload(text)
-    expect not has_list(2)
-
-    _ = upload(feed_of(rows))
-    expect changes_in(2) == ["change A 10000 C 100 김"]
-  })
-}
-
-test "a price cut reaches the portal even if the price keeps moving" with scenarios {
-  with_machine(() => {
-    _ = upload(feed_of("A 김 50000"))
-    _ = upload(feed_of("A 김 19910"))
-    expect not has_list(2)
-
-    expect upload(feed_of("A 김 19911")).stdout.ends_with(", 0 in doubt\n")
-    expect changes_in(2) == ["change A 50000 A 19911 김"]
-
-    _ = upload(feed_of("A 김 19912"))
-    expect changes_in(3) == ["change A 19911 A 19912 김"]
-  })
-}
-
-test "a lookalike stops a pair even if its price can't be used" with scenarios {
-  lookalike = each("B 김 문의", "B 김 0", "B 김 10000, B 김 9900", "B 김 품절, B 김 9900")
-  with_machine(() => {
-    _ = upload(feed_of("A 김 10000"))
-    _ = upload(feed_of("{lookalike}, C 김 30000"))
-    expect changes_in(2) == ["add C 30000 김"]
-  })
-}
-
-const mixes_exports = "it mixes two exports: its opening and closing lines give different times"
-
-test "a row that begins with #end is refused at once, and isn't published" with scenarios {
-  with_machine(() => {
-    expect upload(feed_of("A 5000 김, #end 1500 x, B 700 감", columns: "code price name"))
-      == refused_because("it goes on after its closing line")
-    expect not has_list(1)
-  })
-}
-
-test "a store that has the code #end opens, and that product can be removed" with scenarios {
-  with_machine(() => {
-    _ = upload(feed_of("x #end 1500", columns: "name code price"))
-    expect run_command("catalog store mart").stdout == "{products.columns}\n#end\t1500\tx\t\t\t\t\n"
-    expect run_command("replay store/lists/mart") == run_command("catalog store mart")
-
-    for _ in 0..2 { _ = upload(feed_of("")) }
-    expect changes_in(2) == ["remove #end 1500"]
-  })
-}
-
-test "old rows under a new opening line don't confirm themselves" with scenarios {
-  with_machine(() => {
-    _ = upload(feed_of("A 김 5000, B 감 700"))
-    closing: Closing = :written("#end 1 {time.format(Clock.now())}\n")
-    _ = upload(feed_of("A 김 50", closing: closing))
-    saved = read_file_bytes("store/state/mart/catalog")
-
-    // The next transfer overwrites the file in place, and breaks off after its opening line.
-    expect upload(feed_of("A 김 50", closing: closing)) == refused_because(mixes_exports)
-    expect read_file_bytes("store/state/mart/catalog") == saved and not has_list(2)
-  })
-}
-
-test "near prices wait through a mixed feed and a cut one, until a whole one comes" with scenarios {
-  with_machine(() => {
-    full = "A 김 5000, B 감 700, C 쌀 50000, D 배 50000, E 귤 50000"
-    expect upload(feed_of(full, hour: 9, closing: :written("#end 5 2026-12-01T00:00:00Z\n")))
-      == CommandResult { stdout: report_line(list: 1, added: 5, accepted: 5) }
-
-    low = "A 김 50, C 쌀 20000, D 배 20000, E 귤 20000"
-    closing: Closing = :written("#end 4 2026-12-01T10:00:00+09:00")
-    waiting = report_line(accepted: 5, doubted: 5)
-    expect upload(feed_of(low, hour: 10, closing: closing)) == CommandResult { stdout: waiting }
-    expect upload(feed_of(low, hour: 11, closing: closing)) == refused_because(mixes_exports)
-
-    moved = "A 김 50, C 쌀 22000, D 배 18000, E 귤 17999"
-    expect upload(feed_of(moved, hour: 11, closing: :written("#end 4 2026-12-01T1")))
-      == CommandResult {
-        stdout: waiting,
-        stderr: "\"mart\": this upload removes and confirms nothing, because its closing line is cut short or malformed\n",
-      }
-
-    expect upload(feed_of(moved, hour: 11)) == CommandResult {
-      stdout: report_line(list: 2, changed: 3, removed: 1, accepted: 4, doubted: 1),
-    }
-
-    expect run_command("doubts store mart") == CommandResult {
-      stdout: "{doubts_header}drop\t2026-12-01T02:00:00.000Z\t17999\tE\t50000\t귤\t\t\t\t\n",
-    }
-
-    reserved = "A 김 60, #end 1500 x, C 쌀 22000, D 배 18000, E 귤 17999"
-    expect upload(feed_of(reserved, hour: 12, closing: :short))
-      == refused_because("it goes on after its closing line")
-    expect run_command("replay store/lists/mart") == CommandResult {
-      stdout: "{products.columns}\nA\t50\t김\t\t\t\t\nC\t22000\t쌀\t\t\t\t\nD\t18000\t배\t\t\t\t\nE\t50000\t귤\t\t\t\t\n",
-    }
-  })
 }
 
 test "a command that can't start exits with 2" with scenarios {
@@ -271,31 +118,6 @@ test "a command that can't start exits with 2" with scenarios {
     expect run_command("once inbox store --hold-from 0").exit_code == 2
     expect run_command("once inbox store --max-loss 101").exit_code == 2
     expect run_command("once inbox store --settle 0s").exit_code == 2
-  })
-}
-
-test "--max-drop sets how far a price may fall unconfirmed, to the won" with scenarios {
-  command = each("once", "watch")
-  (option, lowest) =
-    each(("", 5000), (" --max-drop 0", 10_000), (" --max-drop 10", 9000), (" --max-drop 99", 100))
-  with_machine(() => {
-    _ = upload(feed_of("A 김 10000, B 쌀 10000"))
-    write_file("inbox/mart.tsv", feed_of("A 김 {lowest}, B 쌀 {lowest - 1}"))
-    _ = start_command("{command} inbox store{option}")
-    wait(11s)
-    expect run_command("catalog store mart").stdout
-      == "{products.columns}\nA\t{lowest}\t김\t\t\t\t\nB\t10000\t쌀\t\t\t\t\n"
-    doubts = run_command("doubts store mart").stdout
-    expect doubts.count("\ndrop\t") == 1 and doubts.contains("\t{lowest - 1}\tB\t")
-  })
-}
-
-test "with --max-drop 100 no price is doubted, but a removal still is" with scenarios {
-  with_machine(() => {
-    _ = upload(feed_of("A 김 10000, B 쌀 10000"))
-    write_file("inbox/mart.tsv", feed_of("A 김 1"))
-    expect run_command("once inbox store --max-drop 100").stdout.ends_with(", 1 in doubt\n")
-    expect changes_in(2) == ["change A 10000 A 1 김"]
   })
 }
 
@@ -473,17 +295,6 @@ test "only one program writes to a store" with scenarios {
       exit_code: 2,
       stderr: "pricewatch: another pricewatch is using this store\n",
     }
-  })
-}
-
-test "doubts shows what is waiting, and since when" with scenarios {
-  with_machine(() => {
-    _ = upload(feed_of("A 김 5000, B 쌀 30000, C 배 9000"))
-    since = time.format(Clock.now())
-    _ = upload(feed_of("A 김 5000, B 쌀 3000"))
-    expect run_command("doubts store mart").stdout
-      == "{doubts_header}drop\t{since}\t3000\tB\t30000\t쌀\t\t\t\t\n"
-        + "missing\t{since}\t\tC\t9000\t배\t\t\t\t\n"
   })
 }
 
@@ -981,100 +792,5 @@ test "an upload that waits for an approval doesn't stop other merchants" with sc
     expect approving_run.exit_code() == 0 and changes_in(2).size == 3
     expect running.exit_code() == exit_code and running.stderr() == ""
     expect changes_in(3) == ["add N 100 밤"]
-  })
-}
-
-test "sold-out products leave the portal without an operator, and come back as new" with scenarios {
-  with_machine(() => {
-    steady = "H 무 10000, I 파 10000, J 꿀 10000"
-    rest = "{steady}, K 잣 품절"
-    full =
-      "A 김 10000, B 감 10000, C 쌀 10000, D 배 10000, E 귤 10000, F 밤 10000, G 콩 10000, {rest}"
-    expect upload(feed_of(full, hour: 9), "--hold-from 3")
-      == CommandResult { stdout: report_line(list: 1, added: 10, accepted: 10) }
-
-    sale = "A 김 품절, B 감 품절, D 배 품절, E 귤 0, {rest}"
-    expect upload(feed_of(sale, hour: 10), "--hold-from 3")
-      == CommandResult { stdout: report_line(accepted: 10, doubted: 6), stderr: bad_price_at(6) }
-
-    doubts = [("A", "김"), ("B", "감"), ("C", "쌀"), ("D", "배"), ("F", "밤"), ("G", "콩")].map(
-      ((code, name)) => "missing\t2026-12-01T01:00:00.000Z\t\t{code}\t10000\t{name}\t\t\t\t\n"
-    )
-    expect run_command("doubts store mart")
-      == CommandResult { stdout: "{doubts_header}{doubts.join("")}" }
-
-    // Of five removals, only F's and G's are losses.
-    again = "A 김 품절, B 감 품절, C 쌀 품절, D 배 9000, E 귤 0, {rest}"
-    expect upload(feed_of(again, hour: 11), "--hold-from 3") == CommandResult {
-      stdout: report_line(list: 2, changed: 1, removed: 5, accepted: 5),
-      stderr: bad_price_at(7),
-    }
-
-    restocked = "A 김 8000, B 감 품절, C 쌀 품절, D 배 품절, E 귤 10000"
-    expect upload(feed_of("{restocked}, H 무 품절, K 잣 품절", hour: 12), "--hold-from 3")
-      == CommandResult { stdout: report_line(list: 3, added: 1, accepted: 6, doubted: 4) }
-
-    // H was sold out but is now left out, so it's a loss, and is held with I and J.
-    expect upload(feed_of("{restocked}, K 잣 품절", hour: 13), "--hold-from 3") == CommandResult {
-      stdout: report_line(list: 4, removed: 1, accepted: 5, doubted: 3, held: 3),
-      stderr: hold_line("2026-12-01T04:00:00.000Z", 3),
-    }
-
-    expect changes_in(4) == ["remove D 9000"]
-
-    // A makes no pair with Y, and W doesn't stop that of E and Z.
-    lookalikes = "A 김 품절, Y 김 7000, Z 귤 10000, W 귤 품절, {steady}"
-    expect upload(feed_of(lookalikes, hour: 14), "--hold-from 3") == CommandResult {
-      stdout: report_line(list: 5, added: 1, renumbered: 1, accepted: 6, doubted: 1),
-    }
-
-    expect changes_in(5) == ["add Y 7000 김", "change E 10000 Z 10000 귤"]
-    catalog = ["A 8000 김", "H 10000 무", "I 10000 파", "J 10000 꿀", "Y 7000 김", "Z 10000 귤"]
-      .map(row => "{row.replace(" ", "\t")}\t\t\t\t\n")
-      .join("")
-    expect run_command("catalog store mart")
-      == CommandResult { stdout: "{products.columns}\n{catalog}" }
-  })
-}
-
-test "a sold-out row in a feed with no closing line raises a doubt, but removes nothing"
-    with scenarios {
-  with_machine(() => {
-    _ = upload(feed_of("A 김 5000", hour: 9))
-    for hour in [10, 11] {
-      expect upload(feed_of("A 돌김 품절", hour, closing: :missing)).stdout
-        == report_line(accepted: 1, doubted: 1)
-    }
-
-    _ = upload(feed_of("A 돌김 품절", hour: 11))
-    expect changes_in(2) == ["remove A 5000"]
-  })
-}
-
-test "a sold-out row that another of its code disagrees with is a bad row" with scenarios {
-  (other, warning) = each(("A 김 5000", ""), ("A 김 0", bad_price_at(4)), ("A 돌김 품절", ""))
-  with_machine(() => {
-    _ = upload(feed_of("A 김 5000", hour: 9))
-    expect upload(feed_of("A 김 품절, A 김 품절", hour: 10))
-      == CommandResult { stdout: report_line(accepted: 1, doubted: 1) }
-    expect upload(feed_of("A 김 품절, {other}", hour: 11)) == CommandResult {
-      stdout: report_line(accepted: 1),
-      stderr: "{warning}\"mart\": codes whose rows disagree: 1\n",
-    }
-  })
-}
-
-test "a guarded product that sells out stays until its removal is approved" with scenarios {
-  with_machine(() => {
-    make_hold_of_three()
-    for hour in [12, 13] {
-      _ = upload(feed_of("A 김 품절, B 쌀 품절, C 배 9000, D 감 품절", hour))
-    }
-
-    expect changes_in(2) == ["remove D 700"]
-    _ = run_command(approve_hold)
-    expect changes_in(3) == ["remove A 5000"]
-    _ = run_command("approve store mart 2026-12-01T13:00:00+09:00")
-    expect changes_in(4) == ["remove B 30000"]
   })
 }
