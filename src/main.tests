@@ -1,6 +1,5 @@
 // These tests run the real main on a simulated machine.
 import io
-import sim
 import time
 import server/scenarios {
   CommandResult, check_all_or_nothing, check_concurrent, main_host, power_loss, read_file,
@@ -85,17 +84,15 @@ fn already_published(number: Int) -> Text {
 }
 
 pub const doubts_header = "doubt\tsince\tnew_price\t{products.columns}\n"
-const holds_header = "merchant\thold\tmissing\tdrops\taccepted\n"
-
-fn has_hold() -> Bool { run_command("holds store").stdout != holds_header }
+pub const holds_header = "merchant\thold\tmissing\tdrops\taccepted\n"
 
 // One upload and one scan make fewer calls to the disk than this.
-const most_calls = 220
+pub const most_calls = 220
 
 // The commands that show what a store has accepted.
-const reads: List<Text> = ["catalog store mart", "doubts store mart"]
+pub const reads: List<Text> = ["catalog store mart", "doubts store mart"]
 
-const broken_rows = "B 쌀 300, Z 배 90, D 감 700"
+pub const broken_rows = "B 쌀 300, Z 배 90, D 감 700"
 pub const approve_hold = "approve store mart 2026-12-01T02:00:00Z"
 
 // Makes the hold that `approve_hold` names. It has A's removal, B's drop, and C's drop under the
@@ -426,271 +423,6 @@ test "two commands at once act as if one ran after the other" with scenarios {
   })
 }
 
-test "losses are held from --hold-from on, if they're more than --max-loss" with scenarios {
-  command = each("once", "watch")
-  (options, accepted, lost, is_held) = each(
-    ("", 99, 20, true),
-    ("", 100, 20, false),
-    ("", 19, 19, false),
-    (" --hold-from 1", 4, 1, true),
-    (" --max-loss 0", 100, 20, true),
-    (" --max-loss 100", 20, 20, false),
-  )
-  with_machine(() => {
-    rows = List.filled_by(accepted, n => "P{n} 김{n} 5000")
-    broken = (rows[lost..] + ["P0 김0 50"]).join(", ")
-    _ = upload(feed_of(rows.join(", ")))
-    _ = upload(feed_of(broken))
-
-    // A product that this upload adds doesn't count as accepted before it.
-    hold = time.format(Clock.now())
-    write_file("inbox/mart.tsv", feed_of("{broken}, N 쌀 100"))
-    running = start_command("{command} inbox store{options}")
-    wait(11s)
-    if is_held {
-      expect running.stdout().ends_with(" {accepted + 1} accepted, {lost} in doubt, {lost} held\n")
-      expect running.stderr() == hold_line(hold, lost)
-      expect changes_in(2) == ["add N 100 쌀"]
-    } else {
-      expect running.stdout().ends_with(" accepted, 0 in doubt\n") and running.stderr() == ""
-      expect changes_in(2).size == lost + 1
-    }
-  })
-}
-
-test "holds shows every merchant whose catalog can be read, until its feed is mended"
-    with scenarios {
-  with_machine(() => {
-    expect run_command("holds store")
-      == CommandResult { exit_code: 2, stderr: "pricewatch: \"store\": no such file or folder\n" }
-    _ = run_command("once inbox store")
-    expect run_command("holds store") == CommandResult { stdout: holds_header }
-
-    // B is held before A is, so the catalog has the later hold first.
-    full = "A 김 5000, B 감 700"
-    for (hour, rows) in [(9, full[..]), (10, "A 김 5000"), (11, "A 김 50"), (12, "A 김 50")] {
-      text = feed_of(rows, hour, closing: :short).trim_end()
-      for merchant in ["한빛", "Z\tZ"] { write_file("inbox/{merchant}.tsv", text) }
-      _ = upload(text, "--hold-from 1")
-    }
-
-    [first, mart, last] = ["Z\u{fffd}Z", "mart", "한빛"].map(name => {
-      "{name}\t2026-12-01T02:00:00.000Z\t1\t0\t2\n{name}\t2026-12-01T03:00:00.000Z\t0\t1\t2\n"
-    }) else panic("there are three")
-
-    expect run_command("holds store")
-      == CommandResult { stdout: "{holds_header}{first}{mart}{last}" }
-
-    saved = read_file_bytes("store/state/mart/catalog") else panic("it was accepted")
-    write_file("store/state/mart/catalog", saved[..each(0, saved.size - 1)])
-    expect run_command("holds store") == CommandResult {
-      exit_code: 2,
-      stdout: "{holds_header}{first}{last}",
-      stderr: "\"mart\": \"store/state/mart/catalog\" is damaged\n",
-    }
-
-    write_file("store/state/mart/catalog", saved)
-    expect upload(feed_of(full, hour: 13, closing: :written("#end 2")))
-      == CommandResult { stdout: report_line(accepted: 2) }
-    expect run_command("holds store") == CommandResult { stdout: "{holds_header}{first}{last}" }
-  })
-}
-
-test "a broken export's losses wait in their holds until one is approved" with scenarios {
-  with_machine(() => {
-    steady = "H 무 10000, I 파 10000, J 꿀 10000"
-    full =
-      "A 김 10000, B 감 10000, C 쌀 10000, D 배 10000, E 귤 10000, F 밤 10000, G 콩 10000, {steady}"
-    expect upload(feed_of(full, hour: 9), "--hold-from 3")
-      == CommandResult { stdout: report_line(list: 1, added: 10, accepted: 10) }
-
-    broken = "C 쌀 100, Z 배 100, E 귤 100, F 밤 10000, G 콩 10000, {steady}"
-    expect upload(feed_of(broken, hour: 10), "--hold-from 3")
-      == CommandResult { stdout: report_line(accepted: 10, doubted: 5) }
-
-    rest = "F 밤 9000, {steady}, K 잣 10000"
-    repeated = "C 쌀 105, Z 배 100, E 귤 100, {rest}"
-    expect upload(feed_of(repeated, hour: 11), "--hold-from 3") == CommandResult {
-      stdout: report_line(list: 2, added: 1, changed: 1, accepted: 11, doubted: 6, held: 5),
-      stderr: hold_line("2026-12-01T02:00:00.000Z", 5),
-    }
-
-    moved = "A 김 10000, C 쌀 110, Z 배 100"
-    expect upload(feed_of("{moved}, E 귤 10, {rest}", hour: 12), "--hold-from 3") == CommandResult {
-      stdout: report_line(list: 3, removed: 1, accepted: 10, doubted: 4, held: 3),
-    }
-
-    last = feed_of("{moved}, E 귤 11, {rest}", hour: 13)
-    expect upload(last, "--hold-from 3 --max-loss 100") == CommandResult {
-      stdout: report_line(accepted: 10, doubted: 4, held: 4),
-      stderr: hold_line("2026-12-01T04:00:00.000Z", 1),
-    }
-
-    expect run_command("holds store") == CommandResult {
-      stdout: "{holds_header}mart\t2026-12-01T02:00:00.000Z\t1\t2\t10\nmart\t2026-12-01T04:00:00.000Z\t0\t1\t10\n",
-    }
-
-    expect run_command("doubts store mart").stdout.lines()[1..4] == [
-      "held-missing\t2026-12-01T02:00:00.000Z\t\tB\t10000\t감\t\t\t\t",
-      "held-drop\t2026-12-01T02:00:00.000Z\t110\tC\t10000\t쌀\t\t\t\t",
-      "held-drop\t2026-12-01T02:00:00.000Z\t100\tD\t10000\t배\t\t\t\t",
-    ]
-
-    expect run_command("approve store mart 2026-12-01T11:00:00+09:00") == CommandResult {
-      stdout: report_line(
-        list: 4,
-        changed: 1,
-        renumbered: 1,
-        removed: 1,
-        accepted: 9,
-        doubted: 1,
-        held: 1,
-      ),
-    }
-
-    expect changes_in(4) == ["remove B 10000", "change C 10000 C 110 쌀", "change D 10000 Z 100 배"]
-    expect run_command("doubts store mart") == CommandResult {
-      stdout: "{doubts_header}held-drop\t2026-12-01T04:00:00.000Z\t11\tE\t10000\t귤\t\t\t\t\n",
-    }
-
-    // The last upload is still the last.
-    expect read_file("store/lists/mart/00000004.tsv")
-        ?.starts_with("#changes\t4\t2026-12-01T04:00:00.000Z\n")
-      == true
-    expect run_command("once inbox store") == CommandResult {}
-    expect upload(last).stdout == report_line(accepted: 9, doubted: 1, held: 1)
-    expect upload(feed_of(full, hour: 12))
-      == refused_because("it was exported before the last one that was accepted")
-  })
-}
-
-test "a large wrong feed's own additions don't keep the real shop from being held" with scenarios {
-  with_machine(() => {
-    real = "A 김 5000, B 쌀 30000"
-    five = "C 감 10000, D 배 10000, E 귤 10000, F 밤 10000, G 콩 10000"
-    wrong = "{five}, H 무 10000, I 파 10000, J 꿀 10000"
-    reordered = wrong.split(',').list().reversed().join(",")
-    mended = "{real}, {five}, H 무 10000"
-    waiting = report_line(accepted: 10, doubted: 2)
-    uploads: List<(Text, Text)> = [
-      (feed_of(real, hour: 9), report_line(list: 1, added: 2, accepted: 2)),
-      (feed_of(wrong, hour: 10), report_line(list: 2, added: 8, accepted: 10, doubted: 2)),
-      (feed_of(reordered, hour: 10), waiting),
-      (feed_of(five, hour: 11, closing: :missing), waiting),
-      (feed_of(wrong, hour: 12), report_line(accepted: 10, doubted: 2, held: 2)),
-      (feed_of(mended, hour: 13), waiting),
-      (feed_of(mended, hour: 14), report_line(list: 3, removed: 2, accepted: 8)),
-    ]
-
-    for (text, report) in uploads {
-      ended = upload(text, "--hold-from 2")
-      expect ended.exit_code == 0 and ended.stdout == report
-    }
-  })
-}
-
-const once_holding_any_loss = "once inbox store --hold-from 1"
-const removal_is_held = hold_line("2026-12-01T02:00:00.000Z", 1)
-
-// Leaves an upload in the inbox that confirms A's removal. It makes a list even if that's held,
-// unless B's price is 30000.
-fn queue_confirmed_removal(price: Int) {
-  _ = upload(feed_of("A 김 5000, B 쌀 30000", hour: 9))
-  _ = upload(feed_of("B 쌀 30000", hour: 10))
-  write_file("inbox/mart.tsv", feed_of("B 쌀 {price}", hour: 11))
-}
-
-test "a hold whose list couldn't be published is logged by the next run" with scenarios {
-  with_machine(() => {
-    queue_confirmed_removal(31_000)
-    main_host().edit_disk(disk => { disk.denied = ["store/lists/mart/00000002.tsv"] })
-    expect run_command(once_holding_any_loss).exit_code == 1 and has_hold()
-
-    main_host().edit_disk(disk => disk.denied.clear())
-    expect run_command(once_holding_any_loss) == CommandResult { stderr: removal_is_held }
-      and has_list(2)
-    expect run_command(once_holding_any_loss) == CommandResult {}
-  })
-}
-
-test "whatever fails, a hold is logged exactly if it's saved" with scenarios {
-  price = each(30_000, 31_000)
-  with_machine(() => {
-    queue_confirmed_removal(price)
-    var log = simulate(() => run_command(once_holding_any_loss)).stderr
-
-    remove_file("inbox/mart.tsv")
-    log += run_command(once_holding_any_loss).stderr
-    expect log.contains(removal_is_held) == has_hold()
-    expect run_command(once_holding_any_loss) == CommandResult {}
-  })
-}
-
-test "wherever its upload is killed, a hold is logged, even if it then ends" with scenarios {
-  operation = each(1..=most_calls)
-  (price, is_approved) = each((30_000, true), (31_000, false))
-  with_machine(() => {
-    queue_confirmed_removal(price)
-    (first, killed) = sim.pause_at_file_operation(
-      operation,
-      1s,
-      () => run_command(once_holding_any_loss),
-      caller => sim.kill(caller),
-    )
-    if operation == most_calls { expect killed is none }
-
-    was_saved = has_hold()
-    if is_approved { _ = run_command(approve_hold) }
-    next = upload(feed_of("A 김 5000, B 쌀 30000", hour: 12))
-    expect (first.stderr + next.stderr).contains(removal_is_held) == was_saved and not has_hold()
-    if killed is none { expect first.stderr == removal_is_held and next.stderr == "" }
-  })
-}
-
-test "whichever call to the disk fails, a running watcher's hold is logged" with scenarios {
-  passing = each(0..=most_calls)
-  with_machine(() => {
-    queue_confirmed_removal(each(30_000, 31_000))
-    watching = start_command("watch inbox store --hold-from 1")
-    wait(1s)
-    main_host().edit_disk(disk => { disk.failing_calls = [passing] })
-    wait(11s)
-    unused = main_host().edit_disk(disk => replace(edit disk.failing_calls, []))
-    if passing == most_calls { expect not unused.is_empty() }
-
-    wait(61s)
-    log = watching.stderr()
-    wait(2m)
-    expect log.contains(removal_is_held) and watching.stderr() == log
-  })
-}
-
-test "an approval that has nothing to carry out says so, and changes nothing" with scenarios {
-  with_machine(() => {
-    make_hold_of_three()
-    expect run_command("{approve_hold} --only missing --memory 1").stdout.ends_with(", 2 held\n")
-    expect changes_in(2) == ["remove A 5000"]
-
-    saved = read_file_bytes("store/state/mart/catalog")
-    expect run_command("{approve_hold} --only missing") == CommandResult {
-      exit_code: 2,
-      stderr: "pricewatch: there's nothing to carry out in the hold of 2026-12-01T02:00:00Z\n",
-    }
-
-    for command in [
-      approve_hold.replace("00Z", "00.000001Z"),
-      approve_hold.replace("Z", ""),
-      approve_hold.replace("mart", "nobody"),
-      "{approve_hold} --only both",
-    ] {
-      expect run_command(command) is CommandResult { exit_code: 2, stdout: "", .. }
-    }
-
-    expect read_file_bytes("store/state/mart/catalog") == saved and not has_list(3)
-    expect read_file("store/locks/nobody") is none
-  })
-}
-
 test "any command's report lines go to standard error if they can't be printed" with scenarios {
   (command, lines, exit_code) = each(
     ("once inbox store", 2, some(2)),
@@ -706,91 +438,5 @@ test "any command's report lines go to standard error if they can't be printed" 
     wait(11s)
     expect running.stderr().count(" 0 in doubt (couldn't write to standard output: ") == lines
     expect running.exit_code() == exit_code
-  })
-}
-
-test "a drop whose new code has been taken stays held, and the others go ahead" with scenarios {
-  with_machine(() => {
-    make_hold_of_three()
-    _ = upload(feed_of("Z 밤 800, B 쌀 310", hour: 12, closing: :missing))
-    expect run_command("{approve_hold} --only drops").stdout.ends_with(", 2 held\n")
-    expect changes_in(3) == ["change B 30000 B 300 쌀"]
-    expect run_command("{approve_hold} --only drops").exit_code == 2
-    expect run_command("holds store").stdout
-      == "{holds_header}mart\t2026-12-01T02:00:00.000Z\t1\t1\t5\n"
-  })
-}
-
-test "whatever fails, an approval happens wholly or not at all" with scenarios {
-  with_machine(() => {
-    make_hold_of_three()
-    check_all_or_nothing(approve_hold, reads: reads)
-  })
-}
-
-test "whatever fails, approving again gives the portal that list once" with scenarios {
-  with_machine(() => {
-    make_hold_of_three()
-    simulate(() => { _ = run_command(approve_hold) })
-    _ = run_command(approve_hold)
-    power_loss()
-    expect changes_in(2).size == 3 and not has_list(3)
-    expect run_command("replay store/lists/mart") == run_command("catalog store mart")
-  })
-}
-
-test "wherever an approval is killed, a running watcher gives the portal what it saved"
-    with scenarios {
-  operation = each(1..=most_calls)
-  with_machine(() => {
-    make_hold_of_three()
-    watching = start_command("watch inbox store")
-    wait(11s)
-    (_, killed) = sim.pause_at_file_operation(
-      operation,
-      1s,
-      () => run_command(approve_hold),
-      caller => sim.kill(caller),
-    )
-    if operation == most_calls { expect killed is none }
-
-    wait(61s)
-    expect watching.exit_code() is none and watching.stderr() == ""
-    expect run_command("replay store/lists/mart") == run_command("catalog store mart")
-  })
-}
-
-test "an approval and an upload or another approval take turns" with scenarios {
-  other = each("once inbox store --settle 100ms", "{approve_hold} --only drops", "holds store")
-  (first, second) = each((approve_hold, other[..]), (other[..], approve_hold))
-  with_machine(() => {
-    make_hold_of_three()
-    write_file("inbox/mart.tsv", feed_of("A 김 5100, {broken_rows}", hour: 12))
-    check_concurrent(first, second, reads: reads + ["replay store/lists/mart"])
-  })
-}
-
-test "an upload that waits for an approval doesn't stop other merchants" with scenarios {
-  (command, exit_code) = each(("once", some(0)), ("watch", none))
-  with_machine(() => {
-    make_hold_of_three()
-    set_disk_fault(:stalled("store/lists/mart"))
-    approving_run = start_command(approve_hold)
-    wait(1s)
-
-    for merchant in ["mart", "other"] {
-      write_file("inbox/{merchant}.tsv", feed_of("N 밤 100, {broken_rows}", hour: 12))
-    }
-
-    running = start_command("{command} inbox store")
-    wait(15s)
-    expect running.stdout().starts_with("\"other\": list 1") and running.exit_code() is none
-    expect approving_run.exit_code() is none
-
-    set_disk_fault(:ok)
-    wait(1s)
-    expect approving_run.exit_code() == 0 and changes_in(2).size == 3
-    expect running.exit_code() == exit_code and running.stderr() == ""
-    expect changes_in(3) == ["add N 100 밤"]
   })
 }
