@@ -8,8 +8,8 @@ pub fn with_machine(scene: fn()) {
 
 pub type Closing = long | short | missing | written(Text)
 
-// Returns a feed of rows such as "A 김 5000, B 쌀 30000". It's exported now, or else at that hour
-// of one morning in Korea.
+// Returns a feed of rows such as "A 김 5000, B 쌀 30000", with _ for an empty cell. It's exported
+// now, or else at that hour of one morning in Korea.
 pub fn feed_of(
   rows: Str,
   hour: Int? = none,
@@ -25,7 +25,7 @@ pub fn feed_of(
     :written(line) => line
   }
 
-  "#feed {exported}\n{columns}\n{lines.join("")}{closing_line}".replace(" ", "\t")
+  "#feed {exported}\n{columns}\n{lines.join("")}{closing_line}".replace(" ", "\t").replace("_", "")
 }
 
 pub fn upload(text: Str, options: Str = "") -> CommandResult {

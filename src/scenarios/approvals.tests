@@ -5,8 +5,69 @@ import server/scenarios {
   run_command, set_disk_fault, start_command, wait, write_file,
 }
 import ../main {
-  approve_hold, broken_rows, changes_in, feed_of, has_list, holds_header, make_hold_of_three,
-  most_calls, reads, upload, with_machine,
+  Closing, approve_hold, broken_rows, changes_in, feed_of, has_list, hold_line, holds_header,
+  make_hold_of_three, most_calls, reads, refused_because, report_line, upload, with_machine,
+}
+import ../products
+
+test "approved drops go through, while held removals wait even if they sell out" with scenarios {
+  options = "--settle 100ms --max-drop 30 --hold-from 2"
+  columns = "link price option code name brand"
+  with_machine(() => {
+    for name in [".next.tsv", "notes.txt", "old/mart.tsv"] {
+      write_file("inbox/{name}", "no feed\n")
+    }
+
+    full = "/a 10000 10매 A 김 한빛, /b 10000 5kg B 쌀 _, /c 10000 _ C 배 _, /d 10000 _ D 배 _, "
+      + "/e 10000 _ E 감 _, /f 10000 _ F 귤 _"
+    repeats = "/a 10000 10매 A 김 한빛, /g 500 _ G 밤 _, /g 600 _ G 밤 _"
+    first = feed_of("{full}, {repeats}", hour: 9, columns: columns).replace("\n", "\r\n")
+    expect upload("\u{feff}{first}", options) == CommandResult {
+      stdout: report_line(list: 1, added: 6, accepted: 6),
+      stderr: "\"mart\": codes whose rows disagree: 1\n",
+    }
+
+    low = "/a 7000 10매 A 김 한빛, /b 6999 5kg B 쌀 _, /y 10000 _ Y 배 _, /e2 10000 _ E 감 _, /f 100 _ F 귤 _"
+    expect upload(feed_of(low, hour: 10, columns: columns), options) == CommandResult {
+      stdout: report_line(list: 2, added: 1, changed: 2, accepted: 7, doubted: 4),
+    }
+
+    miscounted: Closing = :written("#end 6 2026-12-01T11:00:00+09:00\n")
+    expect upload(feed_of(low, hour: 11, closing: miscounted, columns: columns), options)
+      == CommandResult {
+        stdout: report_line(accepted: 7, doubted: 4),
+        stderr: "\"mart\": this upload removes and confirms nothing, because its closing line gives another number of rows\n",
+      }
+
+    reordered = low.split(',').list().reversed().join(",")
+    expect upload(feed_of(reordered, hour: 11, columns: columns), options) == CommandResult {
+      stdout: report_line(accepted: 7, doubted: 4, held: 4),
+      stderr: hold_line("2026-12-01T02:00:00.000Z", 4),
+    }
+
+    expect run_command("{approve_hold} --only drops") == CommandResult {
+      stdout: report_line(list: 3, changed: 2, accepted: 7, doubted: 2, held: 2),
+    }
+
+    sold_out = feed_of("{low}, /c 품절 _ C 배 _, /d 품절 _ D 배 _", hour: 12, columns: columns)
+    expect upload(sold_out, options)
+      == CommandResult { stdout: report_line(accepted: 7, doubted: 2, held: 2) }
+    expect upload(feed_of(full, hour: 9, columns: columns), options)
+      == refused_because("it was exported before the last one that was accepted")
+    expect run_command("replay store/lists/mart") == CommandResult {
+      stdout: """
+        {products.columns}
+        A\t7000\t김\t한빛\t\t10매\t/a
+        B\t6999\t쌀\t\t\t5kg\t/b
+        C\t10000\t배\t\t\t\t/c
+        D\t10000\t배\t\t\t\t/d
+        E\t10000\t감\t\t\t\t/e2
+        F\t100\t귤\t\t\t\t/f
+        Y\t10000\t배\t\t\t\t/y
+
+        """,
+    }
+  })
 }
 
 test "an approval that has nothing to carry out says so, and changes nothing" with scenarios {
