@@ -1,6 +1,7 @@
 import io
 import system { FakeDisk }
 import ./products { Offer }
+import ./samples { usual_limits }
 
 with Fs, Disk, FileInfo, FileControl = FakeDisk.new()
 
@@ -23,9 +24,10 @@ fn changes_from(accepted: Str, uploaded: Str, is_whole: Bool = true) -> Text {
   }
 
   upload = Upload { exported: Moment.epoch(), is_whole }
-  limits = Limits { max_drop: 50, hold_from: 20, max_loss: 20 }
-  var outcome =
-    compare(rows.finish(), upload, limits, none, space, () => Entry { product: try catalog.pop() })
+  var outcome = compare(rows.finish(), upload, usual_limits, none, space, () => Entry {
+    product: try catalog.pop(),
+  })
+
   var found = List<Text>()
   while outcome.changes.next() is some(change) {
     found.push(match change {

@@ -1,5 +1,4 @@
 // Keeps back the losses that rules.stet confirms, when they need a person's approval.
-import ./products { Product }
 import ./rules { Entry, Percent, Sighting, Upload }
 
 pub type Count = Int where it >= 1

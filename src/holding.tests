@@ -1,12 +1,4 @@
-import ./products { Offer, Won }
-
-fn kimchi(price: Won, code: Str = "A") -> Product {
-  Product { code, offer: Offer { price, details: "김치\t\t\t", link: "" } }
-}
-
-fn at(hour: u8) -> Moment { Moment.epoch() + 1h * hour }
-fn whole(hour: u8) -> Upload { Upload { exported: at(hour), is_whole: true } }
-fn partial(hour: u8) -> Upload { Upload { ..whole(hour), is_whole: false } }
+import ./samples { at, kimchi, partial, usual_limits, whole }
 
 // A product of 10,000 won suffers `loss` in hours 1 and 2, along with many others. Returns what's
 // left of it after some more uploads, which lose little else.
@@ -24,17 +16,21 @@ fn after(loss: Sighting, uploads: [(Sighting, Upload)]) -> Entry {
 }
 
 test "a mass loss reaches the count, and is over the percentage with no rounding" {
-  limits = Limits { max_drop: 50, hold_from: 20, max_loss: 20 }
-  expect limits.is_mass_loss(20, 99, none) and limits.is_mass_loss(21, 104, none)
-  expect not limits.is_mass_loss(20, 100, none) and not limits.is_mass_loss(19, 19, none)
-  expect not Limits { ..limits, max_loss: 100 }.is_mass_loss(Int.max_value(), Int.max_value(), none)
+  expect usual_limits.is_mass_loss(20, 99, none) and usual_limits.is_mass_loss(21, 104, none)
+  expect not usual_limits.is_mass_loss(20, 100, none)
+    and not usual_limits.is_mass_loss(19, 19, none)
+  expect not Limits { ..usual_limits, max_loss: 100 }.is_mass_loss(
+    Int.max_value(),
+    Int.max_value(),
+    none,
+  )
 }
 
 test "it's measured against the smaller of the two counts" {
-  limits = Limits { max_drop: 50, hold_from: 20, max_loss: 20 }
-  expect limits.is_mass_loss(1000, 5000, 1000) and not limits.is_mass_loss(1000, 5000, 5000)
-  expect limits.is_mass_loss(20, 99, 5000) and limits.is_mass_loss(20, 5000, 0)
-  expect not limits.is_mass_loss(19, 5000, 0)
+  expect usual_limits.is_mass_loss(1000, 5000, 1000)
+    and not usual_limits.is_mass_loss(1000, 5000, 5000)
+  expect usual_limits.is_mass_loss(20, 99, 5000) and usual_limits.is_mass_loss(20, 5000, 0)
+  expect not usual_limits.is_mass_loss(19, 5000, 0)
 }
 
 test "a held drop keeps its hold and its first price, and has the last whole feed's row" {

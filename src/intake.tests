@@ -1,5 +1,6 @@
 import system { FakeDisk }
 import time
+import ./samples { usual_limits }
 
 with Fs, Disk, FileInfo, FileControl = FakeDisk.new()
 
@@ -11,8 +12,7 @@ fn version_now() -> Version { Version.of(file_details.metadata_of(io.open("mart.
 
 fn read(settled: Version) -> Taken {
   space = Space { folder: "scratch", memory: 1 << 20 }
-  limits = Limits { max_drop: 50, hold_from: 20, max_loss: 20 }
-  take_upload(io.open("mart.tsv"), settled, Shelf.of("store", "mart"), limits, space)
+  take_upload(io.open("mart.tsv"), settled, Shelf.of("store", "mart"), usual_limits, space)
 }
 
 fn upload(text: Str) -> Report {

@@ -13,12 +13,14 @@ import ./intake
 import ./products { Won }
 import ./replaying { Replay }
 import ./rules { Percent }
+import ./samples { usual_limits }
 import ./sorting { Space }
 import ./store { Shelf }
 
 with Fs, Disk, FileInfo, FileControl = FakeDisk.new()
 
-// There are few of each, so that rows often share a code or their details.
+// There are few of each, so that rows often share a code or their details. That's too few codes for
+// the usual limits ever to hold a loss.
 type Code = a | b | c | d
 
 // A name, a brand, a model and an option. Each of the others differs from the first in one of them.
@@ -60,9 +62,6 @@ type Step =
   | send_from_future(Transfer)
   | send_mixed(count: u8, is_tail_older: Bool)
   | approve(Code, only: Kind?)
-
-// There are too few codes for these ever to hold a loss.
-const usual = Limits { max_drop: 50, hold_from: 20, max_loss: 20 }
 
 data Model {
   limits: Limits,
@@ -401,7 +400,7 @@ fn check(steps: [Step], limits: Limits) {
 }
 
 test "any series of uploads gives the model's catalog" (steps: List<Step>, max_drop: Percent) {
-  check(steps, Limits { ..usual, max_drop, hold_from: each(20, 1) })
+  check(steps, Limits { ..usual_limits, max_drop, hold_from: each(20, 1) })
 }
 
 // Each series is run both without holds and with them.
@@ -474,7 +473,7 @@ test "so does a product whose price moves in every upload" (seed: u32) {
   }
 
   max_drops: [Percent; 3] = [50, 10, 9]
-  check(steps, Limits { ..usual, max_drop: max_drops[rng.below(3)], hold_from: each(20, 1) })
+  check(steps, Limits { ..usual_limits, max_drop: max_drops[rng.below(3)], hold_from: each(20, 1) })
 }
 
 // In those, few holds last long enough to meet other uploads.
@@ -514,7 +513,7 @@ test "so does an export that keeps breaking, while holds are approved" (seed: u3
     }
   }
 
-  check(steps, Limits { ..usual, hold_from: 2 })
+  check(steps, Limits { ..usual_limits, hold_from: 2 })
 }
 
 // And few products sell out in the very upload that confirms losses, or while they're guarded.
@@ -551,7 +550,7 @@ test "so does a shop that sells out while its export is broken" (seed: u32) {
     steps.push(:approve(Code.all[rng.below(4)], none))
   }
 
-  check(steps, Limits { ..usual, hold_from: each(1, 2) })
+  check(steps, Limits { ..usual_limits, hold_from: each(1, 2) })
 }
 
 // And few shops change size so quickly that it matters which count their losses are measured by.
@@ -580,7 +579,7 @@ test "so does a shop that swells and shrinks" (seed: u32) {
   }
 
   max_losses: [Percent; 4] = [25, 34, 50, 67]
-  check(steps, Limits { ..usual, hold_from: 1, max_loss: max_losses[rng.below(4)] })
+  check(steps, Limits { ..usual_limits, hold_from: 1, max_loss: max_losses[rng.below(4)] })
 }
 
 // Some of the codes, once each and in any order. Many of them are lookalikes.
@@ -609,7 +608,7 @@ fn Merchant.changes(self) -> List<Text> {
 test "an export leads to the same changes, even if part of it arrives first" (seed: u32) {
   var rng = random.new(seed)
   space = Space { folder: "scratch", memory: 1 << 20 }
-  mart = Merchant { name: "mart", limits: usual, space }
+  mart = Merchant { name: "mart", limits: usual_limits, space }
   twin = Merchant { ..mart, name: "twin" }
   for export in 0..24 {
     lines = draw_catalog(edit rng)
@@ -626,7 +625,7 @@ test "a product is only renumbered if the feed leaves no doubt which it became" 
   var rng = random.new(seed), before = List<Text>(), lists_read = 0
   mart = Merchant {
     name: "mart",
-    limits: Limits { ..usual, max_drop: 100 },
+    limits: Limits { ..usual_limits, max_drop: 100 },
     space: Space { folder: "scratch", memory: 1 << 20 },
   }
 
@@ -667,7 +666,12 @@ type OneLine = Text where not it.contains("\n")
 
 test "whatever a row holds, the portal gets what was accepted" (first: List<Odd>, next: List<Odd>) {
   io.make_folders("scratch")
-  mart = Merchant { name: "mart", limits: usual, space: Space { folder: "scratch", memory: 300 } }
+  mart = Merchant {
+    name: "mart",
+    limits: usual_limits,
+    space: Space { folder: "scratch", memory: 300 },
+  }
+
   for export, rows in [first, next, next] {
     text = rows.map(row => "{row.code}\t{row.price}\t{row.name}\t\t\t\t{row.link}\n").join("")
     rest = "{text}#end\t{rows.size}\n"

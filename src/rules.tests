@@ -1,14 +1,4 @@
-import ./products { Offer }
-
-fn kimchi(price: Won, code: Str = "A") -> Product {
-  Product { code, offer: Offer { price, details: "김치\t\t\t", link: "" } }
-}
-
-fn whole(hour: u8) -> Upload {
-  Upload { exported: Moment.epoch() + 1h * hour, is_whole: true }
-}
-
-fn partial(hour: u8) -> Upload { Upload { ..whole(hour), is_whole: false } }
+import ./samples { kimchi, partial, whole }
 
 // Returns what's left of a product that was accepted at 10,000 won.
 fn after(uploads: [(Sighting, Upload)]) -> Product? {

@@ -2,9 +2,9 @@ import random
 import system { FakeDisk, FileTime }
 import ./comparing
 import ./feed { Row }
-import ./holding { Limits }
 import ./products { Offer, Won }
 import ./rules { Upload }
+import ./samples { usual_limits }
 import ./sorting { Sorter, Space }
 
 with Fs, Disk, FileInfo, FileControl = FakeDisk.new()
@@ -18,11 +18,10 @@ fn upload(price: Won) -> Int? {
   rows.add(Row { code: "A", listing: :priced(Offer { price, details: "김\t\t\t", link: "" }) })
   last_list = catalog?.header.last_list else 0
   exported = Moment.epoch()
-  limits = Limits { max_drop: 50, hold_from: 20, max_loss: 20 }
   outcome = comparing.compare(
     rows.finish(),
     Upload { exported, is_whole: true },
-    limits,
+    usual_limits,
     none,
     space,
     () => {

@@ -1,6 +1,7 @@
 #!/bin/sh
 # Runs the built program, $PROGRAM, with output that can't be written. It runs in an empty folder.
 set -eu
+. "$(dirname "$0")/helpers.sh"
 
 # send HOUR ROW...
 send() {
@@ -30,16 +31,6 @@ once 2> err
 once 2>> err
 has err '"mart": new hold 2020-01-07T11:00:00.000Z: 1 held until approved' \
   '"mart": new hold 2020-01-07T12:00:00.000Z: 1 held until approved'
-
-# wait_for TEST...: waits up to 30 seconds for the test to pass.
-wait_for() {
-  for _ in $(seq 300); do
-    if "$@"; then return; fi
-    sleep 0.1
-  done
-  echo "still not true: $*"
-  exit 1
-}
 
 # The watcher's output is at its size limit during one upload, and is then emptied.
 rm -r store

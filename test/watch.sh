@@ -1,17 +1,7 @@
 #!/bin/sh
 # Runs the built watcher, $PROGRAM, with real files, inotify and signals. It runs in an empty folder.
 set -eu
-
-# wait_for TEST...: waits up to 30 seconds for the test to pass, which is less than a scan's interval.
-wait_for() {
-  for _ in $(seq 300); do
-    if "$@"; then return; fi
-    sleep 0.1
-  done
-  echo "still not true: $*"
-  cat log
-  exit 1
-}
+. "$(dirname "$0")/helpers.sh"
 
 # feed HOUR ROW...: prints a whole feed.
 feed() {
