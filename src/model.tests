@@ -45,6 +45,11 @@ table Price | won: Int {
 
 data Line { code: Code, details: Details, price: Price, has_link: Bool }
 
+// A line at the full price, with details that no other code's sound line has.
+fn sound_line(code: Code) -> Line {
+  Line { code, details: Details.all[Int(code)], price: :full, has_link: true }
+}
+
 // What happens to a feed on its way.
 type Transfer = intact | cut(lost_bytes: u8) | miscounted(count: u8) | with_garbled_row
 
@@ -213,16 +218,23 @@ fn Line.cells(self) -> Text {
 
 fn Model.catalog(self) -> List<Text> { @accepted.values().map(line => line.cells()).sorted() }
 
-fn Model.doubts(self) -> List<Text> {
+// What's saved for a merchant, in a form that the model and the program can both give.
+data Saved { catalog: List<Text>, doubts: List<Text>, guarded: List<Text>, holds: List<Text> }
+
+fn Model.saved(self) -> Saved {
   missing = @missed.map((code, export) => "{code.name} missing {time_of(export)}")
   drops = @dropped.map((code, drop) => "{code.name} {drop.0.won} {time_of(drop.1)}")
-  guards = @guarded.keys().map(code => "{code.name} guarded")
   holds = @held.map((code, export) => {
     row = @confirmed.get(code) else panic("a whole feed confirms a held loss, or ends its doubt")
-    "{code.name} held {time_of(export)} {row?.cells() else ""}"
+    "{code.name} {time_of(export)} {row?.cells() else ""}"
   })
 
-  (missing + drops + guards + holds).sorted()
+  Saved {
+    catalog: @catalog(),
+    doubts: (missing + drops).sorted(),
+    guarded: @guarded.keys().map(code => "{code.name}").sorted(),
+    holds: holds.sorted(),
+  }
 }
 
 // Exports are as close together as times can be, so that rounding one would show.
@@ -277,25 +289,25 @@ fn Merchant.approve(self, hold: Moment, only: Kind?) -> Bool {
   true
 }
 
-// Returns the accepted catalog, and its doubts, guards and holds.
-fn Merchant.saved(self) -> (List<Text>, List<Text>) {
+fn Merchant.saved(self) -> Saved {
   var catalog = Shelf.of("store", @name).open_catalog() else panic("it has uploaded")
-  var found = List<Text>(), doubts = List<Text>()
+  var saved = Saved { catalog: [], doubts: [], guarded: [], holds: [] }
   while catalog.next() is some(entry) {
-    found.push(entry.product.cells())
+    code = entry.product.code
+    saved.catalog.push(entry.product.cells())
     match entry.doubt {
-      some(:missing(since)) => doubts.push("{entry.product.code} missing {since}")
-      some(:drop(price, since)) => doubts.push("{entry.product.code} {price} {since}")
+      some(:missing(since)) => saved.doubts.push("{code} missing {since}")
+      some(:drop(price, since)) => saved.doubts.push("{code} {price} {since}")
       none => {}
     }
 
-    if entry.guard is not none { doubts.push("{entry.product.code} guarded") }
+    if entry.guard is not none { saved.guarded.push(code) }
     if entry.hold() is some(hold) {
-      doubts.push("{entry.product.code} held {hold} {entry.held_row()?.cells() else ""}")
+      saved.holds.push("{code} {hold} {entry.held_row()?.cells() else ""}")
     }
   }
 
-  (found, doubts.sorted())
+  saved
 }
 
 fn replayed(space: Space) -> List<Text> {
@@ -362,7 +374,7 @@ fn check(steps: [Step], limits: Limits) {
         for _ in 0..2 { twin.upload(reordered, time_of(export)) }
 
         portal = portal_after(mart.lists())
-        expect mart.saved() == (model.catalog(), model.doubts())
+        expect mart.saved() == model.saved()
         expect replayed(on_disk) == model.catalog() and portal == model.catalog()
         expect twin.lists() == mart.lists() and twin.saved() == mart.saved()
         if not arrival.is_whole {
@@ -376,7 +388,7 @@ fn check(steps: [Step], limits: Limits) {
           expect merchant.approve(time_of(hold), only) == is_carried_out
         }
 
-        expect mart.saved() == (model.catalog(), model.doubts())
+        expect mart.saved() == model.saved()
         expect replayed(on_disk) == model.catalog()
           and portal_after(mart.lists()) == model.catalog()
         expect mart.saved() == twin.saved() and mart.lists() == twin.lists()
@@ -410,7 +422,7 @@ fn draw_limits(max_drop: Percent, edit rng: random.Rng) -> Limits {
 }
 
 // Generated lists of steps are mostly short, and doubts take several uploads to play out.
-test "so does a long series" (seed: u32) {
+test "a long series of uploads gives the model's catalog" (seed: u32) {
   var rng = random.new(seed)
 
   // A series keeps to three sets of details, or it would seldom have lookalikes.
@@ -455,8 +467,8 @@ test "so does a long series" (seed: u32) {
   check(steps, draw_limits(max_drops[rng.below(4)], edit rng))
 }
 
-// Those seldom move a price while it's in doubt.
-test "so does a product whose price moves in every upload" (seed: u32) {
+// Random steps seldom move a price while it's in doubt.
+test "a price that moves in every upload gives the model's catalog" (seed: u32) {
   var rng = random.new(seed), steps = List<Step>()
   uploads: List<Step> = [
     :export(:intact),
@@ -476,17 +488,11 @@ test "so does a product whose price moves in every upload" (seed: u32) {
   check(steps, Limits { ..usual_limits, max_drop: max_drops[rng.below(3)], hold_from: each(20, 1) })
 }
 
-// In those, few holds last long enough to meet other uploads.
-test "so does an export that keeps breaking, while holds are approved" (seed: u32) {
+// Random steps seldom make a hold that lasts long enough to meet other uploads.
+test "repeated broken exports and approvals give the model's catalog" (seed: u32) {
   var rng = random.new(seed), steps = List<Step>()
   for _ in 0..3 {
-    sound = Code.all[..3].map(code => Line {
-      code,
-      details: Details.all[Int(code)],
-      price: :full,
-      has_link: true,
-    })
-
+    sound = Code.all[..3].map(sound_line)
     steps += sound.map(line => Step.set(line)) + [:delist(:d), :export(:intact), :export(:intact)]
     for line in sound {
       steps.push(
@@ -498,12 +504,7 @@ test "so does an export that keeps breaking, while holds are approved" (seed: u3
     for _ in 0..5 {
       code = Code.all[rng.below(4)]
       price = Price.all[rng.below(Price.all.size)]
-      steps.push(:set(Line {
-        code,
-        details: Details.all[Int(code)],
-        price,
-        has_link: rng.below(2) == 0,
-      }))
+      steps.push(:set(Line { ..sound_line(code), price, has_link: rng.below(2) == 0 }))
 
       transfer: Transfer = if rng.below(2) == 0 { :intact } else { :with_garbled_row }
       steps.push(if rng.below(4) == 0 { :resend(transfer) } else { :export(transfer) })
@@ -516,16 +517,10 @@ test "so does an export that keeps breaking, while holds are approved" (seed: u3
   check(steps, Limits { ..usual_limits, hold_from: 2 })
 }
 
-// And few products sell out in the very upload that confirms losses, or while they're guarded.
-test "so does a shop that sells out while its export is broken" (seed: u32) {
+// Random steps seldom sell a product out in an upload that confirms losses, or while it's guarded.
+test "a shop that sells out while its export is broken gets the model's catalog" (seed: u32) {
   var rng = random.new(seed), steps = List<Step>()
-  sound = Code.all.map(code => Line {
-    code,
-    details: Details.all[Int(code)],
-    price: :full,
-    has_link: true,
-  })
-
+  sound = Code.all.map(sound_line)
   uploads: List<Step> = [:export(:intact), :export(:with_garbled_row), :resend(:intact)]
   for _ in 0..3 {
     steps += sound.map(line => Step.set(line)) + [:export(:intact)]
@@ -553,8 +548,8 @@ test "so does a shop that sells out while its export is broken" (seed: u32) {
   check(steps, Limits { ..usual_limits, hold_from: each(1, 2) })
 }
 
-// And few shops change size so quickly that it matters which count their losses are measured by.
-test "so does a shop that swells and shrinks" (seed: u32) {
+// Random steps seldom resize a shop so quickly that it matters which count measures its losses.
+test "a shop that swells and shrinks gets the model's catalog" (seed: u32) {
   var rng = random.new(seed), steps = List<Step>()
   uploads: List<Step> = [
     :export(:intact),
@@ -568,8 +563,8 @@ test "so does a shop that swells and shrinks" (seed: u32) {
   for round in 0..10 {
     // It exports its own few products, and then all of the others instead.
     for code in Code.all {
-      line = Line { code, details: Details.all[Int(code)], price: :full, has_link: true }
-      steps.push(if (Int(code) < own) == (round % 2 == 0) { :set(line) } else { :delist(code) })
+      is_listed = (Int(code) < own) == (round % 2 == 0)
+      steps.push(if is_listed { :set(sound_line(code)) } else { :delist(code) })
     }
 
     for _ in 0..2 + rng.below(5) {
@@ -655,7 +650,7 @@ test "a product is only renumbered if the feed leaves no doubt which it became" 
       }
     }
 
-    before = mart.saved().0
+    before = mart.saved().catalog
     lists_read = lists.size
   }
 }
@@ -682,7 +677,7 @@ test "whatever a row holds, the portal gets what was accepted" (first: List<Odd>
     }
 
     mart.upload(arrival, time_of(export))
-    (catalog, _) = mart.saved()
+    catalog = mart.saved().catalog
     expect replayed(mart.space) == catalog and portal_after(mart.lists()) == catalog
   }
 }
