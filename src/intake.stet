@@ -15,10 +15,11 @@ import ./store { NewHold, Shelf, Source }
 // How far a merchant's clock may be ahead of ours.
 const clock_tolerance = 1h
 
-pub data Report { list: Int?, tally: Tally, gap: Gap?, bad_rows: Int, first_bad_row: BadRow? }
+// What came of an accepted upload, and what was wrong with its feed.
+pub data Receipt { list: Int?, tally: Tally, gap: Gap?, bad_rows: Int, first_bad_row: BadRow? }
 
 // `unsettled` means that the file is no longer the version that had settled, and wasn't used.
-pub type Taken = accepted(Report) | already_accepted | unsettled
+pub type Taken = accepted(Receipt) | already_accepted | unsettled
 
 // Fails with a Refusal if the upload is at fault.
 pub fn take_upload(
@@ -142,7 +143,7 @@ pub fn take_upload(
   }
 
   source = Source { exported, file: settled, sizes: known.after(upload, tally.products), new_holds }
-  :accepted(Report {
+  :accepted(Receipt {
     list: shelf.commit(header?.last_list else 0, source, outcome),
     tally,
     gap: parser.gap(),

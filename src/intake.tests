@@ -15,16 +15,16 @@ fn read(settled: Version) -> Taken {
   take_upload(io.open("mart.tsv"), settled, Shelf.of("store", "mart"), usual_limits, space)
 }
 
-fn upload(text: Str) -> Report {
+fn upload(text: Str) -> Receipt {
   io.save("mart.tsv", text)
-  :accepted(report) = read(version_now()) else panic("it's a new file")
-  report
+  :accepted(receipt) = read(version_now()) else panic("it's a new file")
+  receipt
 }
 
 test "an upload is read with either line ending, and only once" {
   now = Clock.now()
   text = feed_at(now, "A\t김\t5\nB\t쌀\t0\n#end\t2").replace("\n", each("\n", "\r\n"))
-  expect upload(text) == Report {
+  expect upload(text) == Receipt {
     list: 1,
     tally: Tally { products: 1, added: 1 },
     gap: none,
@@ -65,9 +65,9 @@ test "wherever a feed is cut, it confirms nothing and gives no price but its own
   sent = feed_at(now + 2s, rest.replace("#end\t2", "D\t감\t700\n#end\t3"))
   kept = sent.bytes[..each(feed_at(now, "").size..sent.size)]
   io.save("mart.tsv", kept)
-  :accepted(report) = read(version_now()) else panic("it's a new file")
+  :accepted(receipt) = read(version_now()) else panic("it's a new file")
   added = if kept.contains("700\n") { 1 } else { 0 }
-  expect report.tally == Tally { products: 3 + added, doubted: 2, added }
+  expect receipt.tally == Tally { products: 3 + added, doubted: 2, added }
 }
 
 test "a file that changed after it settled isn't used" {

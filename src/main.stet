@@ -8,6 +8,7 @@ import ./holds
 import ./intake
 import ./products
 import ./replaying
+import ./reporting
 import ./rules { Percent }
 import ./sorting { Space }
 import ./store { Catalog, Shelf }
@@ -153,7 +154,7 @@ fn approve(store_folder: Path, merchant: Str, hold: Moment, options: ApproveOpti
   io.make_folders(space.folder, durable: false)
   approval = Approval { hold, only: options.only }
   (list, tally) = approving.approve(shelf, approval, space)
-  tally.report(merchant, list)
+  reporting.print_line(merchant, list, tally)
 }
 
 fn print_replay(lists: Path, options: ReplayOptions) {

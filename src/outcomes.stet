@@ -1,5 +1,4 @@
 // Collects a merchant's next catalog, and the changes that lead to it.
-import io
 import ./changes { Change }
 import ./feed { Row }
 import ./findings { Compared, Finding, Sides }
@@ -21,30 +20,6 @@ pub data Tally {
 }
 
 pub fn Tally.changes(self) -> Int { @added + @changed + @renumbered + @removed }
-
-// Prints the report line. Returns false if it had to go to standard error instead.
-pub fn Tally.report(self, merchant: Str, list: Int?) -> Bool {
-  claim if result { io.write_stdout returned _ } else { Log.line called }
-
-  line: LogLine = "{merchant}: {@summary(list)}"
-  io.write_stdout("{line}\n") catch e {
-    Log.line("{line} (couldn't write to standard output: {e.reason})")
-    return false
-  }
-
-  true
-}
-
-fn Tally.summary(self, list: Int?) -> LogLine {
-  made: LogLine = if list is some(number) {
-    "list {number} ({@added} added, {@changed} changed, {@renumbered} renumbered, {@removed} removed)"
-  } else {
-    "no changes"
-  }
-
-  held: LogLine = if @held > 0 { ", {@held} held" } else { "" }
-  "{made}, {@products} accepted, {@doubted} in doubt{held}"
-}
 
 pub spec fn Tally.counts(self, entries: [Entry], list: [Change]) -> Bool {
   @products == entries.size and @added + @changed + @renumbered + @removed == list.size

@@ -10,7 +10,8 @@ import ./comparing
 import ./feed { Refusal }
 import ./holding { Limits }
 import ./holds
-import ./intake { Report }
+import ./intake
+import ./reporting
 import ./sorting { Space }
 import ./store { ListExists, Shelf }
 
@@ -212,7 +213,12 @@ fn Watcher.attempt(edit self, merchant: Str, version: Version) -> Duration? {
   shelf = Shelf.of(@store, merchant)
   _turn = shelf.try_lock() else fail ApprovalUnderWay {}
   match intake.take_upload(@inbox.open(name), version, shelf, @settings.limits, @space) {
-    :accepted(report) => @print_report(merchant, report)
+    :accepted(receipt) => {
+      is_printed = reporting.print_line(merchant, receipt.list, receipt.tally)
+      if not is_printed { @has_lost_output = true }
+      @log_new_holds(merchant)
+      reporting.log_warnings(merchant, receipt)
+    }
     :already_accepted => {}
     :unsettled => return @settings.settle
   }
@@ -220,31 +226,17 @@ fn Watcher.attempt(edit self, merchant: Str, version: Version) -> Duration? {
   none
 }
 
-fn Watcher.complain(edit self, merchant: Str, problem: LogLine) {
-  @had_trouble = true
-  Log.line("{merchant}: {problem}")
-}
-
-fn Watcher.print_report(edit self, merchant: Str, report: Report) {
-  tally = report.tally
-  if not tally.report(merchant, report.list) { @has_lost_output = true }
-
-  are_holds_logged = holds.log_new(Shelf.of(@store, merchant), merchant) catch e {
+// What can't be logged now is left for `recover`.
+fn Watcher.log_new_holds(edit self, merchant: Str) {
+  are_logged = holds.log_new(Shelf.of(@store, merchant), merchant) catch e {
     @complain(merchant, "{e}")
     false
   }
 
-  if not are_holds_logged { @unrecovered.add(merchant) }
+  if not are_logged { @unrecovered.add(merchant) }
+}
 
-  if report.first_bad_row is some(bad) {
-    Log.line("{merchant}: bad rows: {report.bad_rows}. Line {bad.line_number} {bad.fault.message}")
-  }
-
-  if tally.conflicting_codes > 0 {
-    Log.line("{merchant}: codes whose rows disagree: {tally.conflicting_codes}")
-  }
-
-  if report.gap is some(gap) {
-    Log.line("{merchant}: this upload removes and confirms nothing, because {gap.message}")
-  }
+fn Watcher.complain(edit self, merchant: Str, problem: LogLine) {
+  @had_trouble = true
+  Log.line("{merchant}: {problem}")
 }
