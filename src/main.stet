@@ -6,12 +6,12 @@ import ./approving
 import ./holding { Approval, Count, Kind, Limits }
 import ./holds
 import ./intake
-import ./products
-import ./replaying
+import ./replaying { Replay }
 import ./reporting
 import ./rules { Percent }
 import ./sorting { Space }
 import ./store { Catalog, Shelf }
+import ./tables
 import ./watcher { Settings, Watcher }
 
 // The claims on these functions cover every catalog and list, even those of a later command.
@@ -26,10 +26,10 @@ claim never uses Stdout except [
   io.write_stdout,
   cli.read,
   cli.report,
-  print_catalog,
-  print_doubts,
-  print_holds,
-  print_replay,
+  tables.print_catalog,
+  tables.print_doubts,
+  tables.print_holds,
+  tables.print_replay,
 ]
 
 // Turns merchants' whole catalogs into numbered lists of changes.
@@ -91,53 +91,6 @@ fn open_catalog(store_folder: Path, merchant: Str) -> Catalog {
   Shelf.of(store_folder, merchant).open_catalog() else fail UnknownMerchant { name: merchant }
 }
 
-fn print_catalog(take catalog: Catalog) {
-  io.with_stdout(add => {
-    add("{products.columns}\n")
-    while catalog.next() is some(entry) { add("{entry.product.cells()}\n") }
-  })
-}
-
-fn print_doubts(take catalog: Catalog) {
-  io.with_stdout(add => {
-    add("doubt\tsince\tnew_price\t{products.columns}\n")
-    while catalog.next() is some(entry) {
-      doubt = entry.doubt else continue
-      cells = match (entry.guard, doubt) {
-        (some(:held(hold, none)), _) => "held-missing\t{time.format(hold)}\t"
-        (some(:held(hold, some(row))), _) => "held-drop\t{time.format(hold)}\t{row.offer.price}"
-        (_, :missing(since)) => "missing\t{time.format(since)}\t"
-        (_, :drop(price, since)) => "drop\t{time.format(since)}\t{price}"
-      }
-
-      add("{cells}\t{entry.product.cells()}\n")
-    }
-  })
-}
-
-// Returns false if a merchant's catalog couldn't be read.
-fn print_holds(store_folder: Path) -> Bool {
-  // A misspelled store mustn't look like one with no holds.
-  if not io.exists(store_folder) { fail io.error(store_folder, :missing) }
-
-  merchants = store.merchants(store_folder)
-  var is_complete = true
-  io.with_stdout(add => {
-    add("{holds.columns}\n")
-    for merchant in merchants {
-      lines = holds.lines(store_folder, merchant) catch e {
-        Log.line("{merchant}: {e}")
-        is_complete = false
-        continue
-      }
-
-      add(lines)
-    }
-  })
-
-  is_complete
-}
-
 // Returns false if the report line couldn't be printed.
 fn approve(store_folder: Path, merchant: Str, hold: Moment, options: ApproveOptions) -> Bool {
   // This comes first, so that a misspelled store or merchant leaves nothing behind.
@@ -157,13 +110,8 @@ fn approve(store_folder: Path, merchant: Str, hold: Moment, options: ApproveOpti
   reporting.print_line(merchant, list, tally)
 }
 
-fn print_replay(lists: Path, options: ReplayOptions) {
-  space = Space { folder: io.temp_folder(), memory: options.memory << 20 }
-  var replay = replaying.Replay.of(lists, space)
-  io.with_stdout(add => {
-    add("{products.columns}\n")
-    while replay.next() is some(product) { add("{product.cells()}\n") }
-  })
+fn open_replay(lists: Path, options: ReplayOptions) -> Replay {
+  Replay.of(lists, Space { folder: io.temp_folder(), memory: options.memory << 20 })
 }
 
 fn run(command: Command) -> u8 {
@@ -178,14 +126,18 @@ fn run(command: Command) -> u8 {
       if running.has_lost_output { return 2 }
       if running.had_trouble { return 1 }
     }
-    :catalog(store_folder, merchant) => print_catalog(open_catalog(store_folder.path(), merchant))
-    :doubts(store_folder, merchant) => print_doubts(open_catalog(store_folder.path(), merchant))
-    :holds(store_folder) => if not print_holds(store_folder.path()) { return 2 }
+    :catalog(store_folder, merchant) => {
+      tables.print_catalog(open_catalog(store_folder.path(), merchant))
+    }
+    :doubts(store_folder, merchant) => {
+      tables.print_doubts(open_catalog(store_folder.path(), merchant))
+    }
+    :holds(store_folder) => if not tables.print_holds(store_folder.path()) { return 2 }
     :approve(store_folder, merchant, hold, options) => {
       is_reported = approve(store_folder.path(), merchant, hold.moment(), options)
       if not is_reported { return 2 }
     }
-    :replay(lists, options) => print_replay(lists.path(), options)
+    :replay(lists, options) => tables.print_replay(open_replay(lists.path(), options))
   }
 
   0

@@ -1,6 +1,7 @@
 // What the tests in scenarios/ share. They run the real main on a simulated machine.
 import time
 import server/scenarios { CommandResult, read_file, run_command, write_file }
+import ./products
 
 pub fn with_machine(scene: fn()) {
   scenarios.run(main, autostart: false, files: [("inbox/.keep", "")], scene)
