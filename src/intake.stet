@@ -5,12 +5,13 @@ import streams
 import ./arrivals { Version }
 import ./comparing
 import ./feed { BadRow, Gap, Parser, Refusal, Row }
+import ./hold_log { NewHold }
 import ./holding { Limits }
 import ./outcomes { Tally }
 import ./rules { Upload }
 import ./sizes { Sizes }
 import ./sorting { Sorter, Space }
-import ./store { NewHold, Shelf, Source }
+import ./store { Shelf, Source }
 
 // How far a merchant's clock may be ahead of ours.
 const clock_tolerance = 1h
@@ -83,7 +84,7 @@ pub fn take_upload(
   claim before Shelf.commit(_, _, source, _) {
     Shelf.recover returned none
       or any Shelf.recover returned some(saved) {
-        any Shelf.unlogged_holds(_, asked) returned owed {
+        any hold_log.unlogged_holds(_, asked) returned owed {
           asked == saved.header.source and owed.all(hold => source.new_holds.has(hold))
         }
       }
@@ -137,11 +138,8 @@ pub fn take_upload(
   })
 
   tally = copy outcome.tally
-  var new_holds = header.map(saved => shelf.unlogged_holds(saved.source)) else []
-  if tally.newly_held > 0 {
-    new_holds.push(NewHold { hold: exported, products: tally.newly_held })
-  }
-
+  unlogged = header.map(saved => hold_log.unlogged_holds(shelf, saved.source)) else []
+  new_holds = hold_log.owed_after(unlogged, exported, tally.newly_held)
   source = Source { exported, file: settled, sizes: known.after(upload, tally.products), new_holds }
   :accepted(Receipt {
     list: shelf.commit(header?.last_list else 0, source, outcome),

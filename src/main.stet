@@ -3,8 +3,8 @@ import cli
 import io
 import time
 import ./approving
+import ./hold_log
 import ./holding { Approval, Count, Kind, Limits }
-import ./holds
 import ./intake
 import ./replaying { Replay }
 import ./reporting
@@ -19,7 +19,7 @@ claim never uses Shelf.commit except [intake.take_upload, approving.approve]
 claim never uses Shelf.save_catalog except [Shelf.commit]
 claim never uses Shelf.publish except [Shelf.commit, Shelf.recover]
 claim never uses Shelf.issue except [Shelf.publish, Shelf.recover]
-claim never uses Shelf.mark_logged except [holds.log_new]
+claim never uses hold_log.mark_logged except [hold_log.log_new]
 
 // Buffered output stops for good after one failed write, so only tables and help may use it.
 claim never uses Stdout except [

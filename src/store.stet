@@ -12,6 +12,7 @@ import bytes { Bytes }
 import file_changes
 import io
 import ./arrivals { Version }
+import ./hold_log { NewHold }
 import ./lists
 import ./outcomes { Outcome }
 import ./records { Damaged }
@@ -38,10 +39,6 @@ pub data Source {
 }
 
 Source is Bytes { is_saved = true }
-
-// An upload put this many products into a hold. It's saved along with them, so that whichever run
-// comes next can log it.
-pub data NewHold { hold: Moment, products: Int }
 
 // The first record of a catalog's file. Its entries follow, in order of code.
 pub data Header { last_list: Int, source: Source, products: Int }
@@ -107,15 +104,8 @@ pub fn Catalog.next(edit self) -> Entry? {
   records.next<Entry>(edit @input) else fail Damaged { path: @input.name }
 }
 
-// A mark that can't be read counts as none, since a spare line is better than a missing one.
-pub fn Shelf.unlogged_holds(self, source: Source) -> List<NewHold> {
-  if source.new_holds.is_empty() { return [] }
-  mark = io.read("{@state}/logged") catch _ { return source.new_holds }
-  if bytes.try_decode<Source>(mark) == source { [] } else { source.new_holds }
-}
-
-// This needs no lock, since there's only one watcher, and approvals leave the source alone.
-pub fn Shelf.mark_logged(self, source: Source) { io.save("{@state}/logged", bytes.encode(source)) }
+// This file belongs to hold_log.stet.
+pub fn Shelf.logged_mark(self) -> Path { "{@state}/logged" }
 
 // A commit is under way, or was interrupted. This is much cheaper than `recover`, and needs no
 // lock.

@@ -8,8 +8,8 @@ import tasks
 import ./arrivals { Arrivals, Version }
 import ./comparing
 import ./feed { Refusal }
+import ./hold_log
 import ./holding { Limits }
-import ./holds
 import ./intake
 import ./reporting
 import ./sorting { Space }
@@ -88,7 +88,7 @@ fn Watcher.recover(edit self) {
   for merchant in @unrecovered.keys() {
     shelf = Shelf.of(@store, merchant)
     {
-      are_holds_logged = holds.log_new(shelf, merchant)
+      are_holds_logged = hold_log.log_new(shelf, merchant)
       _turn = shelf.try_lock() else continue
       _ = shelf.recover()
       if are_holds_logged { @unrecovered.swap_remove(merchant) }
@@ -228,7 +228,7 @@ fn Watcher.attempt(edit self, merchant: Str, version: Version) -> Duration? {
 
 // What can't be logged now is left for `recover`.
 fn Watcher.log_new_holds(edit self, merchant: Str) {
-  are_logged = holds.log_new(Shelf.of(@store, merchant), merchant) catch e {
+  are_logged = hold_log.log_new(Shelf.of(@store, merchant), merchant) catch e {
     @complain(merchant, "{e}")
     false
   }
