@@ -18,7 +18,7 @@ import ./watcher { Settings, Watcher }
 claim never uses Shelf.commit except [intake.take_upload, approving.approve]
 claim never uses Shelf.save_catalog except [Shelf.commit]
 claim never uses Shelf.publish except [Shelf.commit, Shelf.recover]
-claim never uses Shelf.issue except [Shelf.publish, Shelf.recover]
+claim never uses Shelf.record_number except [Shelf.publish, Shelf.recover]
 claim never uses hold_log.mark_logged except [hold_log.log_new]
 
 // Buffered output stops for good after one failed write, so only tables and help may use it.
@@ -95,9 +95,7 @@ fn open_catalog(store_folder: Path, merchant: Str) -> Catalog {
 fn approve(store_folder: Path, merchant: Str, hold: Moment, options: ApproveOptions) -> Bool {
   // This comes first, so that a misspelled store or merchant leaves nothing behind.
   shelf = Shelf.of(store_folder, merchant)
-  if shelf.open_catalog() is none and shelf.last_published() == 0 {
-    fail UnknownMerchant { name: merchant }
-  }
+  if shelf.is_unused() { fail UnknownMerchant { name: merchant } }
 
   space = Space {
     folder: store.scratch(store_folder),

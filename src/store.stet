@@ -7,7 +7,8 @@
 // it.
 //
 // An operator may archive the lists, and lose or restore the catalogs. So the last list's number is
-// also recorded in a third place, just before that list is published.
+// also recorded in a third place. To publish a list is to record its number and then move it, and
+// it counts as published from the first of those.
 import bytes { Bytes }
 import file_changes
 import io
@@ -45,18 +46,24 @@ pub data Header { last_list: Int, source: Source, products: Int }
 
 Header is Bytes { is_saved = true }
 
-// A number that has been given out. A backup may bring back a list that was staged with the same
-// number and never accepted, so the checksum says which list it was given to.
-data Issued { number: Int, checksum: u32? }
+// The number of the last list that was published, and that list's checksum if it's known.
+data RecordedNumber { number: Int, checksum: u32? }
 
-Issued is Bytes { is_saved = true }
+RecordedNumber is Bytes { is_saved = true }
+
+// What a shelf shows of its published lists, whatever has become of its catalog.
+data History { last_remaining: Int, recorded: RecordedNumber }
+
+// Returns the highest number that the portal may have seen, or 0. In a store from before numbers
+// were recorded, only the remaining lists can tell.
+fn History.last_published(self) -> Int { max(@recorded.number, @last_remaining) }
 
 // The catalog was removed, or restored from a backup. To go on would reuse a list's number.
-pub data ListExists { number: Int }
+pub data CatalogBehind { next_list: Int }
 
-ListExists is Shown {
+CatalogBehind is Shown {
   fn text(self) -> LogLine {
-    "list {@number} is already published, but the catalog is older"
+    "list {@next_list} is already published, but the catalog is older"
   }
 }
 
@@ -111,24 +118,27 @@ pub fn Shelf.logged_mark(self) -> Path { "{@state}/logged" }
 // lock.
 pub fn Shelf.has_staged_list(self) -> Bool { lists.last_number(@state) > 0 }
 
-// Returns the highest number that the portal may have seen, or 0. In a store from before numbers
-// were recorded, only the remaining lists can tell.
-pub fn Shelf.last_published(self) -> Int {
-  remaining = lists.last_number(@published) catch io.Error { reason: :missing, .. } { 0 }
-  max(@last_issued().number, remaining)
+// A merchant whose catalog was lost still has a history.
+pub fn Shelf.is_unused(self) -> Bool {
+  @open_catalog() is none and @history().last_published() == 0
 }
 
-fn Shelf.last_issued(self) -> Issued {
+fn Shelf.history(self) -> History {
+  last_remaining = lists.last_number(@published) catch io.Error { reason: :missing, .. } { 0 }
+  History { last_remaining, recorded: @recorded_number() }
+}
+
+fn Shelf.recorded_number(self) -> RecordedNumber {
   var input = io.reader(@number_file) catch io.Error { reason: :missing, .. } {
-    return Issued { number: 0, checksum: none }
+    return RecordedNumber { number: 0, checksum: none }
   }
 
-  records.next<Issued>(edit input) else fail Damaged { path: input.name }
+  records.next<RecordedNumber>(edit input) else fail Damaged { path: input.name }
 }
 
-fn Shelf.issue(self, issued: Issued) {
+fn Shelf.record_number(self, recorded: RecordedNumber) {
   var record = List<u8>()
-  records.append(issued, edit record)
+  records.append(recorded, edit record)
   io.make_folders(@numbers)
   io.save(@number_file, record)
 }
@@ -137,7 +147,9 @@ fn Shelf.issue(self, issued: Issued) {
 pub fn Shelf.recover(self) -> Catalog? {
   // Nothing goes on from a catalog that's behind the recorded number, or a list that remains.
   claim if succeeds {
-    any Shelf.last_issued returned issued { issued.number <= (result?.header.last_list else 0) }
+    any Shelf.recorded_number returned recorded {
+      recorded.number <= (result?.header.last_list else 0)
+    }
   }
 
   claim if succeeds { lists.last_number called }
@@ -145,7 +157,9 @@ pub fn Shelf.recover(self) -> Catalog? {
     every lists.last_number(_) returned remaining { remaining <= (result?.header.last_list else 0) }
   }
 
-  claim if fails ListExists { Shelf.publish never called and Shelf.issue never called }
+  claim if fails CatalogBehind {
+    Shelf.publish never called and Shelf.record_number never called
+  }
 
   // A list that was staged, but whose catalog was never saved, isn't published.
   claim before Shelf.publish(_, number) {
@@ -156,29 +170,43 @@ pub fn Shelf.recover(self) -> Catalog? {
   claim before Shelf.open_catalog(_) { io.sync(@state) returned _ }
   claim before io.sync(folder) { folder == @published or io.sync(@published) returned _ }
 
+  @clean_up()
+  catalog = @open_catalog()
+  last_list = catalog?.header.last_list else 0
+  history = @history()
+  if last_list < history.last_published() { fail CatalogBehind { next_list: last_list + 1 } }
+  if catalog is not none { @catch_up(last_list, history.recorded) }
+  catalog
+}
+
+// A kill can leave temporary files, and a rename that's visible but not yet durable.
+fn Shelf.clean_up(self) {
   if io.exists(@state) { _ = file_changes.remove_temps(@state) }
 
-  // A kill can leave a rename visible but not yet durable. The list's new name goes first, so that
-  // it can't lose both.
+  // The list's new name goes first, so that it can't lose both.
   io.sync(@published)
   io.sync(@state)
+}
 
-  catalog = @open_catalog()
-  number = catalog?.header.last_list else 0
-  if number < @last_published() { fail ListExists { number: number + 1 } }
-  if catalog is none { return none }
-
-  issued = @last_issued()
-  staged = @staged(number)
-  if io.exists(staged) and (issued.number < number or issued.checksum == lists.checksum(staged)) {
+// Brings the portal's folder and the recorded number up to the catalog's last list.
+fn Shelf.catch_up(self, last_list: Int, recorded: RecordedNumber) {
+  if @is_still_staged(last_list, recorded) {
     io.make_folders(@published)  // It may have been archived since.
-    @publish(number)
-  } else if issued.number < number {
+    @publish(last_list)
+  } else if recorded.number < last_list {
     // This store is from before numbers were recorded.
-    @issue(Issued { number, checksum: none })
+    @record_number(RecordedNumber { number: last_list, checksum: none })
   }
+}
 
-  catalog
+// Returns true if the list that the catalog was committed with has yet to be moved.
+fn Shelf.is_still_staged(self, last_list: Int, recorded: RecordedNumber) -> Bool {
+  staged = @staged(last_list)
+  if not io.exists(staged) { return false }
+
+  // A backup may bring back a list that was staged with the same number and never accepted. So
+  // once the number is recorded, only the checksum says which list it was given to.
+  recorded.number < last_list or recorded.checksum == lists.checksum(staged)
 }
 
 // Accepts the outcome, and returns the number of its list if anything changed. `last_list` is that
@@ -233,10 +261,10 @@ fn Shelf.staged(self, number: Int) -> Path { "{@state}/{lists.file_name(number)}
 fn Shelf.publish(self, number: Int) {
   // The portal never sees a number that isn't recorded.
   claim before io.rename(_, _, _) {
-    any Shelf.issue(_, issued) returned _ { issued.number == number }
+    any Shelf.record_number(_, recorded) returned _ { recorded.number == number }
   }
 
-  @issue(Issued { number, checksum: lists.checksum(@staged(number)) })
+  @record_number(RecordedNumber { number, checksum: lists.checksum(@staged(number)) })
   io.rename(@staged(number), "{@published}/{lists.file_name(number)}")
 }
 

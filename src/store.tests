@@ -60,7 +60,7 @@ test "whenever the power fails, a list is published exactly if its catalog was a
 test "a lost catalog doesn't lead to a list being replaced" {
   _ = upload(100)
   io.remove_tree("store/state")
-  expect upload(120) fails ListExists { number: 1 }
+  expect upload(120) fails CatalogBehind { next_list: 1 }
 }
 
 test "an older store's number is recorded by its next upload, even with no changes" {
@@ -69,7 +69,7 @@ test "an older store's number is recorded by its next upload, even with no chang
   io.remove_tree("store/lists")
   expect upload(100) is none
   io.remove_tree("store/state")
-  expect upload(120) fails ListExists { number: 1 }
+  expect upload(120) fails CatalogBehind { next_list: 1 }
 }
 
 test "a damaged record of the number isn't taken for none" {
@@ -164,7 +164,7 @@ test "however lists are archived and catalogs restored, no number is used twice"
       3 => restore(current, part)
       _ if (shelf().open_catalog()?.header.last_list else 0) < portal.seen.size => {
         before = files_at("store/")
-        expect upload(1000 + step) fails ListExists { .. }
+        expect upload(1000 + step) fails CatalogBehind { .. }
         expect files_at("store/") == before
       }
       else => {
@@ -200,5 +200,5 @@ test "however a commit is interrupted, a number that the portal has seen stays u
 
   io.remove_tree("store/lists")
   restore(backup, "store/state")
-  if was_seen { expect upload(130) fails ListExists { number: 2 } }
+  if was_seen { expect upload(130) fails CatalogBehind { next_list: 2 } }
 }

@@ -13,7 +13,7 @@ import ./holding { Limits }
 import ./intake
 import ./reporting
 import ./sorting { Space }
-import ./store { ListExists, Shelf }
+import ./store { CatalogBehind, Shelf }
 
 // How long to wait after a failure of our own, such as a full disk.
 const retry_delay = 1m
@@ -94,7 +94,7 @@ fn Watcher.recover(edit self) {
       if are_holds_logged { @unrecovered.swap_remove(merchant) }
     } catch e {
       // A catalog that's behind is reported when an upload meets it.
-      if e is not ListExists(_) { @complain(merchant, "{e}") }
+      if e is not CatalogBehind(_) { @complain(merchant, "{e}") }
     }
   }
 }
