@@ -40,8 +40,7 @@ Stray is Sortable {
   }
 }
 
-// A removal or an extreme drop that the upload confirms, of a product that's neither guarded nor
-// sold out.
+// `holding.is_loss` says what counts as one.
 data Loss is Bytes { entry: Entry, sighting: Sighting }
 
 Loss is Sortable {
@@ -189,7 +188,7 @@ fn decide_losses(take comparison: Comparison, is_mass_loss: Bool) -> Outcome {
 
     draft.record(
       loss.entry,
-      holding.review(loss.entry, loss.sighting, upload, max_drop, is_mass_loss),
+      holding.decide(loss.entry, loss.sighting, upload, max_drop, is_mass_loss),
     )
 
     prove others + as_findings(done + [loss])
@@ -240,7 +239,7 @@ fn Comparison.match_codes<E>(
         stays(all, left, catalog, @found, strays.added, row, rows.owed, entry, sighting)
       }
 
-      @review(entry, sighting)
+      @decide_or_defer(entry, sighting)
       catalog.advance(next_accepted())
       accepted += 1
     } else {
@@ -353,7 +352,7 @@ fn Comparison.pair_next(edit self, edit strays: Sorted<Stray>) -> Bool {
   }
 
   if renumbering(lookalikes) is some((entry, product)) {
-    @review(entry, :listed(product))
+    @decide_or_defer(entry, :listed(product))
     proof if strays.is_faithful {
       sorting.first_group(all, details, strays.owed)
       prove sorting.with_key(all, details) == lookalikes
@@ -415,23 +414,24 @@ fn Comparison.leave_unpaired(edit self, take stray: Stray, any_vanished: Bool) {
   claim @found == old @found + all_unpaired([stray], any_vanished)
 
   match take stray {
-    :vanished(entry) => @review(entry, :absent)
+    :vanished(entry) => @decide_or_defer(entry, :absent)
     :appeared(product) => @admit(product, any_vanished)
     :unusable(_, _) => {}
   }
 }
 
-fn Comparison.review(edit self, entry: Entry, sighting: Sighting) {
+// A loss waits for `decide_losses`, and anything else is decided now.
+fn Comparison.decide_or_defer(edit self, entry: Entry, sighting: Sighting) {
   claim @found == old @found + [:seen(entry, sighting)]
 
   @found = proof_only(@found + [:seen(entry, sighting)])
-  after = holding.review(entry, sighting, @upload, @max_drop, false)
+  proposed = rules.review(entry, sighting, @upload, @max_drop)
   proof only_losses_wait(entry, sighting, @upload, @max_drop)
-  if holding.is_loss(entry, sighting, after, @max_drop) {
+  if holding.is_loss(entry, sighting, proposed, @max_drop) {
     @losses.add(Loss { entry, sighting })
     @loss_count += 1
   } else {
-    @draft.record(entry, after)
+    @draft.record(entry, holding.apply_guard(entry, proposed, @upload, @max_drop))
   }
 }
 

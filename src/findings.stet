@@ -28,7 +28,9 @@ pub spec fn Finding.before(self) -> Product? {
 pub spec fn Finding.is_loss(self, upload: Upload, max_drop: Percent) -> Bool {
   self is :seen(entry, sighting)
     and entry.guard is none
-    and holding.is_loss(entry, sighting, rules.review(entry, sighting, upload, max_drop), max_drop)
+    and sighting is not :sold_out
+    and not (rules.review(entry, sighting, upload, max_drop) is some(kept)
+      and rules.is_plausible(kept.product.offer.price, entry.product.offer.price, max_drop))
 }
 
 pub spec fn losses_in(found: [Finding], upload: Upload, max_drop: Percent) -> [Finding] {
@@ -47,7 +49,7 @@ pub spec data Terms { upload: Upload, max_drop: Percent, is_mass_loss: Bool }
 pub spec fn Finding.after(self, terms: Terms) -> Entry? {
   match self {
     :seen(entry, sighting) =>
-      holding.review(entry, sighting, terms.upload, terms.max_drop, terms.is_mass_loss)
+      holding.decide(entry, sighting, terms.upload, terms.max_drop, terms.is_mass_loss)
     :new(product, resembles_vanished) => rules.admit(product, resembles_vanished, terms.upload)
   }
 }

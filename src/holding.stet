@@ -1,4 +1,6 @@
 // Keeps back the losses that rules.stet confirms, when they need a person's approval.
+//
+// `proposed` is always what `rules.review` would make of an entry, which is none for a removal.
 import ./rules { Entry, Percent, Sighting, Upload }
 
 pub type Count = Int where it >= 1
@@ -30,13 +32,15 @@ fn is_harmed(before: Entry, after: Entry?, max_drop: Percent) -> Bool {
   rules.is_extreme_drop(before.product.offer.price, left.product.offer.price, max_drop)
 }
 
-// Half a shop can sell out at once, so a removal by a sold-out row is no sign of a broken export.
-pub fn is_loss(before: Entry, sighting: Sighting, after: Entry?, max_drop: Percent) -> Bool {
-  sighting is not :sold_out and is_harmed(before, after, max_drop)
+// A loss is a confirmed removal or extreme drop that counts toward the limits. A guarded product's
+// doesn't count, since it's held however few there are. Nor does a removal by a sold-out row: half
+// a shop can sell out at once, so that's no sign of a broken export.
+pub fn is_loss(entry: Entry, sighting: Sighting, proposed: Entry?, max_drop: Percent) -> Bool {
+  entry.guard is none and sighting is not :sold_out and is_harmed(entry, proposed, max_drop)
 }
 
 // Returns what becomes of the entry, which is none if it's removed.
-pub fn review(
+pub fn decide(
   entry: Entry,
   sighting: Sighting,
   upload: Upload,
@@ -83,19 +87,35 @@ pub fn review(
   // Nothing else is held or guarded.
   claim if not is_protected { result == unheld and result?.guard is none }
 
-  var after = rules.review(entry, sighting, upload, max_drop)
-  if entry.guard is none and (not is_mass_loss or sighting is :sold_out) { return after }
-
-  if is_harmed(entry, after, max_drop) {
-    hold = entry.hold() else upload.exported
-    return Entry { ..entry, guard: :held(hold, after.map(lost => Box.of(lost.product))) }
+  proposed = rules.review(entry, sighting, upload, max_drop)
+  if not is_loss(entry, sighting, proposed, max_drop) {
+    return apply_guard(entry, proposed, upload, max_drop)
   }
 
-  if edit after is some(left) and left.guard is not none and left.doubt != entry.doubt {
+  if is_mass_loss { held(entry, proposed, upload) } else { proposed }
+}
+
+// Returns what becomes of an entry that suffers no loss, however many others do.
+pub fn apply_guard(
+  entry: Entry,
+  take proposed: Entry?,
+  upload: Upload,
+  max_drop: Percent,
+) -> Entry? {
+  if entry.guard is none { return proposed }
+  if is_harmed(entry, proposed, max_drop) { return held(entry, proposed, upload) }
+
+  if edit proposed is some(left) and left.guard is not none and left.doubt != entry.doubt {
     left.guard = :out_of_hold
   }
 
-  after
+  proposed
+}
+
+// The product stays as it is, and what was proposed is kept for approval.
+fn held(entry: Entry, proposed: Entry?, upload: Upload) -> Entry {
+  hold = entry.hold() else upload.exported
+  Entry { ..entry, guard: :held(hold, proposed.map(lost => Box.of(lost.product))) }
 }
 
 // It makes no difference whether the second reading would count as a mass loss.
@@ -106,8 +126,8 @@ pub proof fn rereading_changes_nothing(
   max_drop: Percent,
   is_mass_loss: (Bool, Bool),
 ) {
-  claim if review(entry, sighting, upload, max_drop, is_mass_loss.0) is some(once) {
-    review(once, sighting, upload, max_drop, is_mass_loss.1) == once
+  claim if decide(entry, sighting, upload, max_drop, is_mass_loss.0) is some(once) {
+    decide(once, sighting, upload, max_drop, is_mass_loss.1) == once
   }
 }
 

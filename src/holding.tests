@@ -5,11 +5,11 @@ import ./samples { at, kimchi, partial, usual_limits, whole }
 fn after(loss: Sighting, uploads: [(Sighting, Upload)]) -> Entry {
   var entry = Entry { product: kimchi(10_000) }
   for upload in [whole(1), whole(2)] {
-    entry = review(entry, loss, upload, 50, true) else panic("a mass loss is held")
+    entry = decide(entry, loss, upload, 50, is_mass_loss: true) else panic("a mass loss is held")
   }
 
   for (sighting, upload) in uploads {
-    entry = review(entry, sighting, upload, 50, false) else panic("it's guarded")
+    entry = decide(entry, sighting, upload, 50, is_mass_loss: false) else panic("it's guarded")
   }
 
   entry
@@ -62,8 +62,14 @@ test "a product that leaves its hold is held again when its new doubt is confirm
 
 test "a removal by a sold-out row is no loss, and goes through while losses are held" {
   entry = Entry { product: kimchi(10_000), doubt: :missing(at(1)) }
-  expect review(entry, :sold_out, whole(2), 50, each(false, true)) is none
+  expect decide(entry, :sold_out, whole(2), 50, is_mass_loss: each(false, true)) is none
   expect not is_loss(entry, :sold_out, none, 50) and is_loss(entry, :absent, none, 50)
+}
+
+test "a guarded product's removal is no loss, but is held" {
+  entry = Entry { product: kimchi(10_000), doubt: :missing(at(1)), guard: :out_of_hold }
+  expect not is_loss(entry, :absent, none, 50)
+  expect decide(entry, :absent, whole(2), 50, is_mass_loss: each(false, true))?.hold() == at(2)
 }
 
 test "a sold-out row leaves a held removal in its hold" {

@@ -21,8 +21,11 @@ proof fn losses_come_last(
 
 // Any other product fares the same, however many losses there are.
 proof fn only_losses_wait(entry: Entry, sighting: Sighting, upload: Upload, max_drop: Percent) {
-  spec after = holding.review(entry, sighting, upload, max_drop, false)
+  spec proposed = rules.review(entry, sighting, upload, max_drop)
   spec is_loss = Finding.seen(entry, sighting).is_loss(upload, max_drop)
-  claim is_loss == holding.is_loss(entry, sighting, after, max_drop)
-  claim is_loss or after == holding.review(entry, sighting, upload, max_drop, true)
+  claim is_loss == holding.is_loss(entry, sighting, proposed, max_drop)
+  claim is_loss or every is_mass_loss: Bool {
+    holding.decide(entry, sighting, upload, max_drop, is_mass_loss)
+      == holding.apply_guard(entry, proposed, upload, max_drop)
+  }
 }
