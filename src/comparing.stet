@@ -9,7 +9,7 @@ import bytes { Bytes }
 import ./changes { Change }
 import ./feed { Row }
 import ./findings { Finding, Sides, Terms }
-import ./holding { Limits }
+import ./holding { Conditions }
 import ./outcomes { Draft, Outcome }
 import ./products { Product }
 import ./promises { Portal }
@@ -96,16 +96,14 @@ fn Cursor.advance(edit self, take next: Entry?) {
 // `next_accepted` gives the accepted catalog in order of code.
 pub fn compare<E>(
   take rows: Sorted<Row>,
-  upload: Upload,
-  limits: Limits,
-  earlier_size: Int?,
+  conditions: Conditions,
   space: Space,
   next_accepted: fn() -> Entry? fails E,
 ) -> Outcome {
   // Each accepted product is decided about once, with its own rows or else its only lookalike's,
   // and the outcome has just what was decided.
   claim if succeeds and result.was_read_faithfully() {
-    result.compared(rows.owed, upload, limits, earlier_size).is_right()
+    result.compared(rows.owed, conditions).is_right()
   }
 
   // So the changes lead from the old catalog to the new one.
@@ -115,7 +113,7 @@ pub fn compare<E>(
         and promises.shows(after, result.entries.owed)
     }
   } by {
-    promises.list_leads_to_catalog(result.compared(rows.owed, upload, limits, earlier_size), portal)
+    promises.list_leads_to_catalog(result.compared(rows.owed, conditions), portal)
   }
 
   // The store relies on the tally, to know whether there's a list and where the catalog ends.
@@ -123,6 +121,7 @@ pub fn compare<E>(
     result.tally.counts(result.entries.owed, result.changes.owed)
   }
 
+  Conditions { upload, limits, earlier_size } = conditions
   var comparison = Comparison {
     upload,
     max_drop: limits.max_drop,
@@ -155,8 +154,7 @@ pub fn compare<E>(
     proof_only(outcome.were_passes_faithful and rows.is_faithful and by_details.is_faithful)
   proof if outcome.was_read_faithfully() {
     findings.as_many_losses(outcome.found, found, upload, limits.max_drop)
-    prove outcome.compared(old rows.owed, upload, limits, earlier_size).terms().is_mass_loss
-      == is_mass_loss
+    prove outcome.compared(old rows.owed, conditions).terms().is_mass_loss == is_mass_loss
   }
 
   outcome

@@ -24,10 +24,9 @@ fn changes_from(accepted: Str, uploaded: Str, is_whole: Bool = true) -> Text {
   }
 
   upload = Upload { exported: Moment.epoch(), is_whole }
-  var outcome = compare(rows.finish(), upload, usual_limits, none, space, () => Entry {
-    product: try catalog.pop(),
-  })
-
+  conditions = Conditions { upload, limits: usual_limits }
+  var outcome =
+    compare(rows.finish(), conditions, space, () => Entry { product: try catalog.pop() })
   var found = List<Text>()
   while outcome.changes.next() is some(change) {
     found.push(match change {

@@ -8,8 +8,12 @@ pub type Count = Int where it >= 1
 // What the operator lets uploads do by themselves.
 pub data Limits { max_drop: Percent, hold_from: Count, max_loss: Percent }
 
-// `accepted` is the size of the catalog before the upload, and `earlier_size` is from sizes.stet.
-pub fn Limits.is_mass_loss(self, losses: Int, accepted: Int, earlier_size: Int?) -> Bool {
+// All that an upload's rows are judged by, apart from the catalog. `earlier_size` is from
+// sizes.stet, which has none until there have been two whole exports.
+pub data Conditions { upload: Upload, limits: Limits, earlier_size: Int? = none }
+
+// `accepted` is the size of the catalog before the upload.
+pub fn Limits.is_mass_loss(self, losses: Int, accepted: Int, earlier_size: Int? = none) -> Bool {
   claim result == @are_exceeded_by(losses, accepted, earlier_size)
 
   size = min(accepted, earlier_size else accepted)

@@ -16,14 +16,11 @@ fn after(loss: Sighting, uploads: [(Sighting, Upload)]) -> Entry {
 }
 
 test "a mass loss reaches the count, and is over the percentage with no rounding" {
-  expect usual_limits.is_mass_loss(20, 99, none) and usual_limits.is_mass_loss(21, 104, none)
-  expect not usual_limits.is_mass_loss(20, 100, none)
-    and not usual_limits.is_mass_loss(19, 19, none)
-  expect not Limits { ..usual_limits, max_loss: 100 }.is_mass_loss(
-    Int.max_value(),
-    Int.max_value(),
-    none,
-  )
+  expect usual_limits.is_mass_loss(20, 99) and usual_limits.is_mass_loss(21, 104)
+  expect not usual_limits.is_mass_loss(20, 100) and not usual_limits.is_mass_loss(19, 19)
+
+  lenient = Limits { ..usual_limits, max_loss: 100 }
+  expect not lenient.is_mass_loss(Int.max_value(), Int.max_value())
 }
 
 test "it's measured against the smaller of the two counts" {

@@ -6,7 +6,7 @@ import ./arrivals { Version }
 import ./comparing
 import ./feed { BadRow, Gap, Parser, Refusal, Row }
 import ./hold_log { NewHold }
-import ./holding { Limits }
+import ./holding { Conditions, Limits }
 import ./outcomes { Tally }
 import ./rules { Upload }
 import ./sizes { Sizes }
@@ -32,16 +32,16 @@ pub fn take_upload(
 ) -> Taken {
   // A feed is compared under its own time and the operator's limits, and as whole only if the
   // parser found it so.
-  claim before comparing.compare(_, upload, used, _, _, _) {
-    used == limits
-      and (last feed.parse_opening returned stated and upload.exported == stated)
-      and (last Parser.gap returned gap and upload.is_whole == (gap is none))
+  claim before comparing.compare(conditions: used) {
+    used.limits == limits
+      and (last feed.parse_opening returned stated and used.upload.exported == stated)
+      and (last Parser.gap returned gap and used.upload.is_whole == (gap is none))
   }
 
   // Its losses are measured by the saved sizes, which are then saved with its own.
-  claim before comparing.compare(_, upload, _, earlier_size, _, _) {
+  claim before comparing.compare(conditions: used) {
     any Shelf.recover returned saved {
-      earlier_size == (saved?.header.source.sizes else Sizes {}).earlier(upload.exported)
+      used.earlier_size == (saved?.header.source.sizes else Sizes {}).earlier(used.upload.exported)
     }
   }
 
@@ -55,8 +55,8 @@ pub fn take_upload(
   }
 
   // A feed with no closing line is never taken for a whole one.
-  claim before comparing.compare(_, upload, _, _, _, _) {
-    if upload.is_whole {
+  claim before comparing.compare(conditions: used) {
+    if used.upload.is_whole {
       any Parser.add_line(_, line, _) returned _ { feed.closing_count(line) is not none }
     }
   }
@@ -133,7 +133,8 @@ pub fn take_upload(
 
   upload = Upload { exported, is_whole: parser.gap() is none }
   known = header?.source.sizes else Sizes {}
-  outcome = comparing.compare(rows.finish(), upload, limits, known.earlier(exported), space, () => {
+  conditions = Conditions { upload, limits, earlier_size: known.earlier(exported) }
+  outcome = comparing.compare(rows.finish(), conditions, space, () => {
     if edit catalog is some(accepted) { accepted.next() } else { none }
   })
 

@@ -2,8 +2,8 @@
 import ./changes { Change }
 import ./feed { Row }
 import ./findings { Compared, Finding, Sides }
-import ./holding { Approval, Limits }
-import ./rules { Entry, Upload }
+import ./holding { Approval, Conditions }
+import ./rules { Entry }
 import ./sorting { Sorted, Sorter, Space }
 import ./verdicts { Approved, Verdict }
 
@@ -45,19 +45,12 @@ pub spec fn Outcome.was_read_faithfully(self) -> Bool {
   @was_sorted_faithfully() and findings.is_catalog(@accepted)
 }
 
-pub spec fn Outcome.compared(
-  self,
-  rows: [Row],
-  upload: Upload,
-  limits: Limits,
-  earlier_size: Int?,
-) -> Compared {
-  sides = Sides { accepted: @accepted, rows }
+pub spec fn Outcome.compared(self, rows: [Row], conditions: Conditions) -> Compared {
   Compared {
-    sides,
-    upload,
-    limits,
-    earlier_size,
+    sides: Sides { accepted: @accepted, rows },
+    upload: conditions.upload,
+    limits: conditions.limits,
+    earlier_size: conditions.earlier_size,
     found: @found,
     entries: @entries.owed,
     list: @changes.owed,

@@ -2,6 +2,7 @@ import random
 import system { FakeDisk, FileTime }
 import ./comparing
 import ./feed { Row }
+import ./holding { Conditions }
 import ./products { Offer, Won }
 import ./rules { Upload }
 import ./samples { usual_limits }
@@ -18,16 +19,10 @@ fn upload(price: Won) -> Int? {
   rows.add(Row { code: "A", listing: :priced(Offer { price, details: "김\t\t\t", link: "" }) })
   last_list = catalog?.header.last_list else 0
   exported = Moment.epoch()
-  outcome = comparing.compare(
-    rows.finish(),
-    Upload { exported, is_whole: true },
-    usual_limits,
-    none,
-    space,
-    () => {
-      if edit catalog is some(accepted) { accepted.next() } else { none }
-    },
-  )
+  conditions = Conditions { upload: Upload { exported, is_whole: true }, limits: usual_limits }
+  outcome = comparing.compare(rows.finish(), conditions, space, () => {
+    if edit catalog is some(accepted) { accepted.next() } else { none }
+  })
 
   written = FileTime.of(exported)
   file = Version { inode: 1, size: 1, modified: written, changed: written }
