@@ -3,6 +3,7 @@ import file_details
 import io
 import streams
 import ./arrivals { Version }
+import ./baseline { Baseline }
 import ./comparing
 import ./feed { BadRow, Gap, Parser, Refusal, Row }
 import ./hold_log { NewHold }
@@ -11,7 +12,7 @@ import ./outcomes { Tally }
 import ./rules { Upload }
 import ./sizes { Sizes }
 import ./sorting { Sorter, Space }
-import ./store { Shelf, Source }
+import ./store { Shelf }
 
 // How far a merchant's clock may be ahead of ours.
 const clock_tolerance = 1h
@@ -113,37 +114,33 @@ pub fn take_upload(
   claim if fails Refusal { Shelf.commit never called }
 
   var catalog = shelf.recover()
-  header = copy catalog?.header
 
   // This only saves work after a restart. It's the export's time that keeps a second reading from
   // confirming anything.
-  if header?.source.file == settled { return :already_accepted }
+  if catalog?.header.source.file == settled { return :already_accepted }
+
+  start = Baseline.of(shelf, catalog?.header)
 
   // If a new upload has begun in place, what was read may be a mix of two.
   Reading { exported, parser, rows } = read_feed(
-    file,
-    header?.source.exported,
-    space,
-  ) catch Refusal(refusal) {
+    file, start.last_export, space,
+  ) catch Refusal(why) {
     if has_changed(file, settled) { return :unsettled }
-    fail refusal
+    fail why
   }
 
   if has_changed(file, settled) { return :unsettled }
 
   upload = Upload { exported, is_whole: parser.gap() is none }
-  known = header?.source.sizes else Sizes {}
-  conditions = Conditions { upload, limits, earlier_size: known.earlier(exported) }
+  conditions = Conditions { upload, limits, earlier_size: start.sizes.earlier(exported) }
   outcome = comparing.compare(rows.finish(), conditions, space, () => {
     if edit catalog is some(accepted) { accepted.next() } else { none }
   })
 
   tally = copy outcome.tally
-  unlogged = header.map(saved => hold_log.unlogged_holds(shelf, saved.source)) else []
-  new_holds = hold_log.owed_after(unlogged, exported, tally.newly_held)
-  source = Source { exported, file: settled, sizes: known.after(upload, tally.products), new_holds }
+  source = start.source_after(upload, settled, tally)
   :accepted(Receipt {
-    list: shelf.commit(header?.last_list else 0, source, outcome),
+    list: shelf.commit(start.last_list, source, outcome),
     tally,
     gap: parser.gap(),
     bad_rows: parser.bad_rows,
