@@ -1,4 +1,6 @@
 // Takes one settled upload from the inbox to the store.
+part intake_claims
+
 import file_details
 import io
 import streams
@@ -12,7 +14,7 @@ import ./outcomes { Tally }
 import ./rules { Upload }
 import ./sizes { Sizes }
 import ./sorting { Sorter, Space }
-import ./store { Shelf }
+import ./store { Shelf, Source }
 
 // How far a merchant's clock may be ahead of ours.
 const clock_tolerance = 1h
@@ -31,85 +33,22 @@ pub fn take_upload(
   limits: Limits,
   space: Space,
 ) -> Taken {
-  // A feed is compared under its own time and the operator's limits, and as whole only if the
-  // parser found it so.
-  claim before comparing.compare(conditions: used) {
-    used.limits == limits
-      and (last feed.parse_opening returned stated and used.upload.exported == stated)
-      and (last Parser.gap returned gap and used.upload.is_whole == (gap is none))
-  }
-
-  // Its losses are measured by the saved sizes, which are then saved with its own.
-  claim before comparing.compare(conditions: used) {
-    any Shelf.recover returned saved {
-      used.earlier_size == (saved?.header.source.sizes else Sizes {}).earlier(used.upload.exported)
-    }
-  }
-
-  claim before Shelf.commit(_, _, source, made) {
-    last Parser.gap returned gap
-      and any Shelf.recover returned saved {
-        upload = Upload { exported: source.exported, is_whole: gap is none }
-        source.sizes
-          == (saved?.header.source.sizes else Sizes {}).after(upload, made.tally.products)
-      }
-  }
-
-  // A feed with no closing line is never taken for a whole one.
-  claim before comparing.compare(conditions: used) {
-    if used.upload.is_whole {
-      any Parser.add_line(_, line, _) returned _ { feed.closing_count(line) is not none }
-    }
-  }
-
-  // Nothing is accepted from an export that's older than the saved one. What's accepted is saved
-  // under the feed's own time, and goes on from the saved catalog's list.
-  claim before Shelf.commit(_, last_list, source, _) {
-    (last feed.parse_opening returned stated and source.exported == stated)
-      and any Shelf.recover returned saved {
-        match saved {
-          some(was) =>
-            was.header.source.exported <= source.exported and last_list == was.header.last_list
-          none => last_list == 0
-        }
-      }
-  }
-
-  // A hold is saved with what it takes to log it, and no upload drops one that's still unlogged.
-  claim before Shelf.commit(_, _, source, made) {
-    if made.tally.newly_held > 0 {
-      source.new_holds.has(NewHold { hold: source.exported, products: made.tally.newly_held })
-    }
-  }
-
-  claim before Shelf.commit(_, _, source, _) {
-    Shelf.recover returned none
-      or any Shelf.recover returned some(saved) {
-        any hold_log.unlogged_holds(_, asked) returned owed {
-          asked == saved.header.source and owed.all(hold => source.new_holds.has(hold))
-        }
-      }
-  }
-
-  // Nothing is saved from a file whose opening and closing lines give different moments.
-  claim before Shelf.commit(_, _, source, _) {
-    every Parser.add_line(_, line, _) returned _ {
-      if feed.closing_micros(line) is some(closed) { closed == source.exported.micros() }
-    }
-  }
-
-  // A file is only accepted or refused if, after its last line was read, it was still as it
-  // settled.
+  // A file is only accepted or refused if, after its last line was read, it was as it settled.
   claim before next_line(_, _) { file_details.metadata_of never called }
-  claim before Shelf.commit(_, _, _, _) {
-    last file_details.metadata_of returned found and Version.of(found) == settled
-  }
+  claim before Shelf.commit { was_last_seen_as(settled) }
+  claim if fails Refusal(_) { was_last_seen_as(settled) }
 
-  claim if fails Refusal(_) {
-    last file_details.metadata_of returned found and Version.of(found) == settled
-  }
+  // It's compared as the feed says and under the operator's limits, and saved under its own time.
+  claim before comparing.compare(_, used) { is_as_stated(used.upload) and used.limits == limits }
+  claim before Shelf.commit(source: source) { is_only_time_stated(source.exported) }
 
-  // An upload is accepted at most once, and a refused one not at all.
+  // It goes on from the saved catalog, with its list, its time, its sizes and its unlogged holds.
+  claim before Shelf.commit(_, last_list, source) { follows_saved(last_list, source.exported) }
+  claim before comparing.compare(_, used) { is_measured_by_saved_sizes(used) }
+  claim before Shelf.commit(_, _, source, made) { adds_to_saved_sizes(source, made.tally) }
+  claim before Shelf.commit(_, _, source, made) { owes_every_hold(source, made.tally) }
+
+  // It's accepted at most once, and a refused one not at all.
   claim Shelf.commit.calls.size <= 1
   claim if fails Refusal { Shelf.commit never called }
 
@@ -120,16 +59,8 @@ pub fn take_upload(
   if catalog?.header.source.file == settled { return :already_accepted }
 
   start = Baseline.of(shelf, catalog?.header)
-
-  // If a new upload has begun in place, what was read may be a mix of two.
-  Reading { exported, parser, rows } = read_feed(
-    file, start.last_export, space,
-  ) catch Refusal(why) {
-    if has_changed(file, settled) { return :unsettled }
-    fail why
-  }
-
-  if has_changed(file, settled) { return :unsettled }
+  Reading { exported, parser, rows } =
+    read_settled(file, settled, start.last_export, space) else return :unsettled
 
   upload = Upload { exported, is_whole: parser.gap() is none }
   conditions = Conditions { upload, limits, earlier_size: start.sizes.earlier(exported) }
@@ -148,11 +79,21 @@ pub fn take_upload(
   })
 }
 
+type Reading { exported: Moment, parser: Parser, rows: Sorter<Row> }
+
+// Returns none if a new upload has begun in place, since what was read may then be a mix of two.
+fn read_settled(file: io.File, settled: Version, last_accepted: Moment?, space: Space) -> Reading? {
+  reading = read_feed(file, last_accepted, space) catch Refusal(refusal) {
+    if has_changed(file, settled) { return none }
+    fail refusal
+  }
+
+  if has_changed(file, settled) { none } else { reading }
+}
+
 fn has_changed(file: io.File, settled: Version) -> Bool {
   Version.of(file_details.metadata_of(file)) != settled
 }
-
-type Reading { exported: Moment, parser: Parser, rows: Sorter<Row> }
 
 fn read_feed(file: io.File, last_accepted: Moment?, space: Space) -> Reading {
   // Each row that's compared comes from a line whose first cell isn't #end.
