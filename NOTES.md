@@ -27,7 +27,6 @@ These are the ones that SPEC.md and README.md don't give.
 - A row is only sold out if it's otherwise good, and then it draws no warning.
 - Identical rows count once. Rows of one code that disagree count as one bad row, even if all are sold out and only their details or links differ.
 - Outside a line's first cell, `#end` is ordinary text, even as a code.
-- A feed isn't whole if its closing line has the wrong count, or if a row has no readable code or the wrong number of cells.
 - The closing line's time is its third cell, and is compared to the microsecond. Rule 7 holds even if the count is unreadable or more cells follow, and if a cut left a valid time in another zone, as `+05` of `+05:30`.
 - An upload is refused if it lacks its opening line or header, has an unknown, repeated or missing column, has a line over 1 MiB, or isn't a regular file.
 - It's also refused if it was exported before the last accepted one, or claims to be from more than an hour ahead of our clock. The same export may be sent again.
@@ -35,7 +34,7 @@ These are the ones that SPEC.md and README.md don't give.
 ### Doubts
 - Any rise is accepted at once, and a new product's price is never doubted.
 - The 10% that makes a price near isn't rounded. A near price confirms a drop under a new code too.
-- While a drop is in doubt, the rest of its row waits too, including a new code. A near price in a feed that can't confirm leaves the doubt with its first price and time. Any other extreme price starts a new doubt, and a plausible one ends it.
+- While a drop is in doubt, the rest of its row waits too, including a new code. A near price in a feed that can't confirm leaves the doubt with its first price and time. Any other extreme price starts a new doubt, and one that isn't extreme ends it.
 - A sold-out row's doubt replaces any doubt about a drop, even if the feed isn't whole. A price ends it, as it ends any doubt that a product is missing.
 - A doubt lasts through a feed that isn't whole and doesn't list the product.
 
